@@ -1,0 +1,51 @@
+import ./geometry { disc, point }
+import ./sites { Site, field_height, field_width }
+
+// Lines have to keep 3.55 m from the middle of this rock.
+const rocks = [disc(10.0, 0.0, 1.0)]
+
+// A line across the field, through up to eight of these places.
+pub fn line_through(places: [(u8, u8)]) -> List<Point> {
+  places[..min(places.size, 8)].map(
+    ((x, y)) => point(F64(Int(x) * 37 % 241), F64(Int(y) * 53 % 121)) / 5.0
+  )
+}
+
+test "a line that misses the rocks isn't bent" {
+  path = around_rocks([point(0.0, 4.0), point(20.1, 4.0)], rocks)
+  expect path.size == 101 and path.all(place => place.y == 4.0)
+}
+
+test "a line through a rock passes on its nearer side, and keeps its ends" {
+  side = each(1.0, -1.0)
+  ends = [point(0.0, 0.5 * side), point(20.0, 0.5 * side)]
+  path = around_rocks(ends, rocks)
+  expect path.first() == ends[0] and path.last() == ends[1]
+  expect path.all(place => 0.49 < place.y * side < 3.56)
+  expect path.any(place => place.y * side > 3.54)
+}
+
+test "a line that ends on a rock stops short of it" {
+  end = around_rocks([point(0.0, 0.0), point(10.0, 0.0)], rocks).last() else panic("it's empty")
+  expect distance(end, point(6.4, 0.0)) < 1e-9
+}
+
+expect around_rocks([point(9.0, 0.0), point(12.0, 0.0)], rocks) == []
+expect around_rocks([], rocks) == []
+
+test "no line is left near a rock" (site: Site, places: List<(u8, u8)>) {
+  for place in around_rocks(line_through(places), site.rocks()) {
+    expect site.rocks().all(rock => distance(place, rock.center) > rock.radius + 2.5)
+  }
+}
+
+test "at every site there's a way round each rock, by itself and inside the field" {
+  zones = each(Site.all).rocks().map(keep_out)
+  for i, zone in zones {
+    expect zone.radius <= zone.center.x <= field_width - zone.radius
+    expect zone.radius <= zone.center.y <= field_height - zone.radius
+    for other in zones[..i] {
+      expect distance(zone.center, other.center) > zone.radius + other.radius + 2.0 * spacing
+    }
+  }
+}
