@@ -84,7 +84,8 @@ fn ease(edit path: [Point], from: Int, to: Int, zones: [Disc]) {
   }
 }
 
-fn pushed_out(place: Point, zones: [Disc]) -> Point {
+// The nearest place that's outside the zones, by a hair, so that rounding can't put it back in.
+pub fn pushed_out(place: Point, zones: [Disc]) -> Point {
   zone = zones.first_where(zone => zone.covers(place)) else return place
-  zone.center + direction(angle_of(place - zone.center)) * zone.radius
+  zone.center + direction(angle_of(place - zone.center)) * (zone.radius + 1e-6)
 }

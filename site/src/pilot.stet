@@ -1,0 +1,88 @@
+// Turns a drawn line into arcs and turns on the spot. The pilot only proposes moves. A Move can't
+// steer too tightly, and a Route refuses one that nears a rock.
+import ./chassis { move_toward, tightest_radius }
+import ./detour { around_rocks, keep_out, pushed_out, spacing }
+import ./geometry { Point, Pose, angle_of, distance }
+import ./route { Route }
+
+// A line that starts this near the rover's middle goes on from its tracks, with no flight.
+pub const joining_distance = 1.5
+
+// These are counted in points of a path.
+const shortest_path = 5
+const bend_span = 5
+const corner_gap = 7
+const lookahead = 8
+
+// The pilot looks again after this many meters.
+const stride = 0.15
+
+pub type Outcome = driven | too_short | blocked
+
+pub fn follow(edit route: Route, line: [Point]) -> Outcome {
+  if detour.evenly_spaced(line).size < shortest_path { return :too_short }
+  here = route.end().pose.position
+  is_joined = distance(line[0], here) <= joining_distance
+  path = if is_joined {
+    leaves_at =
+      line.find_where(place => distance(place, here) > joining_distance) else return :too_short
+    around_rocks([pushed_out(here, route.rocks.map(keep_out))] + line[leaves_at..], route.rocks)
+  } else {
+    around_rocks(line, route.rocks)
+  }
+
+  if path.size < shortest_path { return :blocked }
+  ends = corners(path) + [path.size - 1]
+  heading = angle_of(path[min(bend_span, ends[0])] - path[0])
+  if not is_joined and not route.fly_to(Pose { position: path[0], heading }) { return :blocked }
+
+  var start = 0
+  for end in ends {
+    if not follow_leg(edit route, path[start..end + 1]) { return :blocked }
+    start = end
+  }
+
+  :driven
+}
+
+// The tightest point of each bend that's too tight to steer. Driving right up to it gives one clean
+// turn on the spot, where chasing the line round it would give several small ones.
+fn corners(path: [Point]) -> List<Int> {
+  bends = List.filled_by(path.size, i => bend_at(path, i))
+  too_tight = List.filled_by(path.size, i => i).filter(i => bends[i] > 1.0 / tightest_radius)
+  var found = List<Int>()
+  for i in too_tight.sorted_by(at => -bends[at]) {
+    if found.all(other => (other - i).abs() >= corner_gap) { found.push(i) }
+  }
+
+  found.sorted()
+}
+
+// The curvature at a point, judged from the stretch before it and the stretch after it. They're
+// long enough that a shaky hand doesn't count.
+fn bend_at(path: [Point], i: Int) -> F64 {
+  if i < bend_span or i + bend_span >= path.size { return 0.0 }
+  (before, after) = (path[i] - path[i - bend_span], path[i + bend_span] - path[i])
+  distance(before, after) / (F64(bend_span) * spacing).powi(2)
+}
+
+// Chases a point that stays a little way ahead on the leg. Returns false if a rock is in the way.
+fn follow_leg(edit route: Route, leg: [Point]) -> Bool {
+  for target in leg[min(lookahead, leg.size - 1)..] {
+    while distance(route.end().pose.position, target) > F64(lookahead - 1) * spacing {
+      if not approach(edit route, target, stride) { return false }
+    }
+  }
+
+  end = leg[leg.size - 1]
+  distance(route.end().pose.position, end) < spacing or approach(edit route, end, F64.infinity())
+}
+
+// Drives toward a target for up to `limit` meters, after turning on the spot if that's needed.
+fn approach(edit route: Route, target: Point, limit: F64) -> Bool {
+  seen = route.end().pose.to_rover(target)
+  match move_toward(seen) {
+    :arc(length, curvature) => route.drive(:arc(min(length, limit), curvature))
+    :spin(angle) => route.drive(:spin(angle)) and route.drive(:arc(min(seen.length(), limit), 0.0))
+  }
+}
