@@ -1,0 +1,67 @@
+// The thin strip of ground that a wheel touches at one moment, and the shape that it leaves there.
+import ./chassis { Hub }
+import ./geometry { Point, direction, point }
+import ./grid { Patch }
+import ./odometry { Frame, micrometers }
+import ./tread { Tread, rows }
+import ./wheel { Wheel, most_slip }
+
+pub const wheel_width = 0.54
+
+// The strip is longer than a route's longest step, so a track has no gaps.
+const half_length = 0.04
+
+// The wheel pushes up a ridge of sand along each side.
+const ridge_width = 0.04
+const half_width = wheel_width / 2.0 + ridge_width
+
+// Depths are in millimeters below the ground. A wheel sinks farther the more it slips.
+pub type Depth = i8
+const ridge_depth = -5.0
+const rim_depth = 6.0
+const cleat_height = 16.0
+const deepest_sinking = 22.0
+
+// Each cell takes the mean of these nearby points, which smooths the edges of a cleat's mark.
+const samples = [
+  point(-0.009, -0.003), point(0.003, -0.009), point(0.009, 0.003), point(-0.003, 0.009),
+]
+
+pub type Footprint { center: Point, forward: Point, wheel: Wheel, pub readonly patch: Patch }
+
+pub fn Footprint.new(frame: Frame, hub: Hub) -> Footprint {
+  center = frame.step.pose.to_ground(hub.offset())
+  forward = direction(frame.step.pose.heading + frame.step.steering(hub))
+  extent = forward.abs() * half_length + forward.perpendicular().abs() * half_width
+  Footprint { center, forward, wheel: frame.wheel(hub), patch: Patch.around(center, extent) }
+}
+
+// It's none for a cell that the wheel doesn't touch.
+pub fn Footprint.depth_at(self, tread: Tread, x: Int, y: Int) -> Depth? {
+  offset = grid.middle_of(x, y) - @center
+  place = point(@forward.dot(offset), @forward.cross(offset))
+  if place.x.abs() > half_length or place.y.abs() > half_width { return none }
+
+  softness = F64(@wheel.slip) / F64(most_slip)
+  depth = if place.y.abs() > wheel_width / 2.0 {
+    ridge_depth * (1.0 + 2.0 * softness)
+  } else {
+    // A skidding rim also drags grooves along its track.
+    sinking = deepest_sinking * softness * (1.0 + 0.15 * (place.y * 70.0).sin())
+    rim_depth + sinking + cleat_height * @pressure_near(tread, place)
+  }
+
+  i8(depth.round().to_int() else panic("a depth is finite"))
+}
+
+// From 0 to 1, at a place that's measured forward and rightward from the axle's middle.
+fn Footprint.pressure_near(self, tread: Tread, place: Point) -> F64 {
+  var percent = 0
+  for sample in samples {
+    at = place + sample
+    row = ((at.y / wheel_width + 0.5) * F64(rows)).to_int_clamped(0, rows - 1)
+    percent += @wheel.pressure(tread, micrometers(at.x), row)
+  }
+
+  F64(percent) / F64(100 * samples.size)
+}

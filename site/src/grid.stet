@@ -1,0 +1,27 @@
+// The field is divided into square cells, which are stored row by row.
+import ./geometry { Point, point }
+
+pub const cells_per_meter = 50.0
+pub const width = 2400
+pub const height = 1200
+pub const size = width * height
+
+pub fn index(x: Int, y: Int) -> Int { y * width + x }
+
+pub fn middle_of(x: Int, y: Int) -> Point { point(F64(x) + 0.5, F64(y) + 0.5) / cells_per_meter }
+
+// A rectangle of cells, which stops short of `right` and `bottom`.
+pub data Patch { left: Int, top: Int, right: Int, bottom: Int }
+  where 0 <= left <= right <= width and 0 <= top <= bottom <= height
+
+pub const whole = Patch { left: 0, top: 0, right: width, bottom: height }
+
+// The cells of the field that are within `extent` of a place, each way.
+pub fn Patch.around(center: Point, extent: Point) -> Patch {
+  (low, high) = ((center - extent) * cells_per_meter, (center + extent) * cells_per_meter)
+  (left, top) = (low.x.to_int_clamped(0, width), low.y.to_int_clamped(0, height))
+  right = high.x.ceil().to_int_clamped(left, width)
+  Patch { left, top, right, bottom: high.y.ceil().to_int_clamped(top, height) }
+}
+
+pub fn Patch.has(self, x: Int, y: Int) -> Bool { @left <= x < @right and @top <= y < @bottom }

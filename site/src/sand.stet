@@ -1,0 +1,55 @@
+// The marks that the wheels have left in the ground.
+import ./chassis { Hub }
+import ./footprint { Depth, Footprint }
+import ./grid
+import ./odometry { Frame }
+import ./tread { Tread }
+
+// A cell is none until a wheel has touched it.
+pub type Sand { depths: List<Depth?> } where depths.size == grid.size
+
+pub fn Sand.new() -> Sand { Sand { depths: List.filled(grid.size, none) } }
+
+pub fn Sand.depth_at(self, x: Int, y: Int) -> Depth? { @depths[grid.index(x, y)] }
+
+// A cell under the wheel takes its shape, whatever was there before, and any other stays as it was.
+spec fn pressed(before: Depth?, print: Footprint, tread: Tread, cell: Int) -> Depth? {
+  (x, y) = (cell % grid.width, cell / grid.width)
+  if print.patch.has(x, y) and print.depth_at(tread, x, y) is some(depth) { depth } else { before }
+}
+
+pub fn Sand.press(edit self, print: Footprint, tread: Tread) {
+  claim every cell in 0..grid.size {
+    @depths[cell] == pressed(old @depths[cell], print, tread, cell)
+  }
+
+  for y in print.patch.top..print.patch.bottom {
+    invariant is_pressed_up_to(y * grid.width, @depths, old @depths, print, tread)
+
+    for x in print.patch.left..print.patch.right {
+      invariant is_pressed_up_to(y * grid.width + x, @depths, old @depths, print, tread)
+
+      if print.depth_at(tread, x, y) is some(depth) { @depths[grid.index(x, y)] = depth }
+    }
+  }
+}
+
+spec fn is_pressed_up_to(
+  end: Int,
+  now: [Depth?],
+  before: [Depth?],
+  print: Footprint,
+  tread: Tread,
+) -> Bool {
+  every cell in 0..grid.size {
+    now[cell] == if cell < end { pressed(before[cell], print, tread, cell) } else { before[cell] }
+  }
+}
+
+// The footprints of a frame, in the order that they're pressed.
+pub fn footprints(frame: Frame) -> List<Footprint> {
+  match frame.step.action {
+    :rest | :fly(_) => []
+    :roll(_) | :swivel(_, _, _) => Hub.all.map(hub => Footprint(frame, hub))
+  }
+}
