@@ -25,3 +25,7 @@ pub fn Patch.around(center: Point, extent: Point) -> Patch {
 }
 
 pub fn Patch.has(self, x: Int, y: Int) -> Bool { @left <= x < @right and @top <= y < @bottom }
+
+pub fn Patch.width(self) -> Int { @right - @left }
+
+pub fn Patch.height(self) -> Int { @bottom - @top }
