@@ -18,14 +18,14 @@ const half_width = wheel_width / 2.0 + ridge_width
 // Depths are in millimeters below the ground. A wheel sinks farther the more it slips.
 pub type Depth = i8
 const ridge_depth = -5.0
-const rim_depth = 6.0
-const cleat_height = 16.0
-const deepest_sinking = 22.0
+const rim_depth = 7.0
+const cleat_height = 15.0
+const deepest_sinking = 12.0
 
-// Each cell takes the mean of these nearby points, which smooths the edges of a cleat's mark.
-const samples = [
-  point(-0.009, -0.003), point(0.003, -0.009), point(0.009, 0.003), point(-0.003, 0.009),
-]
+// Each cell takes the mean of four nearby points, which smooths the edges of a cleat's mark. These
+// are how many micrometers forward and rightward they are.
+const samples = [(-9000, -3000), (3000, -9000), (9000, 3000), (-3000, 9000)]
+const row_width = micrometers(wheel_width) / rows
 
 pub type Footprint { center: Point, forward: Point, wheel: Wheel, pub readonly patch: Patch }
 
@@ -44,11 +44,11 @@ pub fn Footprint.depth_at(self, tread: Tread, x: Int, y: Int) -> Depth? {
 
   softness = F64(@wheel.slip) / F64(most_slip)
   depth = if place.y.abs() > wheel_width / 2.0 {
-    ridge_depth * (1.0 + 2.0 * softness)
+    ridge_depth * (1.0 + 1.5 * softness)
   } else {
     // A skidding rim also drags grooves along its track.
-    sinking = deepest_sinking * softness * (1.0 + 0.15 * (place.y * 70.0).sin())
-    rim_depth + sinking + cleat_height * @pressure_near(tread, place)
+    sinking = deepest_sinking * softness * (1.0 + 0.07 * (place.y * 70.0).sin())
+    rim_depth + sinking + cleat_height * (1.0 + softness) * @pressure_near(tread, place)
   }
 
   i8(depth.round().to_int() else panic("a depth is finite"))
@@ -56,11 +56,11 @@ pub fn Footprint.depth_at(self, tread: Tread, x: Int, y: Int) -> Depth? {
 
 // From 0 to 1, at a place that's measured forward and rightward from the axle's middle.
 fn Footprint.pressure_near(self, tread: Tread, place: Point) -> F64 {
+  (ahead, across) = (micrometers(place.x), micrometers(place.y + wheel_width / 2.0))
   var percent = 0
-  for sample in samples {
-    at = place + sample
-    row = ((at.y / wheel_width + 0.5) * F64(rows)).to_int_clamped(0, rows - 1)
-    percent += @wheel.pressure(tread, micrometers(at.x), row)
+  for (forward, rightward) in samples {
+    row = ((across + rightward) / row_width).clamp(0, rows - 1)
+    percent += @wheel.pressure(tread, ahead + forward, row)
   }
 
   F64(percent) / F64(100 * samples.size)

@@ -29,3 +29,22 @@ pub fn Patch.has(self, x: Int, y: Int) -> Bool { @left <= x < @right and @top <=
 pub fn Patch.width(self) -> Int { @right - @left }
 
 pub fn Patch.height(self) -> Int { @bottom - @top }
+
+// The smallest patch that has both in it.
+pub fn Patch.joined(self, other: Patch) -> Patch {
+  Patch {
+    left: min(@left, other.left),
+    top: min(@top, other.top),
+    right: max(@right, other.right),
+    bottom: max(@bottom, other.bottom),
+  }
+}
+
+pub fn Patch.grown_by(self, cells: Size) -> Patch {
+  Patch {
+    left: max(@left - cells, 0),
+    top: max(@top - cells, 0),
+    right: min(@right + cells, width),
+    bottom: min(@bottom + cells, height),
+  }
+}

@@ -46,13 +46,13 @@ test "in a deep drift one copy is two and a half times as long" {
   frames = drive(5.0, 10.0, 0.0, [:arc(16.0, 0.0)], [disc(13.0, 10.0, 40.0)])
   press_all(edit sand, frames, Tread.drawn_by((column, _) => column < 32))
   marks =
-    List.filled_by(16, i => if (depth(sand, 520 + i * 100, 842) else 0) > 38 { "#" } else { "." })
+    List.filled_by(16, i => if (depth(sand, 520 + i * 100, 842) else 0) > 34 { "#" } else { "." })
   expect marks.join("") == "####....####...."
 }
 
 test "a later track presses over an earlier one, even if it's shallower" {
   (first, second, crossing, beside) =
-    each((solid, Tread.blank(), 6, 22), (Tread.blank(), solid, 22, 6))
+    each((solid, Tread.blank(), 7, 22), (Tread.blank(), solid, 22, 7))
   var sand = Sand()
   press_all(edit sand, drive(7.0, 10.0, 0.0, [:arc(6.0, 0.0)]), first)
   press_all(edit sand, drive(10.0, 7.0, pi / 2.0, [:arc(6.0, 0.0)]), second)

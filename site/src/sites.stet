@@ -20,8 +20,7 @@ pub table Site | label: Str {
 pub fn Site.rocks(self) -> List<Disc> {
   match self {
     :jezero => [
-      disc(4.5, 8.5, 1.2), disc(16.5, 9.0, 0.9), disc(26.0, 3.6, 0.7), disc(34.0, 20.4, 0.8),
-      disc(44.0, 4.2, 1.4),
+      disc(3.6, 4.6, 1.0), disc(17.3, 3.1, 0.5), disc(30.7, 3.2, 0.6), disc(44.3, 4.2, 1.1),
     ]
     :meridiani => [disc(44.5, 3.5, 0.7)]
     :gale => [disc(9.0, 5.0, 1.0), disc(31.0, 19.5, 0.7), disc(42.0, 9.0, 1.2)]
@@ -37,7 +36,7 @@ pub fn Site.drifts(self) -> List<Disc> {
   match self {
     :jezero => [
       disc(23.5, 19.5, 5.5), disc(19.0, 23.5, 4.5), disc(41.5, 11.5, 5.0), disc(47.0, 13.0, 4.0),
-      disc(8.0, 1.0, 4.5),
+      disc(1.0, 11.0, 4.5),
     ]
     :meridiani => [disc(46.0, 23.0, 5.0)]
     :gale => [

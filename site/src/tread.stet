@@ -7,7 +7,7 @@ pub type Column = Int where 0 <= it < columns
 pub type Row = Int where 0 <= it < rows
 
 // A cleat is a raised square of the tread, which presses deeper than the rim around it.
-pub type Tread { cleats: List<Bool> } where cleats.size == columns * rows
+pub data Tread { cleats: List<Bool> } where cleats.size == columns * rows
 
 pub fn Tread.blank() -> Tread { Tread { cleats: List.filled(columns * rows, false) } }
 

@@ -11,7 +11,7 @@ pub const most_slip = 60
 pub type Slip = Int where 0 <= it <= most_slip
 
 // Each of these percentages of slip drags the cleats over one more column.
-const slip_per_smeared_column = 15
+const slip_per_smeared_column = 30
 
 // `turned` is how much of the rim has passed under the axle. It goes down in reverse.
 pub data Wheel { turned: Int = 0, slip: Slip = 0 }

@@ -22,8 +22,8 @@ test "on firm ground a cleat leaves a sharp mark of 5 cm, every 3.2 m" {
 
 test "at half slip the marks are twice as far apart, and smeared" {
   felt = pressures(1280, 50)
-  expect mark_starts(felt) == [59, 699]
-  expect felt.filter(pressure => pressure > 0) == List.filled(100, 20)
+  expect mark_starts(felt) == [79, 719]
+  expect felt.filter(pressure => pressure > 0) == List.filled(60, 33)
 }
 
 test "backing up undoes rolling forward" (travel: i32, slip: Slip) {

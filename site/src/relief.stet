@@ -1,0 +1,67 @@
+// The ground with its tracks, and the picture of it. This runs as Wasm, where its millions of cells
+// stay, and the page only gets the pixels that have changed.
+import vectors { vec3 }
+import ./chassis { reach }
+import ./footprint { Depth }
+import ./geometry { point }
+import ./grid { Patch }
+import ./light { Light, Picture }
+import ./odometry { Frame }
+import ./sand { Sand, footprints }
+import ./sites { Site }
+import ./sun { Sun }
+import ./terrain { Cell, Terrain }
+import ./tread { Tread }
+
+// The soil under the dust is darker, by this share for each millimeter.
+const darkening = vec3(0.011, 0.015, 0.013)
+
+// `cells` is the terrain with the sand's marks in it, apart from new ones in the patch `unshaped`.
+// `lit_by` is the sun of the last picture, or none if the next has to start afresh.
+pub unique type Relief {
+  terrain: Terrain,
+  sand: Sand,
+  cells: List<Cell>,
+  light: Light,
+  unshaped: Patch? = none,
+  lit_by: Sun? = none,
+}
+
+export fn survey(site: Site) -> Relief {
+  terrain = Terrain(site)
+  Relief { cells: terrain.cells, terrain, sand: Sand(), light: Light() }
+}
+
+export fn Relief.wipe(edit self) {
+  @sand = Sand()
+  @cells.copy_from(@terrain.cells)
+  (@unshaped, @lit_by) = (none, none)
+}
+
+export fn Relief.press(edit self, frames: [Frame], tread: Tread) {
+  for frame in frames {
+    for print in footprints(frame) { @sand.press(print, tread) }
+    changed = Patch.around(frame.step.pose.position, point(reach, reach))
+    @unshaped = changed.joined(@unshaped else changed)
+  }
+}
+
+fn Relief.reshape(edit self, patch: Patch) {
+  for y in patch.top..patch.bottom {
+    for x in patch.left..patch.right {
+      depth = F64(@sand.depth_at(x, y) else continue)
+      i = grid.index(x, y)
+      color = @terrain.cells[i].color() * (1.0 - darkening * depth)
+      @cells[i] = Cell(F64(@terrain.bed[i]) - depth / 1000.0, color)
+    }
+  }
+}
+
+// The part of the picture that has changed since the last call, if any has.
+export fn Relief.develop(edit self, sun: Sun) -> Picture? {
+  changed = @unshaped.take()
+  if changed is some(patch) { @reshape(patch) }
+  patch = if @lit_by == sun { try changed } else { grid.whole }
+  @lit_by = sun
+  @light.shine(@cells, sun, patch)
+}
