@@ -15,7 +15,7 @@ const corner_gap = 7
 const lookahead = 8
 
 // The pilot looks again after this many meters.
-const stride = 0.15
+const stride = 0.16
 
 pub type Outcome = driven | too_short | blocked
 

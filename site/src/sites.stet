@@ -8,7 +8,7 @@ pub const field_width = 48.0
 pub const field_height = 24.0
 
 // Where the rover waits for its first line.
-pub const parking = Pose { position: point(4.0, 19.0), heading: 0.0 }
+pub const parking = Pose { position: point(4.0, 19.5), heading: 0.0 }
 
 pub table Site | label: Str {
   jezero       | "Jezero Crater"

@@ -1,0 +1,46 @@
+// All that a person has chosen: a site, a tread and some lines. The rest is worked out from these.
+import ./geometry { Point, distance, point }
+import ./pilot
+import ./route { Route }
+import ./sites { Site, parking }
+import ./tread { Tread }
+
+// A place in the field, in whole centimeters, so that a drawing is the same after it's been saved.
+pub data Spot { x: u16, y: u16 } where x <= 4800 and y <= 2400
+
+// The nearest spot in the field.
+pub fn Spot.near(place: Point) -> Spot {
+  at = (place * 100.0).map(F64.round)
+  Spot { x: u16(at.x.to_int_clamped(0, 4800)), y: u16(at.y.to_int_clamped(0, 2400)) }
+}
+
+pub fn Spot.place(self) -> Point { point(F64(@x), F64(@y)) / 100.0 }
+
+pub data Line { spots: List<Spot> }
+
+pub fn Line.through(places: [Point]) -> Line { Line { spots: places.map(Spot.near) } }
+
+pub fn Line.places(self) -> List<Point> { @spots.map(Spot.place) }
+
+pub fn Line.length(self) -> F64 {
+  var meters = 0.0
+  for i in 1..@spots.size { meters += distance(@spots[i - 1].place(), @spots[i].place()) }
+  meters
+}
+
+pub data Drawing { site: Site, tread: Tread, lines: List<Line> }
+
+// Whether this makes the same tracks as the earlier drawing, and perhaps more after them.
+pub fn Drawing.continues(self, earlier: Drawing) -> Bool {
+  @site == earlier.site
+    and @tread == earlier.tread
+    and earlier.lines.size <= @lines.size
+    and @lines[..earlier.lines.size] == earlier.lines
+}
+
+// A line that was drawn at another site may lie wholly on a rock here, and is then left out.
+pub fn route_of(site: Site, lines: [Line]) -> Route {
+  var route = Route(site.rocks(), parking)
+  for line in lines { _ = pilot.follow(edit route, line.places()) }
+  route
+}

@@ -1,0 +1,32 @@
+// How far the rover has got along its route.
+import ./darkroom
+import ./studio
+
+// That's about 5.6 meters a second. A real rover would take all day.
+const frames_per_second = 140.0
+
+var position = 0.0
+
+live last = F64(studio.frames.size - 1)
+pub live is_driving = @position < @last
+pub live index = min(@position, @last).to_int_clamped()
+pub live frame = studio.frames[@index]
+
+pub fn replay() { @position = 0.0 }
+
+pub fn skip_to_end() { @position = @last }
+
+task drive {
+  run while @is_driving and darkroom.has_ground
+
+  if Window.matches_media("(prefers-reduced-motion: reduce)") { skip_to_end() }
+  var last_time = await Window.next_frame()
+  loop {
+    now = await Window.next_frame()
+
+    // A hidden tab gets no frames, so the gap is limited.
+    seconds = min(now - last_time, 125.0) / 1000.0
+    last_time = now
+    @position = min(@position + seconds * frames_per_second, @last)
+  }
+}

@@ -1,0 +1,43 @@
+// Helpers for page tests, which point and look in meters on the ground.
+import test_tabs { BrowserTab, becomes_true, css, open_blank_tab, wait }
+
+pub fn field() -> Text { css("#field") }
+
+pub fn arrive(address: Str = "/") -> BrowserTab {
+  tab = open_blank_tab()
+  tab.set_frame_rate(10)
+  tab.visit(address)
+  settle(tab)
+  tab
+}
+
+// Waits until the picture has caught up with the drawing.
+pub fn settle(tab: BrowserTab) {
+  expect becomes_true(5s, () => tab.attribute(field(), "aria-busy") == "false")
+  wait(20ms)
+}
+
+// Where a place is on the canvas, before any zooming.
+pub fn pixel_of(tab: BrowserTab, x: F64, y: F64) -> (F64, F64) {
+  box = tab.bounding_box(field())
+  scale = max(box.width / 48.0, box.height / 24.0)
+  (box.width / 2.0 + (x - 24.0) * scale, box.height / 2.0 + (y - 12.0) * scale)
+}
+
+// How much red the canvas has at a place, from 0 to 255.
+pub fn brightness(tab: BrowserTab, x: F64, y: F64) -> Int {
+  (across, down) = pixel_of(tab, x, y)
+  tab.color_at(field(), across, down).r
+}
+
+pub fn finish_drive(tab: BrowserTab) {
+  tab.click("Skip")
+  settle(tab)
+}
+
+pub fn tally(tab: BrowserTab) -> Text { tab.texts(css("#tally")).join("") }
+
+// The brightness of ten places in a line that runs south, far enough to cross a rover's tracks.
+pub fn transect(tab: BrowserTab, x: F64, y: F64) -> List<Int> {
+  List.filled_by(10, i => brightness(tab, x, y - 1.8 + 0.4 * F64(i)))
+}
