@@ -84,3 +84,5 @@ h1 {
   align-items: center;
   gap: 0.3rem;
 }
+
+.toasts { --toasts-inset: 3.75rem 1.25rem auto auto; }

@@ -1,4 +1,5 @@
 import site
+import widgets/toasts
 import ./route_panel { RoutePanel }
 import ./stage { Stage }
 
@@ -13,5 +14,6 @@ view Page() {
     <div class="dock">
       <RoutePanel/>
     </div>
+    <toasts.ToastList/>
   </main>
 }

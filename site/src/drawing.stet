@@ -5,6 +5,10 @@ import ./route { Route }
 import ./sites { Site, parking }
 import ./tread { Tread }
 
+// A drawing's lines may add up to this many centimeters. That covers the field three times over,
+// and can still be printed again in a few seconds when the tread changes.
+const range = 100_000
+
 // A place in the field, in whole centimeters, so that a drawing is the same after it's been saved.
 pub data Spot { x: u16, y: u16 } where x <= 4800 and y <= 2400
 
@@ -16,19 +20,25 @@ pub fn Spot.near(place: Point) -> Spot {
 
 pub fn Spot.place(self) -> Point { point(F64(@x), F64(@y)) / 100.0 }
 
+pub fn Spot.centimeters_to(self, other: Spot) -> Int {
+  (distance(@place(), other.place()) * 100.0).round().to_int_clamped()
+}
+
 pub data Line { spots: List<Spot> }
 
 pub fn Line.through(places: [Point]) -> Line { Line { spots: places.map(Spot.near) } }
 
 pub fn Line.places(self) -> List<Point> { @spots.map(Spot.place) }
 
-pub fn Line.length(self) -> F64 {
-  var meters = 0.0
-  for i in 1..@spots.size { meters += distance(@spots[i - 1].place(), @spots[i].place()) }
-  meters
+pub fn Line.centimeters(self) -> Int {
+  var length = 0
+  for i in 1..@spots.size { length += @spots[i - 1].centimeters_to(@spots[i]) }
+  length
 }
 
 pub data Drawing { site: Site, tread: Tread, lines: List<Line> }
+
+pub fn Drawing.range_left(self) -> Int { range - @lines.sum(Line.centimeters) }
 
 // Whether this makes the same tracks as the earlier drawing, and perhaps more after them.
 pub fn Drawing.continues(self, earlier: Drawing) -> Bool {

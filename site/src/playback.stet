@@ -4,17 +4,22 @@ import ./studio
 
 // That's about 5.6 meters a second. A real rover would take all day.
 const frames_per_second = 140.0
+const hurry = 6.0
 
 var position = 0.0
+var hurries_until = 0.0
 
 live last = F64(studio.frames.size - 1)
 pub live is_driving = @position < @last
 pub live index = min(@position, @last).to_int_clamped()
 pub live frame = studio.frames[@index]
 
-pub fn replay() { @position = 0.0 }
+pub fn replay() { (@position, @hurries_until) = (0.0, 0.0) }
 
 pub fn skip_to_end() { @position = @last }
+
+// Speeds through what's planned so far, so that a new line needn't wait long for its turn.
+pub fn hurry_to_end() { @hurries_until = @last }
 
 task drive {
   run while @is_driving and darkroom.has_ground
@@ -27,6 +32,7 @@ task drive {
     // A hidden tab gets no frames, so the gap is limited.
     seconds = min(now - last_time, 125.0) / 1000.0
     last_time = now
-    @position = min(@position + seconds * frames_per_second, @last)
+    pace = if @position < @hurries_until { hurry } else { 1.0 }
+    @position = min(@position + seconds * frames_per_second * pace, @last)
   }
 }

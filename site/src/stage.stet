@@ -1,11 +1,10 @@
 // The canvas that shows the field.
 import browser
-import ./camera { Camera }
 import ./darkroom
 import ./geometry { point }
+import ./plan_picture { draw_plan }
+import ./pointing
 import ./studio
-
-var camera = Camera(point(0.0, 0.0))
 
 pub view Stage() {
   <section class="stage">
@@ -15,29 +14,44 @@ pub view Stage() {
       aria-label="The sand of {studio.site.label}"
       aria-busy={darkroom.is_busy}
       on.mount={watch_size(element)}
+      on.pointerdown={pointing.press(event)}
+      on.pointermove={pointing.move(event)}
+      on.pointerup={pointing.lift()}
+      on.pointercancel={pointing.abandon_sweep()}
     ></canvas>
+    if darkroom.has_failed {
+      <p class="notice" role="alert">
+        "The ground couldn't be loaded. Check your connection, and reload."
+      </p>
+    } else if not darkroom.has_ground {
+      <p class="notice" role="status">"Landing at {studio.site.label}…"</p>
+    }
   </section>
 }
 
 fn watch_size(canvas: HTMLCanvasElement) {
   ResizeObserver(_ => {
-    @camera = Camera(point(F64(canvas.client_width), F64(canvas.client_height)))
+    pointing.resize(point(F64(canvas.client_width), F64(canvas.client_height)))
   }).observe(canvas)
 }
 
 task repaint {
-  restart on @camera, darkroom.shown
+  restart on pointing.camera, pointing.sweep, darkroom.shown
 
   await next_draw()
   canvas = document.element("canvas#field")
   pen = pen_in_meters(canvas) else return
   darkroom.draw_scene(pen)
+  if pointing.sweep is some(sweep) {
+    (plan, _) = studio.rehearse(sweep.line)
+    draw_plan(pen, sweep.line.places(), plan, 1.0 / pointing.camera.pixels_per_meter())
+  }
 }
 
 // Clears the canvas, and returns a pen that takes places on the ground.
 fn pen_in_meters(canvas: HTMLCanvasElement) -> CanvasRenderingContext2D? {
   density = min(window.device_pixel_ratio, 2.0)
-  size = (@camera.frame * density).map(F64.round)
+  size = (pointing.camera.frame * density).map(F64.round)
   if point(F64(canvas.width), F64(canvas.height)) != size {
     canvas.width = size.x
     canvas.height = size.y
@@ -46,8 +60,10 @@ fn pen_in_meters(canvas: HTMLCanvasElement) -> CanvasRenderingContext2D? {
   pen = try canvas.get_context("2d")
   pen.reset_transform()
   pen.clear_rect(0, 0, size.x, size.y)
-  (scale, corner) =
-    (@camera.pixels_per_meter() * density, @camera.to_screen(point(0.0, 0.0)) * density)
+  (scale, corner) = (
+    pointing.camera.pixels_per_meter() * density,
+    pointing.camera.to_screen(point(0.0, 0.0)) * density,
+  )
   pen.transform(scale, 0, 0, scale, corner.x, corner.y)
   pen
 }

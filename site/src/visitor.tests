@@ -5,6 +5,9 @@ pub fn field() -> Text { css("#field") }
 
 pub fn arrive(address: Str = "/") -> BrowserTab {
   tab = open_blank_tab()
+
+  // A meter is then exactly 25 pixels.
+  tab.resize(1200, 700)
   tab.set_frame_rate(10)
   tab.visit(address)
   settle(tab)
@@ -37,7 +40,24 @@ pub fn finish_drive(tab: BrowserTab) {
 
 pub fn tally(tab: BrowserTab) -> Text { tab.texts(css("#tally")).join("") }
 
-// The brightness of ten places in a line that runs south, far enough to cross a rover's tracks.
+// The brightness of five places in a line that runs south, far enough to cross a rover's tracks.
 pub fn transect(tab: BrowserTab, x: F64, y: F64) -> List<Int> {
-  List.filled_by(10, i => brightness(tab, x, y - 1.8 + 0.4 * F64(i)))
+  List.filled_by(5, i => brightness(tab, x, y - 1.6 + 0.8 * F64(i)))
+}
+
+pub fn point_at(tab: BrowserTab, place: (F64, F64)) {
+  (x, y) = pixel_of(tab, place.0, place.1)
+  tab.point_at(field(), x, y)
+}
+
+// Presses at the first place and moves through the rest, without letting go.
+pub fn hold_sweep(tab: BrowserTab, places: [(F64, F64)]) {
+  point_at(tab, places[0])
+  tab.pointer_down()
+  for place in places[1..] { point_at(tab, place) }
+}
+
+pub fn sweep(tab: BrowserTab, places: [(F64, F64)]) {
+  hold_sweep(tab, places)
+  tab.pointer_up()
 }

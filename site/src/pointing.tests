@@ -1,0 +1,85 @@
+import test_tabs { BrowserTab, wait }
+import ./visitor {
+  arrive, brightness, field, finish_drive, hold_sweep, pixel_of, sweep, tally, transect,
+}
+
+with test_tabs
+
+const example_tally = "144 m driven, 0 turns on the spot"
+
+fn arrive_after_the_example() -> BrowserTab {
+  tab = arrive()
+  finish_drive(tab)
+  tab
+}
+
+// Nothing on Mars is blue, apart from the plan.
+fn shows_plan_at(tab: BrowserTab, x: F64, y: F64) -> Bool {
+  (across, down) = pixel_of(tab, x, y)
+  color = tab.color_at(field(), across, down)
+  color.b > color.r
+}
+
+test "a swept corner is planned while it's drawn, and driven when it's let go" {
+  tab = arrive_after_the_example()
+  smooth = transect(tab, 17.3, 9.0)
+  hold_sweep(tab, [(12.0, 9.0), (22.0, 9.0), (22.0, 15.0)])
+  expect shows_plan_at(tab, 17.3, 9.0) and not shows_plan_at(tab, 17.3, 8.8)
+
+  // A turn on the spot is marked by a wider dot.
+  expect shows_plan_at(tab, 22.0, 8.85)
+
+  tab.pointer_up()
+  expect tally(tab) == example_tally and not shows_plan_at(tab, 17.3, 9.0)
+  finish_drive(tab)
+  expect tally(tab) == "160 m driven, 1 turn on the spot"
+  expect transect(tab, 17.3, 9.0) != smooth
+}
+
+test "a line straight over a rock goes round it, and leaves it as it was" {
+  tab = arrive_after_the_example()
+  rock = [16.9, 17.3, 17.7].map(x => brightness(tab, x, 3.1))
+  hold_sweep(tab, [(9.0, 3.8), (26.0, 3.8)])
+  expect shows_plan_at(tab, 17.3, 6.1)
+  tab.pointer_up()
+  finish_drive(tab)
+  expect tally(tab) == "162 m driven, 0 turns on the spot"
+  expect [16.9, 17.3, 17.7].map(x => brightness(tab, x, 3.1)) == rock
+}
+
+test "a click, or a line on a rock, is explained and not driven" {
+  tab = arrive_after_the_example()
+  sweep(tab, [(20.0, 12.0)])
+  expect tab.is_visible("Hold and sweep a longer line for the rover to follow.")
+  sweep(tab, [(16.0, 4.0), (19.0, 4.0)])
+  expect tab.is_visible("That's too near a rock. Try outside the dotted rings.")
+  expect tab.is_visible("Replay") and tally(tab) == example_tally
+}
+
+test "a touch that's interrupted draws nothing" {
+  tab = arrive_after_the_example()
+  tab.finger_down(field(), 300.0, 300.0)
+  tab.finger_move(field(), 600.0, 300.0)
+  tab.cancel_touch()
+  expect tab.is_visible("Replay")
+}
+
+test "the rover hurries to a line that's drawn while it's still driving" {
+  tab = arrive()
+  sweep(tab, [(12.0, 9.0), (22.0, 9.0)])
+
+  // The example alone would take 26 seconds.
+  wait(8s)
+  expect tally(tab) == "154 m driven, 0 turns on the spot"
+}
+
+test "a line stops where the rover's range runs out" {
+  set_time_limit(120s)
+  tab = arrive()
+  sweep(tab, List.filled_by(31, i => (if i % 2 == 0 { 9.0 } else { 39.0 }, 12.0)))
+  expect tab.is_visible("The rover's range is 1 km. Undo or clear some tracks to draw more.")
+  finish_drive(tab)
+
+  // There's range for 28 lengths of 30 m.
+  expect tally(tab) == "984 m driven, 27 turns on the spot"
+}
