@@ -8,6 +8,7 @@
   --cream: #ffeedd;
   --amber: #f5a866;
   --dust: #c4a594;
+  --glass: rgb(36 21 17 / 0.85);
 }
 
 body { background: var(--night); }
@@ -86,3 +87,15 @@ h1 {
 }
 
 .toasts { --toasts-inset: 3.75rem 1.25rem auto auto; }
+
+.toolbar {
+  display: flex;
+  gap: 0.35rem;
+  pointer-events: auto;
+}
+
+.toolbar select {
+  width: auto;
+  border-color: transparent;
+  background-color: var(--glass);
+}

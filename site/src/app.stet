@@ -1,19 +1,27 @@
 import site
+import widgets/shortcuts
 import widgets/toasts
+import widgets/tooltips
+import ./commands
+import ./toolbar { Toolbar }
 import ./route_panel { RoutePanel }
 import ./stage { Stage }
 
 const config = site.Config { base: "./", wasm: ["site/src/relief"] }
 
 view Page() {
-  <main class="dark">
+  var keys = shortcuts.Listener()
+
+  <main class="dark" on.keydown={if @keys.press(event, commands.all) is some(command) { commands.run(command) }}>
     <header>
       <h1>"Six Wheels in Red Sand"</h1>
+      <Toolbar/>
     </header>
     <Stage/>
     <div class="dock">
       <RoutePanel/>
     </div>
     <toasts.ToastList/>
+    <tooltips.Tooltips/>
   </main>
 }

@@ -52,3 +52,10 @@ pub fn lift() {
 }
 
 pub fn abandon_sweep() { @sweep = none }
+
+// A sweep's range was measured against the lines before it, so it can't outlast a change to them.
+task abandon_stale_sweep {
+  restart on studio.lines
+
+  abandon_sweep()
+}

@@ -1,5 +1,6 @@
 // The controls and figures for the route.
 import icons { Icon }
+import ./figures { Figure }
 import ./playback
 import ./studio
 
@@ -9,6 +10,11 @@ pub view RoutePanel() {
 
   <section class="panel" aria-label="Route">
     <h2>"Route"</h2>
+    <div class="choices" role="group" aria-label="Start from a figure">
+      for figure in Figure.all {
+        <button class="small" on.click={studio.start_from(figure)}>{figure.label}</button>
+      }
+    </div>
     <p id="tally">
       <b>"{@meters} m"</b>
       " driven, "
@@ -25,6 +31,7 @@ pub view RoutePanel() {
           <Icon name={icons.play}/>"Replay"
         </button>
       }
+      <button class="small" disabled={studio.lines.is_empty()} on.click={studio.clear()}><Icon name={icons.wind}/>"Clear sand"</button>
     </div>
   </section>
 }

@@ -19,3 +19,25 @@ canvas {
   text-align: center;
   pointer-events: none;
 }
+
+.hint {
+  position: absolute;
+  inset: auto 0 0.75rem;
+  display: flex;
+  align-items: center;
+  gap: 0.75rem;
+  width: fit-content;
+  max-width: calc(100% - 8rem);
+  margin: 0 auto;
+  padding: 0.4rem 0.9rem;
+  border-radius: var(--radius);
+  background: var(--glass);
+  color: var(--cream);
+  pointer-events: none;
+}
+
+.hint button {
+  flex: none;
+  margin-right: -0.5rem;
+  pointer-events: auto;
+}

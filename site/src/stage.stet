@@ -25,8 +25,21 @@ pub view Stage() {
       </p>
     } else if not darkroom.has_ground {
       <p class="notice" role="status">"Landing at {studio.site.label}…"</p>
+    } else if pointing.sweep is none {
+      <Hint/>
     }
   </section>
+}
+
+view Hint() {
+  if studio.shows_example {
+    <p class="hint">
+      "Put your name on the wheels, then sweep a line across the sand."
+      <button class="primary small" on.click={studio.clear()}>"Start on fresh sand"</button>
+    </p>
+  } else if studio.lines.is_empty() {
+    <p class="hint">"Sweep a line anywhere. Try a sharp corner, and a dark drift."</p>
+  }
 }
 
 fn watch_size(canvas: HTMLCanvasElement) {

@@ -1,4 +1,5 @@
 // The drawing that's open, and the ways to change it.
+import extra/undo { History }
 import ./drawing { Drawing, Line, route_of }
 import ./figures { Figure }
 import ./lettering { spell }
@@ -6,6 +7,7 @@ import ./odometry { frames_of }
 import ./pilot { Outcome }
 import ./playback
 import ./route { Route }
+import ./sites { Site }
 import ./sun { Sun }
 
 const example = Drawing {
@@ -16,10 +18,16 @@ const example = Drawing {
 
 pub var drawing = example
 pub var sun = Sun {}
+var history = History<Drawing>.new(max_steps: 200)
+
+pub live can_undo = @history.can_undo()
+pub live can_redo = @history.can_redo()
 
 // These two are apart from `drawing` so that a change of tread doesn't plan the route again.
 pub live site = @drawing.site
 pub live lines = @drawing.lines
+
+pub live shows_example = @lines == example.lines
 
 live route = route_of(@site, @lines)
 pub live frames = frames_of(@route.steps, @site.drifts())
@@ -36,8 +44,41 @@ pub fn add_line(line: Line) -> Outcome {
   (_, outcome) = rehearse(line)
   if outcome == :driven {
     playback.hurry_to_end()
-    @drawing.lines.push(line)
+    change_to(Drawing { ..@drawing, lines: @lines + [line] })
   }
 
   outcome
+}
+
+pub fn start_from(figure: Figure) { start_over(@site, [Line.through(figure.line())]) }
+
+pub fn clear() { start_over(@site, []) }
+
+pub fn land_at(site: Site) { start_over(site, @lines) }
+
+fn start_over(site: Site, take lines: List<Line>) {
+  change_to(Drawing { ..@drawing, site, lines })
+  playback.replay()
+}
+
+pub fn undo() {
+  var earlier = copy @drawing
+  if @history.undo(edit earlier) { restore(earlier) }
+}
+
+pub fn redo() {
+  var later = copy @drawing
+  if @history.redo(edit later) { restore(later) }
+}
+
+fn restore(take other: Drawing) {
+  is_same_route = other.site == @site and other.lines == @lines
+  @drawing = other
+  if not is_same_route { playback.skip_to_end() }
+}
+
+fn change_to(take changed: Drawing) {
+  if changed == @drawing { return }
+  @history.record(@drawing)
+  @drawing = changed
 }
