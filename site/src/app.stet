@@ -4,6 +4,7 @@ import widgets/toasts
 import widgets/tooltips
 import ./commands
 import ./toolbar { Toolbar }
+import ./tread_panel { TreadPanel }
 import ./route_panel { RoutePanel }
 import ./stage { Stage }
 
@@ -19,6 +20,7 @@ view Page() {
     </header>
     <Stage/>
     <div class="dock">
+      <TreadPanel/>
       <RoutePanel/>
     </div>
     <toasts.ToastList/>

@@ -9,6 +9,7 @@ import ./playback
 import ./route { Route }
 import ./sites { Site }
 import ./sun { Sun }
+import ./tread { Tread }
 
 const example = Drawing {
   site: :jezero,
@@ -19,6 +20,9 @@ const example = Drawing {
 pub var drawing = example
 pub var sun = Sun {}
 var history = History<Drawing>.new(max_steps: 200)
+
+// Whether the last change was a key of a name that's still being typed.
+var is_typing = false
 
 pub live can_undo = @history.can_undo()
 pub live can_redo = @history.can_redo()
@@ -50,6 +54,17 @@ pub fn add_line(line: Line) -> Outcome {
   outcome
 }
 
+pub fn set_tread(take tread: Tread) { change_to(Drawing { ..@drawing, tread }) }
+
+// A whole name is one step to undo.
+pub fn type_tread(take tread: Tread) {
+  if tread == @drawing.tread { return }
+  if @is_typing { @drawing.tread = tread } else { set_tread(tread) }
+  @is_typing = true
+}
+
+pub fn finish_typing() { @is_typing = false }
+
 pub fn start_from(figure: Figure) { start_over(@site, [Line.through(figure.line())]) }
 
 pub fn clear() { start_over(@site, []) }
@@ -74,6 +89,7 @@ pub fn redo() {
 fn restore(take other: Drawing) {
   is_same_route = other.site == @site and other.lines == @lines
   @drawing = other
+  finish_typing()
   if not is_same_route { playback.skip_to_end() }
 }
 
@@ -81,4 +97,5 @@ fn change_to(take changed: Drawing) {
   if changed == @drawing { return }
   @history.record(@drawing)
   @drawing = changed
+  finish_typing()
 }

@@ -1,0 +1,20 @@
+input {
+  flex: 1 1 6rem;
+  width: 6rem;
+  min-height: 0;
+  height: 1.8rem;
+  margin: 0 0.3rem 0 0.5rem;
+}
+
+#tread {
+  width: 100%;
+  height: auto;
+  min-height: 5.5rem;
+  max-height: 7rem;
+  cursor: crosshair;
+  touch-action: none;
+}
+
+.gaps { fill: #3a251e; }
+.cleats { fill: var(--amber); }
+p.warning { color: #ffd166; }

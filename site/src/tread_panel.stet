@@ -1,0 +1,120 @@
+// The tread's editor: a name to type, patterns to pick, and squares to paint.
+import icons { Icon }
+import ./lettering { spell }
+import ./patterns { Pattern }
+import ./studio
+import ./tread { Column, Row, Tread, columns, rows }
+
+// A square's size on the wheel, in centimeters, which are the units of the picture.
+const square_width = 5
+const square_height = 6
+
+pub view TreadPanel() {
+  var typed = "Mars"
+
+  // The name is only shown for as long as it's what the tread says.
+  live name = if spell(@typed).tread == studio.drawing.tread { @typed } else { "" }
+  live left_out = spell(@name).left_out
+
+  <section class="panel" aria-label="Tread">
+    <div class="choices">
+      <h2>"Tread"</h2>
+      <input
+        aria-label="Name on the tread"
+        placeholder="Type a name"
+        maxlength="20"
+        autocomplete="off"
+        spellcheck="false"
+        value={@name}
+        on.input={
+          @typed = value
+          studio.type_tread(spell(value).tread)
+        }
+        on.blur={studio.finish_typing()}
+      />
+      for pattern in Pattern.all {
+        <button class="small" on.click={studio.set_tread(pattern.tread())}>{pattern.label}</button>
+      }
+      <button
+        class="small icon"
+        aria-label="Invert"
+        data-tip="Invert"
+        on.click={studio.set_tread(studio.drawing.tread.inverted())}
+      >
+        <Icon name={icons.contrast}/>
+      </button>
+      <button
+        class="small icon"
+        aria-label="Blank tread"
+        data-tip="Blank tread"
+        on.click={studio.set_tread(Tread.blank())}
+      >
+        <Icon name={icons.eraser}/>
+      </button>
+    </div>
+    <Squares/>
+    <p role="status" class.warning={not @left_out.is_empty()}>
+      if @left_out.is_empty() {
+        "Draw on the squares. This strip is one turn of a wheel, or 3.2 m of firm ground."
+      } else {
+        "Left out: {@left_out}. A wheel has room for about ten letters, from A to Z."
+      }
+    </p>
+  </section>
+}
+
+// A stroke adds cleats if it starts on a gap, and removes them if it starts on one.
+data Stroke { tread: Tread, pointer: Int, last: (Column, Row), adds: Bool }
+
+view Squares() {
+  var stroke: Stroke? = none
+  live shown = @stroke?.tread else studio.drawing.tread
+
+  fn start(event: PointerEvent) {
+    if event.button != 0 or @stroke is not none { return }
+    (tread, last) = (studio.drawing.tread, square_under(event))
+    @stroke = Stroke { tread, pointer: event.id, last, adds: not tread.has_cleat(last.0, last.1) }
+    paint(event)
+  }
+
+  fn paint(event: PointerEvent) {
+    if edit @stroke is some(current) and current.pointer == event.id {
+      current.tread.set_line(current.last, square_under(event), current.adds)
+      current.last = square_under(event)
+    }
+  }
+
+  <svg
+    id="tread"
+    viewBox="0 0 {columns * square_width} {rows * square_height}"
+    preserveAspectRatio="none"
+    role="img"
+    aria-label="A tread with {@shown.cleat_count().with_noun("cleat", "cleats")}"
+    on.pointerdown={start(event)}
+    on.pointermove={paint(event)}
+    on.pointerup={if @stroke.take() is some(finished) { studio.set_tread(finished.tread) }}
+    on.pointercancel={@stroke = none}
+  >
+    <path class="gaps" d={outline(@shown.inverted())}/>
+    <path class="cleats" d={outline(@shown)}/>
+  </svg>
+}
+
+fn square_under(event: PointerEvent) -> (Column, Row) {
+  column = (event.x / event.width * F64(columns)).to_int_clamped(0, columns - 1)
+  (column, (event.y / event.height * F64(rows)).to_int_clamped(0, rows - 1))
+}
+
+// An SVG path with a square for each cleat.
+fn outline(tread: Tread) -> Text {
+  var path = ""
+  for column in 0..columns {
+    for row in 0..rows {
+      if tread.has_cleat(column, row) {
+        path.add("M{column * square_width} {row * square_height}h4.5v5.5h-4.5z")
+      }
+    }
+  }
+
+  path
+}

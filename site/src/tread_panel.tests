@@ -1,0 +1,56 @@
+import test_tabs { BrowserTab, css }
+import ./visitor { arrive, brightness, finish_drive, settle, sweep }
+
+with test_tabs
+
+fn cleats(tab: BrowserTab) -> Text { tab.attribute(css(".cleats"), "d") else "" }
+
+// Each place is the middle of a square, by its column and row.
+fn paint(tab: BrowserTab, squares: [(F64, F64)]) {
+  for i, (column, row) in squares {
+    tab.point_at(css("#tread"), column * 5.0 + 2.5, row * 6.0 + 3.0)
+    if i == 0 { tab.pointer_down() }
+  }
+
+  tab.pointer_up()
+}
+
+test "a stroke paints from a gap, erases from a cleat, and is one step to undo" {
+  tab = arrive()
+  tab.click("Blank tread")
+  paint(tab, [(61.0, 2.0), (62.0, 2.0), (70.0, 2.0)])
+  expect cleats(tab) == "M305 12h4.5v5.5h-4.5zM310 12h4.5v5.5h-4.5zM315 12h4.5v5.5h-4.5z"
+  paint(tab, [(62.0, 2.0), (50.0, 2.0)])
+  expect cleats(tab) == "M315 12h4.5v5.5h-4.5z"
+  tab.click("Undo")
+  expect tab.name_of(css("#tread")) == "A tread with 3 cleats"
+  tab.click("Invert")
+  expect tab.name_of(css("#tread")) == "A tread with 573 cleats"
+}
+
+test "a name is one step to undo, and the page says what it had to leave out" {
+  tab = arrive()
+  tab.type("Name on the tread", "Perseverance")
+  expect cleats(tab) == outline(spell("PERSEVERAN").tread)
+  expect tab.is_visible("Left out: CE. A wheel has room for about ten letters, from A to Z.")
+  tab.click("Paws")
+  expect tab.value("Name on the tread") == "" and cleats(tab) == outline(Pattern.paws.tread())
+  tab.click("Undo")
+  expect tab.value("Name on the tread") == "Perseverance"
+  tab.click("Undo")
+  expect cleats(tab) == outline(spell("MARS").tread) and tab.is_disabled("Undo")
+}
+
+test "a new name is printed in the tracks that are there, the right way round, every 3.2 m" {
+  tab = arrive()
+  tab.click("Clear sand")
+  sweep(tab, [(12.0, 10.0), (26.0, 10.0)])
+  finish_drive(tab)
+  tab.type("Name on the tread", "L")
+  settle(tab)
+
+  // The left middle wheel's L has its stem from 1.35 to 1.45 m along, which is in shadow.
+  for start in [12.0, 15.2, 18.4] {
+    expect brightness(tab, start + 1.37, 8.4) + 30 < brightness(tab, start + 1.77, 8.4)
+  }
+}
