@@ -3,6 +3,7 @@ import widgets/shortcuts
 import widgets/toasts
 import widgets/tooltips
 import ./commands
+import ./sun_panel { SunPanel }
 import ./toolbar { Toolbar }
 import ./tread_panel { TreadPanel }
 import ./route_panel { RoutePanel }
@@ -22,6 +23,7 @@ view Page() {
     <div class="dock">
       <TreadPanel/>
       <RoutePanel/>
+      <SunPanel/>
     </div>
     <toasts.ToastList/>
     <tooltips.Tooltips/>

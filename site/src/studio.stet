@@ -54,6 +54,8 @@ pub fn add_line(line: Line) -> Outcome {
   outcome
 }
 
+pub fn set_sun(sun: Sun) { @sun = sun }
+
 pub fn set_tread(take tread: Tread) { change_to(Drawing { ..@drawing, tread }) }
 
 // A whole name is one step to undo.

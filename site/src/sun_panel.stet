@@ -1,0 +1,64 @@
+// A little sky, in which to drag the sun.
+import ./geometry { point }
+import ./studio
+import ./sun { Sun }
+
+const horizon = 42.0
+const compass = ["N", "NE", "E", "SE", "S", "SW", "W", "NW"]
+
+pub view SunPanel() {
+  var is_held = false
+  live place = studio.sun.on_dial() * horizon
+  live shadow_tip = studio.sun.toward() * -min(horizon - 4.0, 5.0 / studio.sun.slope())
+  live description = "{studio.sun.elevation}° high, {compass[(studio.sun.bearing + 22) / 45 % 8]}"
+
+  fn drag(event: PointerEvent) {
+    share = point(event.x / event.width, event.y / event.height)
+    if @is_held {
+      studio.set_sun(Sun.from_dial((share - 0.5) * (100.0 / horizon)))
+    }
+  }
+
+  <section class="panel" aria-label="Sun">
+    <h2>"Sun"</h2>
+    <svg
+      id="sky"
+      viewBox="-50 -50 100 100"
+      role="slider"
+      tabindex="0"
+      aria-label="The sun's place in the sky"
+      aria-valuenow={studio.sun.elevation}
+      aria-valuetext={@description}
+      data-tip="Drag the sun. The rim is the horizon."
+      on.pointerdown={
+        @is_held = event.button == 0
+        drag(event)
+      }
+      on.pointermove={drag(event)}
+      on.pointerup={@is_held = false}
+      on.pointercancel={@is_held = false}
+      on.keydown={nudge(event)}
+    >
+      <circle class="sky" r={horizon}/>
+      <circle class="ring" r="28"/>
+      <circle class="ring" r="14"/>
+      <line class="shadow" x2={@shadow_tip.x} y2={@shadow_tip.y}/>
+      <circle class="post" r="2.5"/>
+      <circle class="sun" cx={@place.x} cy={@place.y} r="6.5"/>
+    </svg>
+    <p>{@description}</p>
+  </section>
+}
+
+fn nudge(event: KeyEvent) {
+  (bearing, elevation) = match event.key {
+    "ArrowLeft" => (-15, 0)
+    "ArrowRight" => (15, 0)
+    "ArrowUp" => (0, 2)
+    "ArrowDown" => (0, -2)
+    else => return
+  }
+
+  event.prevent_default()
+  studio.set_sun(studio.sun.moved_by(bearing, elevation))
+}
