@@ -6,6 +6,7 @@ import ./commands
 import ./sun_panel { SunPanel }
 import ./toolbar { Toolbar }
 import ./tread_panel { TreadPanel }
+import ./wheels_panel { WheelsPanel }
 import ./route_panel { RoutePanel }
 import ./stage { Stage }
 
@@ -23,6 +24,7 @@ view Page() {
     <div class="dock">
       <TreadPanel/>
       <RoutePanel/>
+      <WheelsPanel/>
       <SunPanel/>
     </div>
     <toasts.ToastList/>
