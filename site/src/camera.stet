@@ -1,9 +1,13 @@
 // Which part of the field is on the screen.
+import extra/gestures { Motion }
 import extra/zoomable/zoom { Extent, Zoom, drawn_at, point_at }
 import ./geometry { Point, point }
 import ./sites { field_height, field_width }
 
 const field = point(field_width, field_height)
+
+// Any nearer, and the ground's cells would be a blur.
+const most_pixels_per_meter = 90.0
 
 // `frame` is the size of the canvas, in CSS pixels.
 pub type Camera { pub readonly frame: Point, zoom: Zoom }
@@ -33,3 +37,36 @@ pub fn Camera.to_screen(self, place: Point) -> Point {
   x = drawn_at(place.x / field.x, @zoom.x, @zoom.scale, @across())
   point(x, drawn_at(place.y / field.y, @zoom.y, @zoom.scale, @down()))
 }
+
+fn Camera.most_zoom(self) -> F64 { max(2.0, most_pixels_per_meter / @least_scale()) }
+
+pub fn Camera.can_zoom_in(self) -> Bool { @zoom.scale < @most_zoom() }
+
+pub fn Camera.can_zoom_out(self) -> Bool { @zoom.scale > 1.0 }
+
+pub fn Camera.follow(edit self, motion: Motion) {
+  @zoom.follow(motion, @across(), @down(), @most_zoom())
+}
+
+pub fn Camera.zoom_by(edit self, scale: F64) {
+  @follow(Motion { x: @frame.x / 2.0, y: @frame.y / 2.0, scale })
+}
+
+// A camera that's been zoomed stays so, and one that hasn't fills the new frame.
+pub fn Camera.resize(edit self, size: Point) {
+  (before, was_zoomed) = (@zoom, not @zoom.scale.is_near(Camera(@frame).zoom.scale, 1e-6))
+  self = Camera(size)
+  if was_zoomed {
+    @zoom = before
+    @zoom_by(1.0)
+  }
+}
+
+// Pans, by up to `most` pixels, toward having a place in the middle half of the frame.
+pub fn Camera.drift_toward(edit self, place: Point, most: F64) {
+  pixel = @to_screen(place)
+  shift = (pixel.max(@frame * 0.25).min(@frame * 0.75) - pixel).map(it => it.clamp(-most, most))
+  @follow(Motion { x: pixel.x + shift.x, y: pixel.y + shift.y, dx: shift.x, dy: shift.y })
+}
+
+pub fn Camera.shows_most_of_field(self) -> Bool { @zoom.scale < 1.4 }

@@ -1,23 +1,53 @@
 // What the pointers are doing on the sand.
 import browser
+import extra/gestures
 import widgets/toasts
 import ./camera { Camera }
 import ./geometry { Point, point }
+import ./playback
 import ./studio
 import ./sweep { Sweep }
 
+pub type Tool = draw | pan
+
+pub var tool = Tool.draw
 pub var camera = Camera(point(0.0, 0.0))
 pub var sweep: Sweep? = none
+var pointers = gestures.Pointers()
 
-pub fn resize(size: Point) { @camera = Camera(size) }
+// After a replay or a zoom button, the camera keeps up with the rover until the sand is touched.
+var rides_along = true
 
+pub fn choose(tool: Tool) { @tool = tool }
+
+pub fn resize(size: Point) { @camera.resize(size) }
+
+pub fn zoom_by(scale: F64) {
+  @rides_along = @sweep is none
+  @camera.zoom_by(scale)
+}
+
+pub fn move_camera(motion: gestures.Motion) {
+  @rides_along = false
+  @camera.follow(motion)
+}
+
+// One pointer draws. A second turns the gesture into a pinch, and its line is forgotten.
 pub fn press(event: PointerEvent) {
-  if event.button != 0 { return }
-  @sweep = Sweep(@camera.to_ground(point(event.x, event.y)), studio.drawing.range_left())
+  @rides_along = false
+  @pointers.press(event)
+  draws = @tool == :draw and @pointers.count() == 1 and event.button == 0 and not event.shift
+  start = @camera.to_ground(point(event.x, event.y))
+  @sweep = if draws { Sweep(start, studio.drawing.range_left()) } else { none }
 }
 
 pub fn move(event: PointerEvent) {
-  if @sweep is none { return }
+  motion = @pointers.move(event)
+  if @sweep is none {
+    move_camera(motion else return)
+    return
+  }
+
   for pixel in pixels_passed(event) {
     place = @camera.to_ground(pixel)
     if edit @sweep is some(sweep) { sweep.extend(place) }
@@ -36,7 +66,8 @@ fn pixels_passed(event: PointerEvent) -> List<Point> {
   moves.map(it => point(it.client_x, it.client_y) - corner) + [point(event.x, event.y)]
 }
 
-pub fn lift() {
+pub fn lift(event: PointerEvent) {
+  @pointers.lift(event)
   finished = @sweep.take() else return
   outcome = studio.add_line(finished.line)
   if finished.is_cut_short {
@@ -51,11 +82,28 @@ pub fn lift() {
   }
 }
 
-pub fn abandon_sweep() { @sweep = none }
+pub fn cancel(event: PointerEvent) {
+  @pointers.cancel(event)
+  abandon_sweep()
+}
+
+// The pointer is forgotten too, or the rest of its drag would pan.
+pub fn abandon_sweep() {
+  if @sweep.take() is not none { @pointers = gestures.Pointers() }
+}
 
 // A sweep's range was measured against the lines before it, so it can't outlast a change to them.
 task abandon_stale_sweep {
   restart on studio.lines
 
   abandon_sweep()
+}
+
+task ride_along {
+  restart on playback.index
+
+  if playback.index == 0 { @rides_along = true }
+  if @rides_along and not @camera.shows_most_of_field() {
+    @camera.drift_toward(playback.frame.step.pose.position, @camera.pixels_per_meter())
+  }
 }

@@ -41,3 +41,11 @@ canvas {
   margin-right: -0.5rem;
   pointer-events: auto;
 }
+
+canvas.pans { cursor: grab; }
+canvas:focus-visible { outline-offset: -2px; }
+
+.tools {
+  position: absolute;
+  inset: auto auto 0.5rem 0.5rem;
+}

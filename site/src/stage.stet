@@ -1,5 +1,8 @@
 // The canvas that shows the field.
 import browser
+import icons { Icon }
+import extra/gestures
+import extra/zoomable/buttons { Buttons }
 import ./darkroom
 import ./geometry { point }
 import ./plan_picture { draw_plan }
@@ -10,15 +13,33 @@ pub view Stage() {
   <section class="stage">
     <canvas
       id="field"
+      class.pans={pointing.tool == :pan}
       role="img"
+      tabindex="0"
       aria-label="The sand of {studio.site.label}"
       aria-busy={darkroom.is_busy}
       on.mount={watch_size(element)}
       on.pointerdown={pointing.press(event)}
       on.pointermove={pointing.move(event)}
-      on.pointerup={pointing.lift()}
-      on.pointercancel={pointing.abandon_sweep()}
+      on.pointerup={pointing.lift(event)}
+      on.pointercancel={pointing.cancel(event)}
+      on.contextmenu={event.prevent_default()}
+      on.wheel.prevent={pointing.move_camera(gestures.wheel(event, always_zooms: true))}
+      on.keydown={
+        size = pointing.camera.frame
+        pointing.move_camera(gestures.key(event, size.x, size.y) else return)
+        event.prevent_default()
+      }
     ></canvas>
+    <div class="tools segmented" role="group" aria-label="What dragging does">
+      <ToolButton tool={:draw} label="Draw"><Icon name={icons.pencil}/></ToolButton>
+      <ToolButton tool={:pan} label="Pan"><Icon name={icons.hand}/></ToolButton>
+    </div>
+    <Buttons
+      can_zoom_in={pointing.camera.can_zoom_in()}
+      can_zoom_out={pointing.camera.can_zoom_out()}
+      on.zoom={pointing.zoom_by(value)}
+    />
     if darkroom.has_failed {
       <p class="notice" role="alert">
         "The ground couldn't be loaded. Check your connection, and reload."
@@ -29,6 +50,18 @@ pub view Stage() {
       <Hint/>
     }
   </section>
+}
+
+view ToolButton(tool: pointing.Tool, label: Str, children: view()) {
+  <button
+    class="icon"
+    aria-label={label}
+    data-tip={label}
+    aria-pressed={pointing.tool == tool}
+    on.click={pointing.choose(tool)}
+  >
+    children()
+  </button>
 }
 
 view Hint() {

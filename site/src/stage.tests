@@ -1,0 +1,43 @@
+import test_tabs { wait }
+import ./visitor { arrive, brightness, field, finish_drive, sweep, tally }
+
+with test_tabs
+
+test "the Pan tool moves the ground with the pointer, and draws nothing" {
+  tab = arrive()
+  finish_drive(tab)
+  tab.click("Zoom in")
+  tab.click("Pan")
+
+  // This reaches the field's northwest corner, so a rock's shadow is twice as far from it.
+  sweep(tab, [(5.0, 6.0), (25.0, 16.0), (45.0, 21.0)])
+  expect tab.color_at(field(), 4.7 * 50.0, 5.4 * 50.0).r < 90
+  expect brightness(tab, 4.7, 5.4) > 150 and tab.is_disabled("Undo")
+}
+
+test "a second finger turns a line into a pinch, and later lines are drawn at the new scale" {
+  tab = arrive()
+  tab.click("Clear sand")
+  tab.finger_down(field(), 400.0, 250.0)
+  tab.finger_move(field(), 500.0, 250.0)
+  tab.finger_down(field(), 700.0, 250.0, finger: 2)
+  tab.finger_move(field(), 900.0, 250.0, finger: 2)
+  tab.finger_up(finger: 2)
+  tab.finger_up()
+  expect tab.is_disabled("Clear sand")
+
+  sweep(tab, [(12.0, 12.0), (32.0, 12.0)])
+  finish_drive(tab)
+  expect tally(tab) == "10 m driven, 0 turns on the spot"
+}
+
+test "from close up, the camera keeps up with the rover" {
+  tab = arrive()
+  tab.click("Clear sand")
+  sweep(tab, [(4.0, 19.5), (24.0, 19.5)])
+  tab.click("Zoom in")
+  wait(4s)
+
+  // The rover's white body is three quarters of the way across and down, and not off the edge.
+  expect tab.color_at(field(), 925.0, tab.bounding_box(field()).height * 0.75).b > 150
+}
