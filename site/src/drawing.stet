@@ -9,13 +9,20 @@ import ./tread { Tread }
 // and can still be printed again in a few seconds when the tread changes.
 const range = 100_000
 
+const far_x = 4800
+const far_y = 2400
+
 // A place in the field, in whole centimeters, so that a drawing is the same after it's been saved.
-pub data Spot { x: u16, y: u16 } where x <= 4800 and y <= 2400
+pub data Spot { x: u16, y: u16 } where x <= far_x and y <= far_y
+
+pub fn Spot.in_field(x: u16, y: u16) -> Spot? {
+  if x <= far_x and y <= far_y { Spot { x, y } } else { none }
+}
 
 // The nearest spot in the field.
 pub fn Spot.near(place: Point) -> Spot {
   at = (place * 100.0).map(F64.round)
-  Spot { x: u16(at.x.to_int_clamped(0, 4800)), y: u16(at.y.to_int_clamped(0, 2400)) }
+  Spot { x: u16(at.x.to_int_clamped(0, far_x)), y: u16(at.y.to_int_clamped(0, far_y)) }
 }
 
 pub fn Spot.place(self) -> Point { point(F64(@x), F64(@y)) / 100.0 }

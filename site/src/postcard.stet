@@ -1,0 +1,72 @@
+// A drawing and its sun, as a short text that can be saved or put in a link.
+//
+// It's base64 of these bytes: the format's version, the site, the sun's elevation, two for its
+// bearing, two for each column of the tread, and then the lines. Each line has two bytes for its
+// number of spots, and four for each spot.
+import codec
+import ./drawing { Drawing, Line, Spot }
+import ./sites { Site }
+import ./sun { Bearing, Elevation, Sun }
+import ./tread { Tread, columns, rows }
+
+const version = 1
+const tread_start = 5
+const lines_start = tread_start + 2 * columns
+
+pub data Postcard { drawing: Drawing, sun: Sun }
+
+pub fn encode(card: Postcard) -> Text {
+  var bytes: List<u8> = [version, u8(Int(card.drawing.site)), u8(card.sun.elevation)]
+  bytes.put_be16(u16(card.sun.bearing))
+  for column in 0..columns {
+    var bits: u16 = 0
+    for row in 0..rows {
+      if card.drawing.tread.has_cleat(column, row) { bits |= u16(1) << row }
+    }
+
+    bytes.put_be16(bits)
+  }
+
+  for line in card.drawing.lines {
+    bytes.put_be16(u16(line.spots.size))
+    for spot in line.spots {
+      bytes.put_be16(spot.x)
+      bytes.put_be16(spot.y)
+    }
+  }
+
+  codec.base64_url(bytes)
+}
+
+// Anyone can write a link, so this also refuses a drawing that's beyond the rover's range.
+pub fn decode(text: Str) -> Postcard? {
+  bytes = try codec.from_base64_exact(text, codec.base64_url_safe)
+  if bytes.size < lines_start or bytes[0] != version { return none }
+  sun = Sun { elevation: try Elevation.of(bytes[2]), bearing: try Bearing.of(bytes.load_be16(3)) }
+  drawing = Drawing {
+    site: try Site.all.get(bytes[1]),
+    tread: Tread.drawn_by(
+      (column, row) => (bytes.load_be16(tread_start + 2 * column) >> row) & 1 == 1
+    ),
+    lines: try decode_lines(bytes[lines_start..]),
+  }
+
+  if drawing.range_left() < 0 { none } else { Postcard { drawing, sun } }
+}
+
+fn decode_lines(bytes: [u8]) -> List<Line>? {
+  var lines = List<Line>(), at = 0
+  while at < bytes.size {
+    count = Int(try bytes.be16(at))
+    at += 2
+    var spots = List<Spot>()
+    for _ in 0..count {
+      spots.push(try Spot.in_field(try bytes.be16(at), try bytes.be16(at + 2)))
+      at += 4
+    }
+
+    lines.push(Line { spots })
+  }
+
+  lines
+}
