@@ -2,10 +2,12 @@
 import extra/undo { History }
 import ./drawing { Drawing, Line, route_of }
 import ./figures { Figure }
+import ./keeping { saved_card }
 import ./lettering { spell }
 import ./odometry { frames_of }
 import ./pilot { Outcome }
 import ./playback
+import ./postcard { Postcard }
 import ./route { Route }
 import ./sites { Site }
 import ./sun { Sun }
@@ -17,8 +19,8 @@ const example = Drawing {
   lines: [Line.through(Figure.loops.line())],
 }
 
-pub var drawing = example
-pub var sun = Sun {}
+pub var drawing = saved_card()?.drawing else example
+pub var sun = saved_card()?.sun else Sun {}
 var history = History<Drawing>.new(max_steps: 200)
 
 // Whether the last change was a key of a name that's still being typed.
@@ -76,6 +78,13 @@ pub fn land_at(site: Site) { start_over(site, @lines) }
 fn start_over(site: Site, take lines: List<Line>) {
   change_to(Drawing { ..@drawing, site, lines })
   playback.replay()
+}
+
+// Undo brings back the drawing that was open before.
+pub fn open(card: Postcard) {
+  change_to(card.drawing)
+  @sun = card.sun
+  playback.skip_to_end()
 }
 
 pub fn undo() {

@@ -1,5 +1,7 @@
 // The controls along the top of the page.
 import icons { Icon }
+import ./darkroom
+import ./keeping
 import ./sites { Site }
 import ./studio
 
@@ -15,6 +17,14 @@ pub view Toolbar() {
     </button>
     <button class="icon" aria-label="Redo" data-tip="Redo" disabled={not studio.can_redo} on.click={studio.redo()}>
       <Icon name={icons.redo_2}/>
+    </button>
+    <button aria-label="Copy link" on.click={keeping.copy_link()}>
+      <Icon name={icons.link}/>
+      <span class="wide-only">"Copy link"</span>
+    </button>
+    <button aria-label="Save picture" disabled={not darkroom.has_ground} aria-busy={keeping.save_picture.running} on.click={keeping.save_picture()}>
+      <Icon name={icons.download}/>
+      <span class="wide-only">"Save picture"</span>
     </button>
   </div>
 }

@@ -3,8 +3,8 @@ import test_tabs { BrowserTab, becomes_true, css, open_blank_tab, wait }
 
 pub fn field() -> Text { css("#field") }
 
-pub fn arrive(address: Str = "/") -> BrowserTab {
-  tab = open_blank_tab()
+pub fn arrive(address: Str = "/", browser: Str = "tab") -> BrowserTab {
+  tab = open_blank_tab(browser: browser)
 
   // A meter is then exactly 25 pixels.
   tab.resize(1200, 700)

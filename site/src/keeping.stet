@@ -1,0 +1,75 @@
+// Keeps the drawing in the browser, and shares it as a link or a picture.
+import browser
+import router
+import storage
+import widgets/toasts
+import ./darkroom
+import ./grid
+import ./postcard { Postcard }
+import ./playback
+import ./studio
+
+live saved = storage.slot("postcard", "", on.outside_change: follow_other_tab())
+live card = Postcard { drawing: studio.drawing, sun: studio.sun }
+
+// A drawing from a link doesn't replace the saved one until it has been changed.
+live received = postcard.decode(router.fragment())
+live is_visiting = @received?.drawing == studio.drawing
+
+pub fn saved_card() -> Postcard? { postcard.decode(@saved.value) }
+
+fn follow_other_tab() {
+  if not @is_visiting { studio.open(saved_card() else return) }
+}
+
+task open_link {
+  restart on router.fragment()
+
+  if @received is some(shared) {
+    studio.open(shared)
+    playback.replay()
+  } else if not router.fragment().is_empty() {
+    toasts.show("That link is damaged, so its drawing can't be shown.", kind: :warning)
+  }
+}
+
+task save_changes {
+  loop {
+    before = copy @card
+    await until @card != before
+    if @is_visiting { continue }
+    @saved.set(postcard.encode(@card))
+    if not router.fragment().is_empty() { router.replace("#") }
+  }
+}
+
+pub action copy_link() {
+  skip if running
+
+  (address, _) = window.location.href.cut('#')
+  if await Clipboard.write("{address}#{postcard.encode(@card)}") {
+    toasts.show("Link copied. Whoever opens it will see your drive.", kind: :success)
+  } else {
+    toasts.show("This browser wouldn't copy the link.", kind: :error)
+  }
+}
+
+// The picture has the whole field and the whole drive, whatever the screen shows.
+pub action save_picture() {
+  skip if running
+
+  playback.skip_to_end()
+  await until not darkroom.is_busy
+  canvas = document.create_element("canvas")
+  canvas.width = grid.width
+  canvas.height = grid.height
+  pen = canvas.get_context("2d") else panic("a new canvas has a 2D context")
+  pen.scale(grid.cells_per_meter, grid.cells_per_meter)
+  darkroom.draw_scene(pen)
+  png = await canvas.blob("image/png") else {
+    toasts.show("This browser couldn't make the picture.", kind: :error)
+    return
+  }
+
+  Files.download(File([png], "six-wheels.png", type: "image/png"))
+}
