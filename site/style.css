@@ -8,6 +8,7 @@
   --cream: #ffeedd;
   --amber: #f5a866;
   --dust: #c4a594;
+  --rust: #3d271f;
   --glass: rgb(36 21 17 / 0.85);
 }
 
@@ -99,3 +100,7 @@ h1 {
   border-color: transparent;
   background-color: var(--glass);
 }
+
+main button:not(.primary, [aria-pressed="true"]) { background: var(--rust); color: var(--cream); }
+main button:not(.primary, [aria-pressed="true"], :disabled):hover { background: #5a382b; }
+main button[aria-pressed="true"] { background: var(--amber); color: var(--night); }

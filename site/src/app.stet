@@ -15,7 +15,10 @@ const config = site.Config { base: "./", wasm: ["site/src/relief"] }
 view Page() {
   var keys = shortcuts.Listener()
 
-  <main class="dark" on.keydown={if @keys.press(event, commands.all) is some(command) { commands.run(command) }}>
+  <main
+    class="dark"
+    on.keydown={if @keys.press(event, commands.all) is some(command) { commands.run(command) }}
+  >
     <header>
       <h1>"Six Wheels in Red Sand"</h1>
       <Toolbar/>

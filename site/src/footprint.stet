@@ -12,7 +12,8 @@ pub const wheel_width = 0.54
 const half_length = 0.04
 
 // The wheel pushes up a ridge of sand along each side.
-const ridge_width = 0.04
+const ridge_width = 0.05
+const wall_width = 0.03
 const half_width = wheel_width / 2.0 + ridge_width
 
 // Depths are in millimeters below the ground. A wheel sinks farther the more it slips.
@@ -43,14 +44,15 @@ pub fn Footprint.depth_at(self, tread: Tread, x: Int, y: Int) -> Depth? {
   if place.x.abs() > half_length or place.y.abs() > half_width { return none }
 
   softness = F64(@wheel.slip) / F64(most_slip)
-  depth = if place.y.abs() > wheel_width / 2.0 {
-    ridge_depth * (1.0 + 1.5 * softness)
-  } else {
-    // A skidding rim also drags grooves along its track.
-    sinking = deepest_sinking * softness * (1.0 + 0.07 * (place.y * 70.0).sin())
-    rim_depth + sinking + cleat_height * (1.0 + softness) * @pressure_near(tread, place)
-  }
 
+  // A skidding rim also drags grooves along its track.
+  sinking = deepest_sinking * softness * (1.0 + 0.07 * (place.y * 70.0).sin())
+  floor = rim_depth + sinking + cleat_height * (1.0 + softness) * @pressure_near(tread, place)
+
+  // The wall slopes, since a sheer one would show the cells as steps.
+  up_wall = ((place.y.abs() - wheel_width / 2.0 + 0.008) / wall_width).clamp(0.0, 1.0)
+  ridge = ridge_depth * (1.0 + 1.5 * softness) * (half_width - place.y.abs()) / wall_width
+  depth = floor * (1.0 - up_wall) + ridge * up_wall
   i8(depth.round().to_int() else panic("a depth is finite"))
 }
 

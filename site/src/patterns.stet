@@ -2,10 +2,10 @@
 import ./tread { Tread }
 
 pub table Pattern | label: Str {
-  chevrons | "Chevrons"
-  morse | "JPL in Morse"
-  paws | "Paws"
-  hearts | "Hearts"
+  chevrons        | "Chevrons"
+  morse           | "JPL in Morse"
+  paws            | "Paws"
+  hearts          | "Hearts"
 }
 
 pub fn Pattern.tread(self) -> Tread {

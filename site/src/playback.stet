@@ -22,17 +22,23 @@ pub fn skip_to_end() { @position = @last }
 pub fn hurry_to_end() { @hurries_until = @last }
 
 task drive {
-  run while @is_driving and darkroom.has_ground
+  run while darkroom.has_ground
 
-  if Window.matches_media("(prefers-reduced-motion: reduce)") { skip_to_end() }
-  var last_time = await Window.next_frame()
   loop {
-    now = await Window.next_frame()
+    await until @is_driving
+    if Window.matches_media("(prefers-reduced-motion: reduce)") { skip_to_end() }
+    var last_time = await Window.next_frame()
+    while @is_driving {
+      now = await Window.next_frame()
 
-    // A hidden tab gets no frames, so the gap is limited.
-    seconds = min(now - last_time, 125.0) / 1000.0
-    last_time = now
-    pace = if @position < @hurries_until { hurry } else { 1.0 }
-    @position = min(@position + seconds * frames_per_second * pace, @last)
+      // A hidden tab gets no frames, so the gap is limited.
+      advance(min(now - last_time, 125.0) / 1000.0)
+      last_time = now
+    }
   }
+}
+
+fn advance(seconds: F64) {
+  pace = if @position < @hurries_until { hurry } else { 1.0 }
+  @position = min(@position + seconds * frames_per_second * pace, @last)
 }

@@ -14,9 +14,9 @@ test "the rover drives at 5.6 m a second, and leaves tracks only where it has be
   expect tally(tab) == "144 m driven, 0 turns on the spot"
   expect transect(tab, 37.3, 4.5) != smooth
 
-  // The rover's white body is at the end of the line.
+  // The rover's white body is at the end of the line. No sand has a blue of over 110.
   (x, y) = pixel_of(tab, 44.5, 19.55)
-  expect tab.color_at(field(), x, y).b > 180
+  expect tab.color_at(field(), x, y).b > 150
 
   tab.click("Replay")
   settle(tab)

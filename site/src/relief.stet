@@ -13,8 +13,9 @@ import ./sun { Sun }
 import ./terrain { Cell, Terrain }
 import ./tread { Tread }
 
-// The soil under the dust is darker, by this share for each millimeter.
-const darkening = vec3(0.011, 0.015, 0.013)
+// The soil far under the dust is darker by this share, and half as much at this many millimeters.
+const darkening = vec3(0.72, 0.9, 0.8)
+const half_dark_depth = 36.0
 
 // `cells` is the terrain with the sand's marks in it, apart from new ones in the patch `unshaped`.
 // `lit_by` is the sun of the last picture, or none if the next has to start afresh.
@@ -51,7 +52,7 @@ fn Relief.reshape(edit self, patch: Patch) {
     for x in patch.left..patch.right {
       depth = F64(@sand.depth_at(x, y) else continue)
       i = grid.index(x, y)
-      color = @terrain.cells[i].color() * (1.0 - darkening * depth)
+      color = @terrain.cells[i].color() * (1.0 - darkening * (depth / (depth + half_dark_depth)))
       @cells[i] = Cell(F64(@terrain.bed[i]) - depth / 1000.0, color)
     }
   }

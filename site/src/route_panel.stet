@@ -15,12 +15,6 @@ pub view RoutePanel() {
         <button class="small" on.click={studio.start_from(figure)}>{figure.label}</button>
       }
     </div>
-    <p id="tally">
-      <b>"{@meters} m"</b>
-      " driven, "
-      <b>{@spins}</b>
-      if @spins == 1 { " turn on the spot" } else { " turns on the spot" }
-    </p>
     <div class="choices">
       if playback.is_driving {
         <button class="small" on.click={playback.skip_to_end()}>
@@ -31,7 +25,15 @@ pub view RoutePanel() {
           <Icon name={icons.play}/>"Replay"
         </button>
       }
-      <button class="small" disabled={studio.lines.is_empty()} on.click={studio.clear()}><Icon name={icons.wind}/>"Clear sand"</button>
+      <button class="small" disabled={studio.lines.is_empty()} on.click={studio.clear()}>
+        <Icon name={icons.wind}/>"Clear sand"
+      </button>
     </div>
+    <p id="tally">
+      <b>"{@meters} m"</b>
+      " driven, "
+      <b>{@spins}</b>
+      if @spins == 1 { " turn on the spot" } else { " turns on the spot" }
+    </p>
   </section>
 }

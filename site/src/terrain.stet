@@ -11,7 +11,7 @@ pub type Color = Vec3<F64>
 
 const firm_color = vec3(198.0, 112.0, 68.0)
 const dust_color = vec3(214.0, 140.0, 92.0)
-const drift_color = vec3(150.0, 74.0, 54.0)
+const drift_color = vec3(166.0, 84.0, 60.0)
 
 // `height` is in meters.
 pub data Cell { height: F32 = 0.0, red: u8 = 0, green: u8 = 0, blue: u8 = 0 }

@@ -12,17 +12,34 @@ pub view Toolbar() {
         <option value={site.name}>{site.label}</option>
       }
     </select>
-    <button class="icon" aria-label="Undo" data-tip="Undo" disabled={not studio.can_undo} on.click={studio.undo()}>
+    <button
+      class="icon"
+      aria-label="Undo"
+      data-tip="Undo"
+      disabled={not studio.can_undo}
+      on.click={studio.undo()}
+    >
       <Icon name={icons.undo_2}/>
     </button>
-    <button class="icon" aria-label="Redo" data-tip="Redo" disabled={not studio.can_redo} on.click={studio.redo()}>
+    <button
+      class="icon"
+      aria-label="Redo"
+      data-tip="Redo"
+      disabled={not studio.can_redo}
+      on.click={studio.redo()}
+    >
       <Icon name={icons.redo_2}/>
     </button>
     <button aria-label="Copy link" on.click={keeping.copy_link()}>
       <Icon name={icons.link}/>
       <span class="wide-only">"Copy link"</span>
     </button>
-    <button aria-label="Save picture" disabled={not darkroom.has_ground} aria-busy={keeping.save_picture.running} on.click={keeping.save_picture()}>
+    <button
+      aria-label="Save picture"
+      disabled={not darkroom.has_ground}
+      aria-busy={keeping.save_picture.running}
+      on.click={keeping.save_picture()}
+    >
       <Icon name={icons.download}/>
       <span class="wide-only">"Save picture"</span>
     </button>
