@@ -9,8 +9,6 @@ pub table Figure | label: Str {
   spiral         | "Spiral"
 }
 
-const middle = point(24.0, 12.0)
-
 pub fn Figure.line(self) -> List<Point> {
   match self {
     :loops => traced(160, loops_at)
@@ -31,10 +29,12 @@ fn loops_at(share: F64) -> Point {
 
 fn heart_at(share: F64) -> Point {
   angle = pi + share * tau
+  across = 13.0 * angle.sin().powi(3) + 3.0 * angle.sin()
   rise = 13.0 * angle.cos() - 5.0 * (2.0 * angle).cos() - 2.0 * (3.0 * angle).cos()
-  middle + point(13.0 * angle.sin().powi(3) + 3.0 * angle.sin(), -rise - 2.0) * 0.68
+  point(24.0, 12.0) + point(0.62 * across, -0.66 * (rise + 2.0))
 }
 
 fn spiral_at(share: F64) -> Point {
-  middle + direction(share * 2.0 * tau) * point(1.3, 1.0) * (3.0 + share * 7.9)
+  outward = direction(share * 2.0 * tau + pi / 2.0) * point(1.08, 1.0)
+  point(24.0, 11.2) + outward * (3.0 + share * 7.3)
 }

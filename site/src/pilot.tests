@@ -68,8 +68,9 @@ test "a dot, or a line on a rock, goes nowhere" {
   expect route.steps.size == 1
 }
 
-test "each figure turns on the spot only at its corners" {
-  expect Figure.all.map(figure => driven(figure.line()).end().spins) == [0, 1, 4, 0]
+test "each figure turns on the spot only at its corners, even among the first site's rocks" {
+  rocks = each(List<Disc>(), Site.jezero.rocks())
+  expect Figure.all.map(figure => driven(figure.line(), rocks).end().spins) == [0, 1, 4, 0]
 }
 
 test "every figure can be driven at every site" {

@@ -38,20 +38,20 @@ test "a swept corner is planned while it's drawn, and driven when it's let go" {
 
 test "a line straight over a rock goes round it, and leaves it as it was" {
   tab = arrive_after_the_example()
-  rock = [16.9, 17.3, 17.7].map(x => brightness(tab, x, 3.1))
-  hold_sweep(tab, [(9.0, 3.8), (26.0, 3.8)])
-  expect shows_plan_at(tab, 17.3, 6.1)
+  rock = [37.0, 37.6, 38.2].map(x => brightness(tab, x, 9.2))
+  hold_sweep(tab, [(29.3, 10.3), (46.3, 10.3)])
+  expect shows_plan_at(tab, 37.6, 12.65)
   tab.pointer_up()
   finish_drive(tab)
   expect tally(tab) == "162 m driven, 0 turns on the spot"
-  expect [16.9, 17.3, 17.7].map(x => brightness(tab, x, 3.1)) == rock
+  expect [37.0, 37.6, 38.2].map(x => brightness(tab, x, 9.2)) == rock
 }
 
 test "a click, or a line on a rock, is explained and not driven" {
   tab = arrive_after_the_example()
   sweep(tab, [(20.0, 12.0)])
   expect tab.is_visible("Hold and sweep a longer line for the rover to follow.")
-  sweep(tab, [(16.0, 4.0), (19.0, 4.0)])
+  sweep(tab, [(36.0, 9.0), (39.0, 9.0)])
   expect tab.is_visible("That's too near a rock. Try outside the dotted rings.")
   expect tab.is_visible("Replay") and tally(tab) == example_tally
 }
@@ -76,7 +76,7 @@ test "the rover hurries to a line that's drawn while it's still driving" {
 test "a line stops where the rover's range runs out" {
   set_time_limit(120s)
   tab = arrive()
-  sweep(tab, List.filled_by(31, i => (if i % 2 == 0 { 9.0 } else { 39.0 }, 12.0)))
+  sweep(tab, List.filled_by(31, i => (if i % 2 == 0 { 9.0 } else { 39.0 }, 14.0)))
   expect tab.is_visible("The rover's range is 1 km. Undo or clear some tracks to draw more.")
   finish_drive(tab)
 

@@ -20,10 +20,10 @@ pub table Site | label: Str {
 pub fn Site.rocks(self) -> List<Disc> {
   match self {
     :jezero => [
-      disc(3.6, 4.6, 1.0), disc(17.3, 3.1, 0.5), disc(30.7, 3.2, 0.6), disc(44.3, 4.2, 1.1),
+      disc(3.6, 4.6, 1.0), disc(3.7, 15.0, 0.5), disc(37.6, 9.2, 0.9), disc(44.3, 4.2, 1.1),
     ]
     :meridiani => [disc(44.5, 3.5, 0.7)]
-    :gale => [disc(9.0, 5.0, 1.0), disc(31.0, 19.5, 0.7), disc(42.0, 9.0, 1.2)]
+    :gale => [disc(9.0, 5.0, 1.0), disc(37.4, 20.6, 0.7), disc(42.0, 9.0, 1.2)]
     :ares => [
       disc(5.0, 5.0, 1.3), disc(9.5, 13.0, 0.7), disc(15.0, 5.5, 0.9), disc(16.0, 19.5, 1.4),
       disc(23.5, 12.0, 1.6), disc(29.0, 4.0, 0.7), disc(30.0, 19.5, 0.8), disc(36.0, 11.0, 1.1),
