@@ -12,7 +12,7 @@
   --glass: rgb(36 21 17 / 0.85);
 }
 
-body { background: var(--night); }
+html, body { background: var(--night); }
 
 main {
   position: relative;
@@ -104,3 +104,23 @@ h1 {
 main button:not(.primary, [aria-pressed="true"]) { background: var(--rust); color: var(--cream); }
 main button:not(.primary, [aria-pressed="true"], :disabled):hover { background: #5a382b; }
 main button[aria-pressed="true"] { background: var(--amber); color: var(--night); }
+
+/* On a tablet the tread gets a row to itself. */
+@media (width < 1100px) {
+  .dock { grid-template-columns: 1fr auto auto; }
+  .dock > :first-child { grid-column: 1 / -1; }
+}
+
+/* On a phone the sand keeps most of the screen, and the page scrolls to the rest. */
+@media (width < 720px), (height < 560px) {
+  main { grid-template-rows: max(58svh, 17rem) auto; height: auto; min-height: 100dvh; }
+}
+
+@media (width < 720px) {
+  main > header { flex-wrap: wrap; padding-inline: 0.75rem; }
+  h1 { font-size: 0.9rem; }
+  .toolbar { width: 100%; }
+  .toolbar select { flex: 1; min-width: 0; }
+  .dock { grid-template-columns: 1fr auto; padding-inline: 0.75rem; }
+  .dock > :nth-child(2) { grid-column: 1 / -1; }
+}

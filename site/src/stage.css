@@ -49,3 +49,7 @@ canvas:focus-visible { outline-offset: -2px; }
   position: absolute;
   inset: auto auto 0.5rem 0.5rem;
 }
+
+@media (width < 900px) {
+  .hint { bottom: 3.75rem; max-width: calc(100% - 1rem); font-size: 0.8rem; }
+}

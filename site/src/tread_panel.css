@@ -18,3 +18,8 @@ input {
 .gaps { fill: #3a251e; }
 .cleats { fill: var(--amber); }
 p.warning { color: #ffd166; }
+
+@media (width < 720px) {
+  input { flex-basis: 75%; height: 2.25rem; margin-right: 0; }
+  button:not(.icon) { flex: auto; padding-inline: 0.35rem; }
+}
