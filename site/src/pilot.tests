@@ -1,4 +1,5 @@
 import math { pi, tau }
+import random
 import ./detour { line_through }
 import ./figures { Figure }
 import ./geometry { Disc, direction, disc, point }
@@ -86,4 +87,32 @@ test "a line that wanders among the rocks is driven to its end" (
   goal = point(47.5, 23.5)
   expect follow(edit route, [point(0.5, 23.5)] + line_through(places) + [goal]) == :driven
   expect distance(route.end().pose.position, goal) < 0.2
+}
+
+// A hand's line of about 100 m, which curls at random.
+fn scribble(edit rng: random.Rng, start: Point) -> List<Point> {
+  var line: List<Point> = [start], heading = rng.float() * tau, curl = 0.0
+  for _ in 0..200 {
+    curl = 0.8 * curl + 0.15 * rng.normal()
+    heading += curl
+    next = line[line.size - 1] + direction(heading) * (0.3 + 0.4 * rng.float())
+    line.push(next.max(point(0.0, 0.0)).min(point(48.0, 24.0)))
+  }
+
+  line
+}
+
+test "scribbles never strand the rover, or steer a wheel past 45 degrees on an arc" (
+  site: Site,
+  seed: u32,
+) {
+  var rng = random.new(seed), route = Route(site.rocks(), parking)
+  for _ in 0..3 {
+    line = scribble(edit rng, route.end().pose.position)
+    expect follow(edit route, line) == :driven
+  }
+
+  for step in route.steps.filter(it => it.action is :roll(:arc(_, _))) {
+    expect chassis.Hub.all.all(hub => step.steering(hub).abs() < pi / 4.0)
+  }
 }
