@@ -3,8 +3,8 @@ import ./tread { Tread }
 
 pub table Pattern | label: Str {
   chevrons        | "Chevrons"
-  morse           | "JPL in Morse"
-  paws            | "Paws"
+  morse           | "JPL Morse"
+  rockets         | "Rockets"
   hearts          | "Hearts"
 }
 
@@ -12,7 +12,7 @@ pub fn Pattern.tread(self) -> Tread {
   match self {
     :chevrons => Tread.drawn_by((column, row) => (column + (row - 4).abs() * 2) % 8 < 4)
     :morse => repeated(morse)
-    :paws => repeated(paw)
+    :rockets => repeated(rocket)
     :hearts => repeated(heart)
   }
 }
@@ -34,16 +34,16 @@ const morse = [
   "##....##....##....##...........................##....##...##....",
 ]
 
-const paw = [
-  ".......###......",
-  "..##...###......",
-  ".#####.....###..",
-  ".#######...###..",
-  "..#######.......",
-  ".#######...###..",
-  ".#####.....###..",
-  "..##...###......",
-  ".......###......",
+const rocket = [
+  "......#####.....................",
+  ".......######...................",
+  ".........##############.........",
+  "....###..#########...#####......",
+  ".######..#########...########...",
+  "....###..#########...#####......",
+  ".........##############.........",
+  ".......######...................",
+  "......#####.....................",
 ]
 
 const heart = [

@@ -33,8 +33,8 @@ test "a name is one step to undo, and the page says what it had to leave out" {
   tab.type("Name on the tread", "Perseverance")
   expect cleats(tab) == outline(spell("PERSEVERAN").tread)
   expect tab.is_visible("Left out: CE. A wheel has room for about ten letters, from A to Z.")
-  tab.click("Paws")
-  expect tab.value("Name on the tread") == "" and cleats(tab) == outline(Pattern.paws.tread())
+  tab.click("Rockets")
+  expect tab.value("Name on the tread") == "" and cleats(tab) == outline(Pattern.rockets.tread())
   tab.click("Undo")
   expect tab.value("Name on the tread") == "Perseverance"
   tab.click("Undo")
