@@ -27,8 +27,6 @@ pub fn Sand.press(edit self, print: Footprint, tread: Tread) {
     invariant is_pressed_up_to(y * grid.width, @depths, old @depths, print, tread)
 
     for x in print.patch.left..print.patch.right {
-      invariant is_pressed_up_to(y * grid.width + x, @depths, old @depths, print, tread)
-
       if print.depth_at(tread, x, y) is some(depth) { @depths[grid.index(x, y)] = depth }
     }
   }
