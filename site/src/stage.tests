@@ -41,3 +41,13 @@ test "from close up, the camera keeps up with the rover" {
   // The rover's white body is three quarters of the way across and down, and not off the edge.
   expect tab.color_at(field(), 925.0, tab.bounding_box(field()).height * 0.75).b > 150
 }
+
+test "the wheel zooms, and a drag with Shift pans" {
+  tab = arrive()
+  for _ in 0..12 { tab.scroll_by(field(), 0.0, -300.0) }
+  expect tab.is_disabled("Zoom in")
+  before = tab.color_at(field(), 600.0, 200.0)
+  tab.key_down("shift")
+  sweep(tab, [(20.0, 12.0), (28.0, 12.0)])
+  expect tab.color_at(field(), 800.0, 200.0) == before and tab.is_disabled("Undo")
+}

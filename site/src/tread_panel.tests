@@ -54,3 +54,13 @@ test "a new name is printed in the tracks that are there, the right way round, e
     expect brightness(tab, start + 1.37, 8.4) + 30 < brightness(tab, start + 1.77, 8.4)
   }
 }
+
+test "a stroke that's interrupted leaves the tread as it was" {
+  tab = arrive()
+  before = cleats(tab)
+  tab.finger_down(css("#tread"), 2.0, 3.0)
+  tab.finger_move(css("#tread"), 100.0, 3.0)
+  expect cleats(tab) != before
+  tab.cancel_touch()
+  expect cleats(tab) == before and tab.is_disabled("Undo")
+}
