@@ -1,6 +1,6 @@
 import math { pi }
 import ./detour { line_through }
-import ./geometry { disc, distance }
+import ./geometry { angle_of, direction, disc, distance, point }
 import ./lettering { spell }
 import ./odometry { drive, frames_of }
 import ./pilot
@@ -41,6 +41,25 @@ test "on firm ground the sand holds one exact copy of the tread for each revolut
   expect depth(sand, 1000, 1000) is none and depth(sand, 1000, 1200) is none
 }
 
+test "a steered wheel prints exact copies too, along its own circle" {
+  tread = spell("Jezero 21").tread
+  var sand = Sand()
+  press_all(edit sand, drive(5.0, 10.0, 0.0, [:arc(9.0, 0.25)]), tread)
+
+  // The bend's center is at (5, 14), and this is the way from there to the left rear wheel.
+  spoke = point(-1.2, -4.68)
+  for copies in 1..3 {
+    printed = Tread.drawn_by((column, row) => {
+      angle = angle_of(spoke) + (F64(copies * 64 + column) + 0.5) * 0.05 / spoke.length()
+      radius = spoke.length() + 0.24 - F64(row) * 0.06
+      place = (point(5.0, 14.0) + direction(angle) * radius) * 100.0
+      (depth(sand, place.x.to_int_clamped(), place.y.to_int_clamped()) else 0) > 14
+    })
+
+    expect printed == tread
+  }
+}
+
 test "in a deep drift one copy is two and a half times as long" {
   var sand = Sand()
   frames = drive(5.0, 10.0, 0.0, [:arc(16.0, 0.0)], [disc(13.0, 10.0, 40.0)])
@@ -64,7 +83,7 @@ test "the outer wheel leaves no gaps on the tightest bend" {
   press_all(edit sand, drive(10.0, 7.5, 0.0, [:arc(2.5 * pi, 0.4)]), solid)
   for y in 250..750 {
     for x in 502..750 {
-      if distance(grid.middle_of(x, y), geometry.point(10.0, 10.0)).is_near(4.08, 0.26) {
+      if distance(grid.middle_of(x, y), point(10.0, 10.0)).is_near(4.08, 0.26) {
         expect sand.depth_at(x, y) == 22
       }
     }
