@@ -24,6 +24,13 @@ pub fn Wheel.roll(edit self, travel: Int, slip: Slip) {
   claim if slip > 0 and travel > 0 { old @turned <= @turned < old @turned + travel }
   claim if slip > 0 and travel < 0 { old @turned + travel < @turned <= old @turned }
 
+  // It turns for the share of its travel that it doesn't skid, to within a micrometer.
+  claim (100 * (@turned - old @turned) - (100 - slip) * travel).abs() < 100
+
+  // So no ground locks a wheel that's moving, and none turns a wheel that's standing.
+  claim (@turned - old @turned).abs() >= travel.abs() * 2 / 5
+  claim if travel == 0 { @turned == old @turned }
+
   @turned += travel * (100 - slip) / 100
   @slip = slip
 }
@@ -33,11 +40,24 @@ fn Wheel.column_at(self, ahead: Int) -> Column {
   (@turned + ahead).floor_mod(circumference) / column_length
 }
 
+// It's 1 or 0. The columns go on round the rim.
+spec fn cleats_at(tread: Tread, column: Int, row: Row) -> Int {
+  if tread.has_cleat(column.floor_mod(columns), row) { 1 } else { 0 }
+}
+
 // How hard the tread presses the ground this far ahead of the axle, from 0 between cleats to 100
 // under one. A wheel that slips leaves a blend of neighboring columns.
 pub fn Wheel.pressure(self, tread: Tread, ahead: Int, row: Row) -> Int {
   claim if @slip == 0 {
     result == if tread.has_cleat(@column_at(ahead), row) { 100 } else { 0 }
+  }
+
+  // A smear blends two columns, or three in the softest ground.
+  spec under = @column_at(ahead)
+  spec pair = cleats_at(tread, under, row) + cleats_at(tread, under + 1, row)
+  claim if 0 < @slip <= 30 { result == 100 * pair / 2 }
+  claim if @slip > 30 {
+    result == 100 * (pair + cleats_at(tread, under + 2, row)) / 3
   }
 
   column = @column_at(ahead)

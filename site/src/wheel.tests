@@ -32,3 +32,12 @@ test "backing up undoes rolling forward" (travel: i32, slip: Slip) {
   wheel.roll(-Int(travel), slip)
   expect wheel.turned == 0
 }
+
+test "a meter of ground turns a wheel by what it doesn't skid, and standing there doesn't" {
+  (slip, turned) = each((0, 1_000_000), (1, 990_000), (30, 700_000), (60, 400_000))
+  var wheel = Wheel {}
+  wheel.roll(meter, slip)
+  expect wheel.turned == turned
+  wheel.roll(0, slip)
+  expect wheel.turned == turned
+}
