@@ -30,3 +30,12 @@ test "only the wheels that are in a drift slip" {
   frames = drive(0.0, 0.0, 0.0, [:arc(0.1, 0.0)], [disc(0.0, 10.0, 8.9)])
   expect Hub.all.filter(hub => frames[1].wheel(hub).slip > 0) == [:front_right, :middle_right]
 }
+
+test "in a drift, the wheels don't turn while they swivel, and skid both ways on the spot" {
+  drifts = [disc(0.0, 0.0, 40.0)]
+  swivels =
+    drive(0.0, 0.0, 0.0, [:spin(tau)], drifts).filter(it => it.step.action is :swivel(_, _, _))
+  expect swivels.size == 18
+  expect swivels.all(frame => frame.wheels == [Wheel { turned: 0, slip: 60 }; 6])
+  expect revolutions(:spin(tau), drifts) == "1.30 -1.30 1.24 -1.24 1.08 -1.08"
+}
