@@ -57,6 +57,8 @@ pub fn Drawing.continues(self, earlier: Drawing) -> Bool {
 
 // A line that was drawn at another site may lie wholly on a rock here, and is then left out.
 pub fn route_of(site: Site, lines: [Line]) -> Route {
+  claim identical(result.rocks, site.rocks())
+
   var route = Route(site.rocks(), parking)
   for line in lines { _ = pilot.follow(edit route, line.places()) }
   route

@@ -20,6 +20,8 @@ const stride = 0.16
 pub type Outcome = driven | too_short | blocked
 
 pub fn follow(edit route: Route, line: [Point]) -> Outcome {
+  claim route.extends(old route)
+
   if detour.evenly_spaced(line).size < shortest_path { return :too_short }
   here = route.end().pose.position
   is_joined = distance(line[0], here) <= joining_distance
@@ -68,6 +70,8 @@ fn bend_at(path: [Point], i: Int) -> F64 {
 
 // Chases a point that stays a little way ahead on the leg. Returns false if a rock is in the way.
 fn follow_leg(edit route: Route, leg: [Point]) -> Bool {
+  claim route.extends(old route)
+
   for target in leg[min(lookahead, leg.size - 1)..] {
     while distance(route.end().pose.position, target) > F64(lookahead - 1) * spacing {
       if not approach(edit route, target, stride) { return false }

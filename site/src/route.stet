@@ -36,7 +36,8 @@ pub fn has_room(position: Point, rocks: [Disc]) -> Bool {
 }
 
 pub type Route { pub readonly rocks: List<Disc>, pub readonly steps: List<Step> }
-  claim @steps.size > 0
+  // The rover is never left in the air.
+  claim @steps.size > 0 and @steps[@steps.size - 1].action is not :fly(_)
   // Whenever the rover is on the ground, every rock is out of its reach.
   claim every step in @steps {
     step.action is :fly(_) or every rock in @rocks {
@@ -52,17 +53,36 @@ pub fn Route.new(take rocks: List<Disc>, start: Pose) -> Route {
 
 pub fn Route.end(self) -> Step { @steps[@steps.size - 1] }
 
+// It's among the same rocks, and any new steps come after all of the earlier route's.
+pub spec fn Route.extends(self, earlier: Route) -> Bool {
+  identical(@rocks, earlier.rocks)
+    and @steps.size >= earlier.steps.size
+    and every i, step in earlier.steps { identical(@steps[i], step) }
+}
+
 // Returns false, and goes nowhere, if any of the move would come too near a rock.
 pub fn Route.drive(edit self, move: Move) -> Bool {
+  claim if result { @extends(old self) } else { identical(self, old self) }
+
+  // A drive can't get past the rocks by passing for a flight.
+  claim every i in old @steps.size..@steps.size { @steps[i].action is :roll(_) | :swivel(_, _, _) }
+
   @add_if_clear(swivel_steps(@end(), move) + rolling_steps(@end(), move))
 }
 
 // Returns false, and goes nowhere, if there's no room to land.
 pub fn Route.fly_to(edit self, landing: Pose) -> Bool {
+  claim result == has_room(landing.position, @rocks)
+  claim if result { @extends(old self) } else { identical(self, old self) }
+  claim if result { identical(@end().pose, landing) }
+  claim every i in old @steps.size..@steps.size { @steps[i].action is :fly(_) | :rest }
+
   @add_if_clear(flying_steps(@end(), landing))
 }
 
 fn Route.add_if_clear(edit self, steps: [Step]) -> Bool {
+  proved require steps.is_empty() or steps[steps.size - 1].action is not :fly(_)
+
   claim identical(@steps, if result { old @steps + steps } else { old @steps })
 
   is_clear = steps.all(step => step.action is :fly(_) or has_room(step.pose.position, @rocks))

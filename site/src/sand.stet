@@ -1,8 +1,10 @@
 // The marks that the wheels have left in the ground.
 import ./chassis { Hub }
 import ./footprint { Depth, Footprint }
+import ./geometry { Disc, distance }
 import ./grid
-import ./odometry { Frame }
+import ./odometry { Frame, frames_of }
+import ./route { Route }
 import ./tread { Tread }
 
 // A cell is none until a wheel has touched it.
@@ -46,8 +48,23 @@ spec fn is_pressed_up_to(
 
 // The footprints of a frame, in the order that they're pressed.
 pub fn footprints(frame: Frame) -> List<Footprint> {
+  claim if frame.step.action is :fly(_) | :rest { result.is_empty() } else { result.size == 6 }
+  claim every i, print in result { identical(print, Footprint(frame, Hub.all[i])) }
+
   match frame.step.action {
     :rest | :fly(_) => []
     :roll(_) | :swivel(_, _, _) => Hub.all.map(hub => Footprint(frame, hub))
+  }
+}
+
+// A route lets the rover fly over a rock. This has no such exception: wherever it presses anything,
+// every rock is out of its reach.
+pub proof fn presses_only_clear_of_rocks(route: Route, drifts: [Disc]) {
+  claim if frames_of(route.steps, drifts) returns frames {
+    every frame in frames {
+      footprints(frame).is_empty() or every rock in route.rocks {
+        distance(frame.step.pose.position, rock.center) >= rock.radius + 2.25
+      }
+    }
   }
 }
