@@ -29,16 +29,72 @@ const samples = [(-9000, -3000), (3000, -9000), (9000, 3000), (-3000, 9000)]
 const row_width = micrometers(wheel_width) / rows
 
 pub type Footprint { center: Point, forward: Point, wheel: Wheel, pub readonly patch: Patch }
+  claim grid.is_nearby(@center) and is_unit(@forward)
+  // At no heading does the patch cut off any of the wheel.
+  claim holds_strip(@patch, @center, @forward)
+
+spec fn holds_strip(patch: Patch, center: Point, forward: Point) -> Bool {
+  every y in 0..grid.height {
+    every x in 0..grid.width {
+      if is_in_strip(forward, grid.middle_of(x, y) - center) { patch.has(x, y) }
+    }
+  }
+}
+
+fn is_unit(way: Point) -> Bool {
+  way.x.abs() <= 1.0 and way.y.abs() <= 1.0 and (way.x * way.x + way.y * way.y - 1.0).abs() <= 1e-12
+}
+
+spec fn is_in_strip(forward: Point, offset: Point) -> Bool {
+  forward.dot(offset).abs() <= half_length and forward.cross(offset).abs() <= half_width
+}
+
+proof fn strip_is_in_box(forward: Point, offset: Point) {
+  require is_unit(forward), is_in_strip(forward, offset)
+  require offset.x.abs() <= 2e6, offset.y.abs() <= 2e6
+  claim offset.x.abs() <= forward.x.abs() * half_length + forward.y.abs() * half_width + 0.001
+  claim offset.y.abs() <= forward.y.abs() * half_length + forward.x.abs() * half_width + 0.001
+
+  // Turning the offset into the wheel's frame and back again hardly changes it.
+  (ahead, across) = (forward.dot(offset), forward.cross(offset))
+  prove (forward.x * ahead - forward.y * across - offset.x).abs() <= 1e-4
+  prove (forward.y * ahead + forward.x * across - offset.y).abs() <= 1e-4
+}
 
 pub fn Footprint.new(frame: Frame, hub: Hub) -> Footprint {
   center = frame.step.pose.to_ground(hub.offset())
   forward = direction(frame.step.pose.heading + frame.step.steering(hub))
+  Footprint { center, forward, wheel: frame.wheel(hub), patch: patch_under(center, forward) }
+}
+
+fn patch_under(center: Point, forward: Point) -> Patch {
+  // The prover can't follow a sine, so these are checked on every call.
+  require grid.is_nearby(center), is_unit(forward)
+  claim holds_strip(result, center, forward)
+
   extent = forward.abs() * half_length + forward.perpendicular().abs() * half_width
-  Footprint { center, forward, wheel: frame.wheel(hub), patch: Patch.around(center, extent) }
+  prove identical(extent.x, forward.x.abs() * half_length + forward.y.abs() * half_width)
+  prove identical(extent.y, forward.y.abs() * half_length + forward.x.abs() * half_width)
+  prove grid.is_nearby(extent)
+  prove every y in 0..grid.height {
+    every x in 0..grid.width {
+      if is_in_strip(forward, grid.middle_of(x, y) - center) {
+        grid.is_within(x, center.x, extent.x) and grid.is_within(y, center.y, extent.y)
+      }
+    }
+  } by {
+    strip_is_in_box(forward, grid.middle_of(x, y) - center)
+  }
+
+  Patch.around(center, extent)
 }
 
 // It's none for a cell that the wheel doesn't touch.
 pub fn Footprint.depth_at(self, tread: Tread, x: Int, y: Int) -> Depth? {
+  claim if grid.whole.has(x, y) {
+    (result is not none) == is_in_strip(@forward, grid.middle_of(x, y) - @center)
+  }
+
   offset = grid.middle_of(x, y) - @center
   place = point(@forward.dot(offset), @forward.cross(offset))
   if place.x.abs() > half_length or place.y.abs() > half_width { return none }

@@ -16,12 +16,46 @@ pub data Patch { left: Int, top: Int, right: Int, bottom: Int }
 
 pub const whole = Patch { left: 0, top: 0, right: width, bottom: height }
 
+// Within 1,000 km of the field, rounding is far too small to move a place into another cell.
+pub fn is_nearby(place: Point) -> Bool { place.x.abs() <= 1e6 and place.y.abs() <= 1e6 }
+
+// Whether the middle of a row or a column is within `extent` of `center`, or a millimeter more.
+pub spec fn is_within(cell: Int, center: F64, extent: F64) -> Bool {
+  ((F64(cell) + 0.5) / cells_per_meter - center).abs() <= extent + 0.001
+}
+
 // The cells of the field that are within `extent` of a place, each way.
 pub fn Patch.around(center: Point, extent: Point) -> Patch {
+  claim if is_nearby(center) and is_nearby(extent) {
+    every y in 0..height {
+      every x in 0..width {
+        if is_within(x, center.x, extent.x) and is_within(y, center.y, extent.y) {
+          result.has(x, y)
+        }
+      }
+    }
+  } by {
+    rounds_outward(center.x, extent.x, width)
+    rounds_outward(center.y, extent.y, height)
+  }
+
   (low, high) = ((center - extent) * cells_per_meter, (center + extent) * cells_per_meter)
   (left, top) = (low.x.to_int_clamped(0, width), low.y.to_int_clamped(0, height))
   right = high.x.ceil().to_int_clamped(left, width)
   Patch { left, top, right, bottom: high.y.ceil().to_int_clamped(top, height) }
+}
+
+proof fn rounds_outward(center: F64, extent: F64, count: Int) {
+  require center.abs() <= 1e6, extent.abs() <= 1e6, 0 <= count <= width
+
+  spec first = ((center - extent) * cells_per_meter).to_int_clamped(0, count)
+  spec end = ((center + extent) * cells_per_meter).ceil().to_int_clamped(first, count)
+  claim every cell in 0..count {
+    if is_within(cell, center, extent) { first <= cell < end }
+  } by {
+    prove (center - extent) * cells_per_meter <= F64(cell) + 0.75
+    prove (center + extent) * cells_per_meter >= F64(cell) + 0.25
+  }
 }
 
 pub fn Patch.has(self, x: Int, y: Int) -> Bool { @left <= x < @right and @top <= y < @bottom }

@@ -17,7 +17,7 @@ pub fn Sand.depth_at(self, x: Int, y: Int) -> Depth? { @depths[grid.index(x, y)]
 // A cell under the wheel takes its shape, whatever was there before, and any other stays as it was.
 spec fn pressed(before: Depth?, print: Footprint, tread: Tread, cell: Int) -> Depth? {
   (x, y) = (cell % grid.width, cell / grid.width)
-  if print.patch.has(x, y) and print.depth_at(tread, x, y) is some(depth) { depth } else { before }
+  if print.depth_at(tread, x, y) is some(depth) { depth } else { before }
 }
 
 pub fn Sand.press(edit self, print: Footprint, tread: Tread) {
