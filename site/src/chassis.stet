@@ -18,6 +18,10 @@ pub table Hub  | label: Str     | ahead: F64 | right: F64 {
   rear_right   | "Rear right"   | -1.2       | 0.68
 }
 
+claim every hub: Hub {
+  every other: Hub { if hub.ahead > other.ahead { Int(hub) < Int(other) } }
+}
+
 pub fn Hub.offset(self) -> Point { point(@ahead, @right) }
 
 // One over a bend's radius. It's positive to the right, and 0 for a straight line.

@@ -7,7 +7,7 @@ import ./geometry { point }
 import ./grid { Patch }
 import ./light { Light, Picture }
 import ./odometry { Frame }
-import ./sand { Sand, footprints }
+import ./sand { Sand, frame_mark }
 import ./sites { Site }
 import ./sun { Sun }
 import ./terrain { Cell, Terrain }
@@ -39,9 +39,37 @@ export fn Relief.wipe(edit self) {
   (@unshaped, @lit_by) = (none, none)
 }
 
+// Of the first `count` frames, the last to touch a cell has left its mark there. A cell that none
+// of them touched is as it was.
+spec fn has_latest_marks(
+  sand: Sand,
+  before: Sand,
+  frames: [Frame],
+  count: Int,
+  tread: Tread,
+) -> Bool {
+  require 0 <= count <= frames.size
+
+  every cell in 0..grid.size {
+    (if every i in 0..count { frame_mark(frames[i], tread, cell) is none } {
+      sand.depths[cell] == before.depths[cell]
+    })
+      and every i in 0..count {
+        if frame_mark(frames[i], tread, cell) is some(depth)
+            and every later in i + 1..count { frame_mark(frames[later], tread, cell) is none } {
+          sand.depths[cell] == depth
+        }
+      }
+  }
+}
+
 export fn Relief.press(edit self, frames: [Frame], tread: Tread) {
-  for frame in frames {
-    for print in footprints(frame) { @sand.press(print, tread) }
+  claim has_latest_marks(@sand, old @sand, frames, frames.size, tread)
+
+  for done, frame in frames {
+    invariant has_latest_marks(@sand, old @sand, frames, done, tread)
+
+    @sand.press_frame(frame, tread)
     changed = Patch.around(frame.step.pose.position, point(reach, reach))
     @unshaped = changed.joined(@unshaped else changed)
   }

@@ -1,5 +1,16 @@
+import math { pi }
+import ./geometry { Pose }
 import ./lettering { spell }
-import ./odometry { drive }
+import ./odometry { drive, frames_of }
+import ./route { Route }
+
+// Presses as the page does. It leaves out the terrain, which is slow to make and only pictures
+// need.
+pub fn press_all(edit sand: Sand, frames: [Frame], tread: Tread) {
+  var ground = Relief { terrain: Terrain { cells: [], bed: [] }, sand, cells: [], light: Light() }
+  ground.press(frames, tread)
+  sand = ground.sand
+}
 
 fn paste(edit whole: [u8], picture: Picture) {
   line_size = picture.patch.width() * 4
@@ -41,4 +52,54 @@ test "wiping leaves the ground as it was found" {
   ground.wipe()
   is_same = developed(edit ground, Sun {}) == found
   expect is_same
+}
+
+// The pixels of a square of 36 cm in a picture of the whole field.
+fn pixels_at(picture: Picture, x: F64, y: F64) -> List<u8> {
+  square = Patch.around(point(x, y), point(0.18, 0.18))
+  var pixels = List<u8>()
+  for row in square.top..square.bottom {
+    pixels.extend(
+      picture.pixels[grid.index(square.left, row) * 4..grid.index(square.right, row) * 4]
+    )
+  }
+
+  pixels
+}
+
+test "where two tracks cross, the picture shows the later one as if it were alone" {
+  set_time_limit(120s)
+  east = drive(7.0, 10.0, 0.0, [:arc(6.0, 0.0)])
+  south = drive(10.0, 7.0, pi / 2.0, [:arc(6.0, 0.0)])
+  (tread, sun) = (Tread.drawn_by((_, row) => row % 2 == 0), Sun { bearing: 200, elevation: 70 })
+  var ground = survey(:meridiani), crossings = List<List<u8>>()
+  for frames in [east, south, south + east, east + south] {
+    ground.wipe()
+    ground.press(frames, tread)
+    crossings.push(pixels_at(developed(edit ground, sun), 11.58, 8.42))
+  }
+
+  expect crossings[0] != crossings[1]
+  expect crossings[2] == crossings[0] and crossings[3] == crossings[1]
+}
+
+test "a drive sinks just the cells that it marks, and a flight over a rock marks none" {
+  set_time_limit(120s)
+  var route = Route(Site.jezero.rocks(), Pose { position: point(31.0, 9.2), heading: 0.0 })
+  expect route.fly_to(Pose { position: point(42.0, 9.2), heading: 0.0 })
+  var ground = survey(:jezero)
+  ground.press(frames_of(route.steps, []), spell("Ada").tread)
+  expect ground.sand.depths.all(depth => depth is none)
+
+  expect route.drive(:spin(2.0)) and route.drive(:arc(3.0, -0.3))
+  ground.press(frames_of(route.steps, Site.jezero.drifts()), spell("Ada").tread)
+  _ = ground.develop(Sun {})
+  expect ground.sand.depths.count(depth => depth is not none) > 20_000
+  for i, cell in ground.cells {
+    match ground.sand.depths[i] {
+      none => expect cell == ground.terrain.cells[i]
+      some(depth) =>
+        expect F64(ground.terrain.bed[i] - cell.height).is_near(F64(depth) / 1000.0, 1e-6)
+    }
+  }
 }

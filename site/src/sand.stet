@@ -8,7 +8,7 @@ import ./route { Route }
 import ./tread { Tread }
 
 // A cell is none until a wheel has touched it.
-pub type Sand { depths: List<Depth?> } where depths.size == grid.size
+pub type Sand { pub readonly depths: List<Depth?> } where depths.size == grid.size
 
 pub fn Sand.new() -> Sand { Sand { depths: List.filled(grid.size, none) } }
 
@@ -54,6 +54,40 @@ pub fn footprints(frame: Frame) -> List<Footprint> {
   match frame.step.action {
     :rest | :fly(_) => []
     :roll(_) | :swivel(_, _, _) => Hub.all.map(hub => Footprint(frame, hub))
+  }
+}
+
+// The depth that one wheel gives a cell in this frame, or none if it doesn't touch that cell.
+// Only claims call this, but a spec function would have to prove that making a footprint can't panic.
+fn wheel_mark(frame: Frame, hub: Hub, tread: Tread, cell: Int) -> Depth? {
+  if frame.step.action is :fly(_) | :rest { return none }
+  Footprint(frame, hub).depth_at(tread, cell % grid.width, cell / grid.width)
+}
+
+// Each wheel's mark goes over those of the wheels ahead of it.
+pub spec fn frame_mark(frame: Frame, tread: Tread, cell: Int) -> Depth? {
+  opaque
+
+  mark_of_first(6, frame, tread, cell)
+}
+
+spec fn mark_of_first(wheels: Int, frame: Frame, tread: Tread, cell: Int) -> Depth? {
+  if not 0 < wheels <= 6 { return none }
+  wheel_mark(frame, Hub.all[wheels - 1], tread, cell)
+    else mark_of_first(wheels - 1, frame, tread, cell)
+}
+
+pub fn Sand.press_frame(edit self, frame: Frame, tread: Tread) {
+  claim every cell in 0..grid.size {
+    @depths[cell] == (frame_mark(frame, tread, cell) else old @depths[cell])
+  }
+
+  for done, print in footprints(frame) {
+    invariant every cell in 0..grid.size {
+      @depths[cell] == (mark_of_first(done, frame, tread, cell) else old @depths[cell])
+    }
+
+    @press(print, tread)
   }
 }
 

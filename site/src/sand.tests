@@ -2,18 +2,12 @@ import math { pi }
 import ./detour { line_through }
 import ./geometry { angle_of, direction, disc, distance, point }
 import ./lettering { spell }
-import ./odometry { drive, frames_of }
+import ./odometry { drive }
 import ./pilot
-import ./route { Route }
+import ./relief { press_all }
 import ./sites { Site, parking }
 
 const solid = Tread.blank().inverted()
-
-fn press_all(edit sand: Sand, frames: [Frame], tread: Tread) {
-  for frame in frames {
-    for print in footprints(frame) { sand.press(print, tread) }
-  }
-}
 
 // The depth in millimeters at a place that's given in centimeters.
 fn depth(sand: Sand, x: Int, y: Int) -> Depth? { sand.depth_at(x / 2, y / 2) }
