@@ -58,7 +58,8 @@ pub fn footprints(frame: Frame) -> List<Footprint> {
 }
 
 // The depth that one wheel gives a cell in this frame, or none if it doesn't touch that cell.
-// Only claims call this, but a spec function would have to prove that making a footprint can't panic.
+// Only claims call this, but a spec function would have to prove that making a footprint can't
+// panic.
 fn wheel_mark(frame: Frame, hub: Hub, tread: Tread, cell: Int) -> Depth? {
   if frame.step.action is :fly(_) | :rest { return none }
   Footprint(frame, hub).depth_at(tread, cell % grid.width, cell / grid.width)

@@ -1,6 +1,7 @@
 import math { pi }
+import random
 import ./detour { line_through }
-import ./geometry { angle_of, direction, disc, distance, point }
+import ./geometry { Point, angle_of, direction, disc, distance, point }
 import ./lettering { spell }
 import ./odometry { drive }
 import ./pilot
@@ -51,6 +52,105 @@ test "a steered wheel prints exact copies too, along its own circle" {
     })
 
     expect printed == tread
+  }
+}
+
+// Each wheel and where it is on the rover, written out again so that the reading is independent.
+const wheels = [
+  (Hub.front_left, point(1.35, -0.95)), (Hub.front_right, point(1.35, 0.95)),
+  (Hub.middle_left, point(0.0, -1.58)), (Hub.middle_right, point(0.0, 1.58)),
+  (Hub.rear_left, point(-1.2, -0.68)), (Hub.rear_right, point(-1.2, 0.68)),
+]
+
+// No shift or mirror image of this is like it.
+fn speckled() -> Tread {
+  var rng = random.new(1)
+  Tread.drawn_by((_, _) => rng.below(2) == 0)
+}
+
+// Expects a track that circles `pivot` to show each whole column of the tread's first `meters`. The
+// wheel began at `axle`, pointing eastward. If `meters` is negative, it rolled backward.
+fn expect_round_track(sand: Sand, tread: Tread, pivot: Point, axle: Point, meters: F64) {
+  spoke = axle - pivot
+  clockwise = if spoke.y < 0.0 { 1.0 } else { -1.0 }
+  count = (meters / 0.05).to_int_clamped()
+
+  // The mark that stays was made about 3 cm behind the axle. That's a wider angle at the wheel's
+  // inner edge than at its middle, which shifts the edge's marks by 1 cm on the tightest bend.
+  lag = 0.03 * meters.sign()
+  var misread = List<(Int, Int)>()
+  for column in min(count, 0)..max(count, 0) {
+    rolled = (F64(column) + 0.5) * 0.05 + lag
+    for row in 0..9 {
+      radius = spoke.length() + clockwise * (0.24 - F64(row) * 0.06)
+      angle = angle_of(spoke) + clockwise * (rolled / spoke.length() - lag / radius)
+      place = (pivot + direction(angle) * radius) * 100.0
+      found = depth(sand, place.x.to_int_clamped(), place.y.to_int_clamped())
+      if found.map(it => it > 14) != tread.has_cleat(column.floor_mod(64), row) {
+        misread.push((column, row))
+      }
+    }
+  }
+
+  expect count != 0 and misread == []
+}
+
+// The track of one wheel, before any other has pressed over it.
+fn track_of(hub: Hub, frames: [Frame], tread: Tread) -> Sand {
+  var sand = Sand()
+  for frame in frames {
+    if footprints(frame).get(Int(hub)) is some(print) { sand.press(print, tread) }
+  }
+
+  sand
+}
+
+test "each of the six wheels prints two exact copies in two revolutions, on a bend either way" {
+  (hub, offset) = each(wheels)
+  radius = each(2.5, -2.5, 4.0, -9.0)
+  (start, tread) = (point(24.0, 12.0), speckled())
+  pivot = start + point(0.0, radius)
+
+  // On the tightest bend, the inner middle wheel comes full circle before its second is done.
+  spoke = distance(start + offset, pivot)
+  meters = min(6.41, 6.0 * spoke)
+  frames = drive(24.0, 12.0, 0.0, [:arc(meters / spoke * radius.abs(), 1.0 / radius)])
+  expect_round_track(track_of(hub, frames, tread), tread, pivot, start + offset, meters)
+}
+
+test "in a turn on the spot each wheel prints two exact copies, and one side prints backward" {
+  (hub, offset) = each(wheels)
+  turn = each(1.0, -1.0)
+  (pivot, tread) = (point(24.0, 12.0), speckled())
+  frames = drive(24.0, 12.0, 0.0, [:spin(turn * 6.41 / offset.length())])
+  meters = if offset.y * turn < 0.0 { 6.41 } else { -6.41 }
+  expect_round_track(track_of(hub, frames, tread), tread, pivot, pivot + offset, meters)
+}
+
+test "a turn on the spot that's too short for them to meet leaves all six prints in the sand" {
+  turn = each(0.8, -0.8)
+  (pivot, tread) = (point(24.0, 12.0), speckled())
+  var sand = Sand()
+  press_all(edit sand, drive(24.0, 12.0, 0.0, [:spin(turn)]), tread)
+  for (_, offset) in wheels {
+    meters = turn * if offset.y < 0.0 { offset.length() } else { -offset.length() }
+    expect_round_track(sand, tread, pivot, pivot + offset, meters)
+  }
+}
+
+test "a front wheel's three outer rows still show beside the rear wheel's track" {
+  tread = speckled()
+  var sand = Sand()
+  press_all(edit sand, drive(5.01, 10.0, 0.0, [:arc(9.6, 0.0)]), tread)
+  for copies in 0..3 {
+    left = read_back(sand, 636 + copies * 320, 1000 - 95 - 27)
+    right = read_back(sand, 636 + copies * 320, 1000 + 95 - 27)
+    for column in 0..64 {
+      for row in 0..3 {
+        expect left.has_cleat(column, row) == tread.has_cleat(column, row)
+        expect right.has_cleat(column, 8 - row) == tread.has_cleat(column, 8 - row)
+      }
+    }
   }
 }
 
