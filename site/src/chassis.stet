@@ -55,6 +55,8 @@ pub fn Move.part(self, share: F64) -> Move {
 }
 
 pub fn Move.end(self, start: Pose) -> Pose {
+  claim if self is :spin(_) { identical(result.position, start.position) }
+
   match self {
     :arc(length, curvature) => {
       half_turn = length * curvature / 2.0

@@ -4,6 +4,7 @@ import ./detour { line_through }
 import ./figures { Figure }
 import ./geometry { Disc, direction, disc, point }
 import ./sites { Site, parking }
+import ./sweep { Sweep }
 
 fn driven(line: [Point], rocks: [Disc] = []) -> Route {
   var route = Route(rocks, Pose { position: point(0.0, 0.0), heading: 0.0 })
@@ -42,6 +43,55 @@ test "a circle that the steering allows is all arcs, and stays on the line" {
 }
 
 expect driven(circle(each(2.3, 1.5, 0.8))).end().spins >= 2
+
+// The turns on the spot in each of 40 circles that are swept as on the page, from any start and
+// either way round. The pointer is seen every `gap` meters, and is `shake` inside or outside the
+// line.
+fn spins_when_swept(radius: F64, gap: F64, shake: F64 = 0.0) -> List<Int> {
+  var rng = random.new(1), spins = List<Int>()
+  for i in 0..40 {
+    (start, way) = (rng.float() * tau, if i % 2 == 0 { 1.0 } else { -1.0 })
+    places = List.filled_by((tau * radius / gap).to_int_clamped() + 1, n => {
+      off = if rng.below(2) == 0 { shake } else { -shake }
+      point(24.0, 12.0) + direction(start + way * F64(n) * gap / radius) * (radius + off)
+    })
+
+    var swept = Sweep(places[0], 100_000)
+    for place in places[1..] { swept.extend(place) }
+    spins.push(driven(swept.line.places()).end().spins)
+  }
+
+  spins
+}
+
+test "a steadily swept circle is all arcs from 2.7 m, or from 2.9 m if it's swept quickly" {
+  (least, gap) = each((2.7, 0.04), (2.7, 0.32), (2.75, 0.5), (2.9, 0.8))
+  expect spins_when_swept(least + each(0.0, 0.1, 0.5, 6.0), gap).max() == 0
+}
+
+test "with 3 cm of shake, a swept circle of 4 m has at most one turn, and one of 5 m has none" {
+  gap = each(0.04, 0.32, 0.5, 0.8)
+  expect spins_when_swept(4.0, gap, shake: 0.03).all(spins => spins <= 1)
+  expect spins_when_swept(5.0, gap, shake: 0.03).max() == 0
+}
+
+test "a swept circle that's even slightly too tight always gets turns on the spot" {
+  (radius, gap) = (each(2.49, 2.0, 1.2), each(0.04, 0.32, 0.8))
+  expect spins_when_swept(radius, gap, shake: each(0.0, 0.03)).all(spins => spins >= 2)
+}
+
+test "a corner of 26 degrees or more is one turn on the spot, and one of up to 23 is rounded" {
+  degrees = each(5, 15, 23, 26, 45, 90, 135, 179)
+  onward = direction(F64(degrees * each(1, -1)).to_radians()) * 8.0
+
+  // The corner may fall anywhere between two of the points that the pilot follows.
+  for centimeters in 0..20 {
+    corner = point(10.0 + F64(centimeters) / 100.0, 0.0)
+    route = driven([point(0.0, 0.0), corner, corner + onward])
+    expect route.end().spins == if degrees >= 26 { 1 } else { 0 }
+    expect route.steps.any(step => distance(step.pose.position, corner) < 0.2)
+  }
+}
 
 test "a shaky hand doesn't make the rover stop and turn" (shakes: List<Bool>) {
   line =
@@ -115,4 +165,12 @@ test "scribbles never strand the rover, or steer a wheel past 45 degrees on an a
   for step in route.steps.filter(it => it.action is :roll(:arc(_, _))) {
     expect chassis.Hub.all.all(hub => step.steering(hub).abs() < pi / 4.0)
   }
+}
+
+test "no bend of a scribble is cut or overshot by as much as a meter" (seed: u32) {
+  var rng = random.new(seed)
+  line = scribble(edit rng, point(24.0, 12.0))[..60]
+  passed = driven(line).steps.filter(it => it.action is :roll(_)).map(it => it.pose.position)
+  expect line.all(drawn => passed.any(place => distance(place, drawn) < 1.0))
+  expect passed.all(place => line.any(drawn => distance(place, drawn) < 1.0))
 }
