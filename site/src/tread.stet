@@ -25,6 +25,13 @@ pub fn Tread.has_cleat(self, column: Column, row: Row) -> Bool { @cleats[column 
 pub fn Tread.cleat_count(self) -> Int { @cleats.count(is_cleat => is_cleat) }
 
 pub fn Tread.set(edit self, column: Column, row: Row, is_cleat: Bool) {
+  // The wheel's claims read a tread by `has_cleat`, so no two squares may share an answer.
+  claim every x: Column {
+    every y: Row {
+      @has_cleat(x, y) == if x == column and y == row { is_cleat } else { old @has_cleat(x, y) }
+    }
+  }
+
   @cleats[column * rows + row] = is_cleat
 }
 
