@@ -19,7 +19,9 @@ pub table Hub  | label: Str     | ahead: F64 | right: F64 {
 }
 
 claim every hub: Hub {
-  every other: Hub { if hub.ahead > other.ahead { Int(hub) < Int(other) } }
+  every other: Hub {
+    if hub.ahead > other.ahead { Int(hub) < Int(other) }
+  }
 }
 
 pub fn Hub.offset(self) -> Point { point(@ahead, @right) }

@@ -55,9 +55,12 @@ proof fn strip_is_in_box(forward: Point, offset: Point) {
   claim offset.x.abs() <= forward.x.abs() * half_length + forward.y.abs() * half_width + 0.001
   claim offset.y.abs() <= forward.y.abs() * half_length + forward.x.abs() * half_width + 0.001
 
-  // Turning the offset into the wheel's frame and back again hardly changes it.
   (ahead, across) = (forward.dot(offset), forward.cross(offset))
+
+  // Turning the offset into the wheel's frame and back again hardly changes its x.
   prove (forward.x * ahead - forward.y * across - offset.x).abs() <= 1e-4
+
+  // The same goes for its y.
   prove (forward.y * ahead + forward.x * across - offset.y).abs() <= 1e-4
 }
 

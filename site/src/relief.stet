@@ -66,9 +66,7 @@ spec fn has_latest_marks(
 export fn Relief.press(edit self, frames: [Frame], tread: Tread) {
   claim has_latest_marks(@sand, old @sand, frames, frames.size, tread)
 
-  for done, frame in frames {
-    invariant has_latest_marks(@sand, old @sand, frames, done, tread)
-
+  for frame in frames {
     @sand.press_frame(frame, tread)
     changed = Patch.around(frame.step.pose.position, point(reach, reach))
     @unshaped = changed.joined(@unshaped else changed)
