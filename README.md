@@ -20,21 +20,46 @@ It's a web page written in Stet. Stet's pages are experimental, and this one has
 
 ## Its rules
 
+A proof covers the calls that return, so it doesn't rule out a panic. That the page hands the right route, ground and tread to the proved code is only tested.
+
 **On firm ground, each wheel prints exactly one copy of the tread per revolution.**
-- Proved (wheel.stet): a wheel with no slip turns by exactly the distance that it travels, and each 3.2 m of that brings every column of the tread to the ground once, in order and unsmeared. A wheel that slips turns by less, so its print is stretched.
-- Only tested: how far each wheel travels, where the ground is soft, and how a column becomes cells of sand. One test reads the tread back out of a straight track.
+- Proved (wheel.stet, tread.stet): a wheel with no slip turns by exactly the distance that it travels, and each revolution brings every column of the tread to the ground once, in order and unsmeared.
+- Proved (wheel.stet): a wheel that slips turns for the share of its travel that it doesn't skid, to within a micrometer. That's at least 40%, and each mark blends two or three columns. A wheel that doesn't travel doesn't turn.
+- Proved (odometry.stet): at each step of a drive, every wheel turns by its own travel and the slip under its own hub. None turns in a swivel or a flight.
+- Only tested: that a revolution is 3.2 m, how far each wheel travels, where the ground is soft, and how a column becomes cells of sand. Tests read the tread back from all six wheels' tracks: going straight, on bends, and in turns on the spot, where one side rolls backward. Going straight, they read just the three rows of a front track that the rear wheel leaves.
 
 **A bend tighter than the steering allows becomes a turn on the spot.**
-- Proved (chassis.stet): the move toward a point ahead is an arc if that needs a radius of 2.5 m or more. If it needs less, or the point isn't ahead, the move is a turn on the spot. The type of a move can't hold a tighter arc.
-- Only tested: choosing those points so that the rover follows the line, and turns just once at a corner.
+- Proved (chassis.stet): the move toward a point ahead is an arc if that needs a radius of 2.5 m or more. If it needs less, or the point isn't ahead, the move is a turn on the spot, which leaves the rover's middle where it was.
+- Checked as each move is made: its type can't hold a tighter arc.
+- Only tested: that a move reaches or faces its point, and choosing those points so that the rover follows the line and turns just once at a corner.
+
+The 2.5 m is the rover's limit. A swept line is made of points that are 30 cm or more apart, so a bend has to be somewhat wider to be driven without stopping. These margins are tested on samples, and aren't proved.
+
+| The line | Turns on the spot |
+|-|-|
+| A circle with a radius of 1.2 to 2.49 m | At least two |
+| A steady circle of 2.7 m or more, with points 32 cm apart | None |
+| A steady circle of 2.9 m or more, with points 80 cm apart | None |
+| A circle of 4 m, with 3 cm of shake to each side | At most one |
+| A circle of 5 m, with the same shake | None |
+| A corner of up to 23° between long straight lines | None, as it's rounded |
+| Such a corner of 26° or more | One |
+
+Between those, the rover may stop for a bend that it could have steered. A steady circle of 2.6 m gets about seven turns, and a shaky one of 3 m can get several.
 
 **Later tracks always press over earlier ones.**
-- Proved (sand.stet): pressing a footprint gives each of its cells the footprint's depth, whatever was there before, and changes no other cell.
-- Only tested: a footprint's shape, that footprints are pressed in the order that they're driven, and that the picture shows the result.
+- Proved (pilot.stet, odometry.stet): a new line only adds steps after the earlier ones, and the steps become frames in the same order.
+- Proved (relief.stet, sand.stet): after `Relief.press`, which the page calls, each cell of sand has the mark of the last frame that touched it, whatever was there before. Within a frame, a wheel presses after those ahead of it. No other cell changes.
+- Proved (footprint.stet, grid.stet): a footprint marks just the cells of the field whose middles are in the strip under its wheel. None is cut off, at any heading.
+- Checked for each footprint as it's made, since that proof relies on it: its direction has a length of 1, and it's within 1,000 km of the field.
+- Only tested: a strip's size, place and depths, that the page passes the frames on in order, and that the picture shows the result.
 
 **Rocks are never driven through.**
-- Proved (route.stet): at every step of a route at which the rover is on the ground, its middle is at least 2.25 m from the edge of each of the route's rocks. That holds because every move is checked, and refused if it comes nearer.
-- Only tested: that the wheels are within those 2.25 m, that steps are at most 5 cm apart, that the rocks which are drawn are those which are avoided, and that a line is bent round a rock and not refused.
+- Proved (route.stet, drawing.stet): at every step of a drawing's route, apart from a flight's, the rover's middle is at least 2.25 m from the edge of each of the site's rocks. That holds because every move is checked, and refused if it comes nearer.
+- Proved (route.stet, sand.stet): a step of a flight presses nothing, so every footprint is made with the rover that far from the rocks. Driving never adds such a step, a flight is refused just when there's no room to land, and no route ends in the air.
+- Checked as each route is begun: that there's room where it starts.
+- Only tested: that the wheels and their footprints are within those 2.25 m, that steps are at most 5 cm apart, that the rocks which are drawn are those which are avoided, and that a line is bent round a rock and not refused.
+- Not checked: how high the sky crane is as it crosses a rock.
 
 The light, the camera, Undo, saving and the controls are only tested. The drawing of the rover has only been looked at, apart from where it is.
 
