@@ -39,32 +39,23 @@ export fn Relief.wipe(edit self) {
   (@unshaped, @lit_by) = (none, none)
 }
 
-// Of the first `count` frames, the last to touch a cell has left its mark there. A cell that none
-// of them touched is as it was.
-spec fn has_latest_marks(
-  sand: Sand,
-  before: Sand,
-  frames: [Frame],
-  count: Int,
-  tread: Tread,
-) -> Bool {
-  require 0 <= count <= frames.size
-
-  every cell in 0..grid.size {
-    (if every i in 0..count { frame_mark(frames[i], tread, cell) is none } {
-      sand.depths[cell] == before.depths[cell]
-    })
-      and every i in 0..count {
-        if frame_mark(frames[i], tread, cell) is some(depth)
-            and every later in i + 1..count { frame_mark(frames[later], tread, cell) is none } {
-          sand.depths[cell] == depth
-        }
-      }
-  }
-}
-
 export fn Relief.press(edit self, frames: [Frame], tread: Tread) {
-  claim has_latest_marks(@sand, old @sand, frames, frames.size, tread)
+  // Each cell has the mark of the last frame that touched it.
+  claim every cell in 0..grid.size {
+    every i, frame in frames {
+      if frame_mark(frame, tread, cell) is some(depth)
+          and every later in i + 1..frames.size { frame_mark(frames[later], tread, cell) is none } {
+        @sand.depths[cell] == depth
+      }
+    }
+  }
+
+  // A cell that none of them touched is as it was.
+  claim every cell in 0..grid.size {
+    if every frame in frames { frame_mark(frame, tread, cell) is none } {
+      @sand.depths[cell] == old @sand.depths[cell]
+    }
+  }
 
   for frame in frames {
     @sand.press_frame(frame, tread)
