@@ -184,6 +184,16 @@ test "the outer wheel leaves no gaps on the tightest bend" {
   }
 }
 
+test "a track has no hole where the wheels steer sharply near the end of a line" {
+  var route = Route([], parking), sand = Sand()
+  line = [point(24.0, 12.0), point(25.34, 12.65), point(26.04, 13.25), point(26.57, 13.12)]
+  expect pilot.follow(edit route, line) == :driven
+  press_all(edit sand, frames_of(route.steps, []), solid)
+
+  // The edge of a rear wheel passes over this cell.
+  expect sand.depth_at(1187, 613) is not none
+}
+
 test "no footprint touches a rock, whatever is drawn" (site: Site, places: List<(u8, u8)>) {
   var route = Route(site.rocks(), parking)
   _ = pilot.follow(edit route, line_through(places))
