@@ -1,6 +1,7 @@
 import math { tau }
 import ./chassis { Move }
 import ./geometry { Pose, distance }
+import ./odometry { drive }
 import ./route { Action, Step }
 import ./sand { Sand }
 
@@ -43,4 +44,33 @@ test "however a wheel is steered, its footprint is within 2.25 m of the rover's 
   touched = cells_near(print.center).filter(((x, y)) => print.depth_at(tread, x, y) is not none)
   expect touched.size > 100
   expect touched.all(((x, y)) => distance(grid.middle_of(x, y), point(10.0, 10.0)) < 2.25)
+}
+
+// Whether a wheel's axle passes over a place as it goes from one footprint to the next.
+fn passes_over(from: Footprint, to: Footprint, place: Point) -> Bool {
+  (before, after) = (place - from.center, place - to.center)
+  from.forward.dot(before) * to.forward.dot(after) <= 0.0
+    and max(from.forward.cross(before).abs(), to.forward.cross(after).abs()) <= wheel_width / 2.0
+}
+
+test "a wheel presses every cell that it passes over, however one move follows another" (
+  heading: i8,
+  moves: List<(u8, i8, Bool)>,
+) {
+  short_moves = moves[..min(moves.size, 4)].map(((size, bend, is_spin)) => {
+    length = F64(size % 16 + 1) / 100.0
+    if is_spin { Move.spin(length * F64(bend).sign()) } else { :arc(length, F64(bend) / 320.0) }
+  })
+
+  frames = drive(10.0, 10.0, F64(heading), [Move.arc(0.05, 0.0)] + short_moves)
+  tread = Tread.blank()
+  for i in 2..frames.size {
+    for hub in Hub.all {
+      (from, to) = (Footprint(frames[i - 1], hub), Footprint(frames[i], hub))
+      for (x, y) in cells_near(to.center) {
+        if not passes_over(from, to, grid.middle_of(x, y)) { continue }
+        expect from.depth_at(tread, x, y) is not none or to.depth_at(tread, x, y) is not none
+      }
+    }
+  }
 }
