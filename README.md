@@ -52,7 +52,7 @@ Between those, the rover may stop for a bend that it could have steered. A stead
 - Proved (relief.stet, sand.stet): after `Relief.press`, which the page calls, each cell of sand has the mark of the last frame that touched it, whatever was there before. Within a frame, a wheel presses after those ahead of it. No other cell changes.
 - Proved (footprint.stet, grid.stet): a footprint marks just the cells of the field whose middles are in the strip under its wheel. None is cut off, at any heading.
 - Checked for each footprint as it's made, since that proof relies on it: its direction has a length of 1, and it's within 1,000 km of the field.
-- Only tested: a strip's size, place and depths, that the page passes the frames on in order, and that the picture shows the result.
+- Only tested: a strip's size, place and depths, that the strips leave no gap between one step and the next, that the page passes the frames on in order, and that the picture shows the result.
 
 **Rocks are never driven through.**
 - Proved (route.stet, drawing.stet): at every step of a drawing's route, apart from a flight's, the rover's middle is at least 2.25 m from the edge of each of the site's rocks. That holds because every move is checked, and refused if it comes nearer.
@@ -66,7 +66,7 @@ The light, the camera, Undo, saving and the controls are only tested. The drawin
 ## Where the brief was silent
 
 - In soft ground a wheel skids, by up to 60%, since that's what stretches a print. A wheel that spun would squeeze it.
-- The corner wheels swivel where they stand before and after a turn on the spot. That scuffs the sand under them, even on firm ground.
+- The corner wheels swivel where they stand before and after a turn on the spot, and wherever the steering changes by more than 5° at once. That scuffs the sand under them, even on firm ground.
 - A line that crosses a rock swerves round it, and an end that's too near one is cut off. A line of less than about a meter isn't driven.
 - A drawing's lines may add up to 1 km. Printing that much again with a new tread takes a few seconds.
 - A name may have about ten letters, from A to Z, digits, a little punctuation and ♥. Accents are dropped, and the page says what else it left out.

@@ -8,7 +8,7 @@ import ./wheel { Wheel, most_slip }
 
 pub const wheel_width = 0.54
 
-// The strip is longer than a route's longest step, so a track has no gaps.
+// The strip is longer than any part of a wheel goes in one step, so a track has no gaps.
 const half_length = 0.04
 
 // The wheel pushes up a ridge of sand along each side.

@@ -7,8 +7,9 @@ import ./geometry { Disc, Point, Pose, distance, shortest_turn }
 // No wheel goes farther than this in one step, in meters.
 pub const longest_step = 0.05
 
-// The wheels steer by up to this angle as they roll. For more, the rover stops to swivel them.
-const largest_rolling_swivel = 0.35
+// The wheels steer by up to this angle as they roll. For more, the rover stops to swivel them,
+// since a wheel's edge would swing farther in one step than its footprint is long.
+const largest_rolling_swivel = 0.09
 const swivel_per_step = 0.06
 
 const flight_steps = 90
@@ -93,7 +94,11 @@ fn Route.add_if_clear(edit self, steps: [Step]) -> Bool {
 fn swivel_steps(start: Step, move: Move) -> List<Step> {
   angle = largest(hub => move.steering(hub) - start.steering(hub))
   if angle <= largest_rolling_swivel { return [] }
-  previous = if start.action is :roll(last) { last } else { Move.arc(0.0, 0.0) }
+  previous = match start.action {
+    :roll(last) | :swivel(_, last, _) => last
+    :rest | :fly(_) => Move.arc(0.0, 0.0)
+  }
+
   spread(angle / swivel_per_step, share => Step { ..start, action: :swivel(previous, move, share) })
 }
 

@@ -34,6 +34,15 @@ test "the wheels swivel before a turn on the spot and after it" {
   expect route.end().meters == 5.0 and route.end().spins == 1
 }
 
+test "after a turn of no angle, the wheels swivel back from where they were left" {
+  var route = facing_a_rock()
+  expect route.drive(:spin(0.0)) and route.drive(:arc(1.0, 0.0))
+  for i in 1..route.steps.size {
+    (before, after) = (route.steps[i - 1], route.steps[i])
+    expect largest(hub => after.steering(hub) - before.steering(hub)) <= 0.06
+  }
+}
+
 test "no wheel jumps from one step to the next" (moves: List<(u8, i8, Bool)>) {
   var route = facing_a_rock()
   for (length, bend, is_spin) in moves[..min(moves.size, 6)] {
