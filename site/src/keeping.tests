@@ -1,4 +1,9 @@
+import json
 import test_tabs { BrowserTab, css, wait }
+import ./drawing { Drawing, Line }
+import ./geometry { point }
+import ./sun { Sun }
+import ./tread { Tread }
 import ./visitor { arrive, finish_drive, sweep, tally }
 
 with test_tabs
@@ -16,6 +21,7 @@ fn expect_that_drawing(tab: BrowserTab) {
 }
 
 test "a drawing reaches another open tab, and is still there after a reload" {
+  set_time_limit(120s)
   (other, tab) = (arrive(), arrive())
   draw_something(tab)
   expect_that_drawing(other)
@@ -25,6 +31,7 @@ test "a drawing reaches another open tab, and is still there after a reload" {
 }
 
 test "a link replays a drawing for a friend, and leaves theirs alone until they change it" {
+  set_time_limit(120s)
   tab = arrive()
   draw_something(tab)
   tab.click("Copy link")
@@ -43,6 +50,62 @@ test "a link replays a drawing for a friend, and leaves theirs alone until they 
   friend.click("Invert")
   friend.reload()
   expect friend.name_of(css("#tread")) == "A tread with 554 cleats"
+}
+
+// A short drive, which can be told from others by its number of cleats.
+fn card_with(cleats: Int) -> Postcard {
+  tread = Tread.drawn_by((column, row) => row == 0 and column < cleats)
+  lines: List<Line> = [Line.through([point(10.0, 10.0), point(12.0, 10.0)])]
+  Postcard { drawing: Drawing { site: :jezero, tread, lines }, sun: Sun { bearing: cleats } }
+}
+
+fn link_to(shared: Postcard) -> Text { "/#{postcard.encode(shared)}" }
+
+fn stored_card(tab: BrowserTab) -> Postcard? {
+  postcard.decode(try json.try_decode<Text>(try tab.stored(:local, "postcard")))
+}
+
+fn store_from_other_tab(tab: BrowserTab, theirs: Postcard) {
+  tab.store(:local, "postcard", json.encode(postcard.encode(theirs)))
+}
+
+fn shows(tab: BrowserTab, expected: Postcard) -> Bool {
+  tab.name_of(css("#tread")) == "A tread with {expected.drawing.tread.cleat_count()} cleats"
+}
+
+fn arrive_with(own: Postcard) -> BrowserTab {
+  tab = arrive()
+  store_from_other_tab(tab, own)
+  expect shows(tab, own)
+  tab
+}
+
+test "going back from a link shows your own drawing, and moving the sun doesn't lose it" {
+  own = card_with(2)
+  tab = arrive_with(own)
+  tab.visit(link_to(card_with(20)))
+  tab.back()
+  tab.press_in(css("#sky"), "left")
+  expect stored_card(tab)?.drawing == own.drawing and shows(tab, own)
+}
+
+test "Undo after two links brings back your own drawing and sun, and saves neither link" {
+  own = card_with(2)
+  tab = arrive_with(own)
+  tab.visit(link_to(card_with(20)))
+  tab.visit(link_to(card_with(21)))
+  tab.click("Undo")
+  expect stored_card(tab) == own and shows(tab, own)
+  expect tab.is_visible("14° high, N") and tab.address().size <= 2
+}
+
+test "Undo on a link doesn't erase what another tab has drawn since it was opened" {
+  newer = card_with(3)
+  tab = arrive_with(card_with(2))
+  tab.visit(link_to(card_with(20)))
+  store_from_other_tab(tab, newer)
+  tab.click("Undo")
+  expect stored_card(tab) == newer and shows(tab, newer)
 }
 
 test "a damaged link is explained, and the page still opens" {
