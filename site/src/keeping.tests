@@ -108,6 +108,41 @@ test "Undo on a link doesn't erase what another tab has drawn since it was opene
   expect stored_card(tab) == newer and shows(tab, newer)
 }
 
+// All that a person can do with links, short of changing a drawing.
+type Browsing = open(is_first: Bool) | open_damaged | back | reload | undo | redo | sun | other_tab
+
+test "no browsing of links changes what's saved, and away from them it's what shows" (
+  steps: [Browsing; 12],
+) {
+  set_time_limit(120s)
+  links = [card_with(20), card_with(21)]
+  tab = arrive_with(card_with(2))
+  tab.visit(link_to(links[0]))
+  for i, step in steps {
+    (before, was_on_link) = (stored_card(tab), links.any(link => shows(tab, link)))
+    match step {
+      :open(is_first) => tab.visit(link_to(links[if is_first { 0 } else { 1 }]))
+      :open_damaged => tab.visit("/#AQIO")
+      :back => if tab.address().size > 2 { tab.back() }
+      :reload => tab.reload()
+      :undo => tab.press("ctrl+z")
+      :redo => tab.press("ctrl+shift+z")
+      :sun => tab.press_in(css("#sky"), "left")
+      :other_tab => store_from_other_tab(tab, card_with(3 + i))
+    }
+
+    after = stored_card(tab) else panic("it's saved")
+    is_on_link = links.any(link => shows(tab, link))
+    expect links.all(link => link.drawing != after.drawing)
+    expect is_on_link or shows(tab, after)
+    if step == :other_tab {
+      expect after == card_with(3 + i)
+    } else if was_on_link or is_on_link {
+      expect after == before
+    }
+  }
+}
+
 test "a damaged link is explained, and the page still opens" {
   tab = arrive("/#AQIO")
   expect tab.is_visible("That link is damaged, so its drawing can't be shown.")
