@@ -61,7 +61,11 @@ Between those, the rover may stop for a bend that it could have steered. A stead
 - Only tested: that the wheels and their footprints are within those 2.25 m, that steps are at most 5 cm apart, that the rocks which are drawn are those which are avoided, and that a line is bent round a rock and not refused.
 - Not checked: how high the sky crane is as it crosses a rock.
 
-The light, the camera, Undo, saving and the controls are only tested. The drawing of the rover has only been looked at, apart from where it is.
+**A link doesn't replace your drawing until you change it.**
+- Proved (desk.stet): opening or leaving a link leaves your own drawing and sun as they were. So do Undo, Redo and moving the sun while a link shows.
+- Only tested: that your own drawing is the one that's saved, and that the address chooses the link.
+
+The light, the camera, the rest of Undo, saving and the controls are only tested. The drawing of the rover has only been looked at, apart from where it is.
 
 ## Where the brief was silent
 
@@ -70,7 +74,7 @@ The light, the camera, Undo, saving and the controls are only tested. The drawin
 - A line that crosses a rock swerves round it, and an end that's too near one is cut off. A line of less than about a meter isn't driven.
 - A drawing's lines may add up to 1 km. Printing that much again with a new tread takes a few seconds.
 - A name may have about ten letters, from A to Z, digits, a little punctuation and ♥. Accents are dropped, and the page says what else it left out.
-- The browser keeps one drawing. One that's opened from a link replaces it only once you change that drawing.
+- The browser keeps one drawing. One that's opened from a link replaces it only once you change that drawing. Until then, Undo or Back returns to yours.
 
 ## The code
 
@@ -81,7 +85,7 @@ It's all in site/src. The rules have no vars or views.
 | From a line to a drive | sweep, detour, pilot, chassis, route |
 | From a drive to marks | tread, wheel, odometry, footprint, sand |
 | From marks to pixels, as Wasm in a worker | terrain, outcrop, light, relief |
-| The page's state | studio, playback, darkroom, pointing, keeping |
+| The page's state | desk, studio, playback, darkroom, pointing, keeping |
 | What it shows | app, stage, toolbar, the panels and the pictures |
 
 It uses Stet's look, icons, toasts, tooltips, shortcuts, undo and gestures, and the rules and buttons of extra/zoomable. It leaves the `Zoomable` view, in which a drag pans, since a drag here draws. It leaves extra/panes, since the controls have one useful size.

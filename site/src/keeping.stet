@@ -10,36 +10,34 @@ import ./playback
 import ./studio
 
 live saved = storage.slot("postcard", "", on.outside_change: follow_other_tab())
-live card = Postcard { drawing: studio.drawing, sun: studio.sun }
-
-// A drawing from a link doesn't replace the saved one until it has been changed.
-live received = postcard.decode(router.fragment())
-live is_visiting = @received?.drawing == studio.drawing
 
 pub fn saved_card() -> Postcard? { postcard.decode(@saved.value) }
 
-fn follow_other_tab() {
-  if not @is_visiting { studio.open(saved_card() else return) }
-}
+fn follow_other_tab() { studio.follow_other_tab(saved_card() else return) }
 
+// A link stays in the address until the person has moved on from it.
 task open_link {
   restart on router.fragment()
 
-  if @received is some(shared) {
-    studio.open(shared)
-    playback.replay()
-  } else if not router.fragment().is_empty() {
+  if postcard.decode(router.fragment()) is some(shared) {
+    studio.open_link(shared)
+    await until studio.desk.linked is none
+  } else {
+    studio.leave_link()
+    if router.fragment().is_empty() { return }
     toasts.show("That link is damaged, so its drawing can't be shown.", kind: :warning)
+    before = copy studio.drawing
+    await until studio.drawing != before
   }
+
+  router.replace("#")
 }
 
 task save_changes {
   loop {
-    before = copy @card
-    await until @card != before
-    if @is_visiting { continue }
-    @saved.set(postcard.encode(@card))
-    if not router.fragment().is_empty() { router.replace("#") }
+    before = copy studio.desk.own
+    await until studio.desk.own != before
+    @saved.set(postcard.encode(studio.desk.own))
   }
 }
 
@@ -47,7 +45,7 @@ pub action copy_link() {
   skip if running
 
   (address, _) = window.location.href.cut('#')
-  if await Clipboard.write("{address}#{postcard.encode(@card)}") {
+  if await Clipboard.write("{address}#{postcard.encode(studio.desk.shown())}") {
     toasts.show("Link copied. Whoever opens it will see your drive.", kind: :success)
   } else {
     toasts.show("This browser wouldn't copy the link.", kind: :error)

@@ -1,4 +1,5 @@
 import json
+import random
 import test_tabs { BrowserTab, css, wait }
 import ./drawing { Drawing, Line }
 import ./geometry { point }
@@ -108,20 +109,43 @@ test "Undo on a link doesn't erase what another tab has drawn since it was opene
   expect stored_card(tab) == newer and shows(tab, newer)
 }
 
-// All that a person can do with links, short of changing a drawing.
-type Browsing = open(is_first: Bool) | open_damaged | back | reload | undo | redo | sun | other_tab
+test "a change to a link's drawing makes it yours, and two Undos bring back the one before" {
+  (own, shared) = (card_with(2), card_with(20))
+  tab = arrive_with(own)
+  tab.visit(link_to(shared))
+  tab.click("Invert")
+  expect stored_card(tab)?.drawing.tread == shared.drawing.tread.inverted()
+  expect tab.address().size <= 2
+  tab.click("Undo")
+  expect shows(tab, shared)
+  tab.click("Undo")
+  expect stored_card(tab)?.drawing == own.drawing and shows(tab, own)
+}
 
-test "no browsing of links changes what's saved, and away from them it's what shows" (
-  steps: [Browsing; 12],
-) {
+// All that a person can do with links, short of changing a drawing.
+type Browsing =
+  | open_first
+  | open_second
+  | open_damaged
+  | back
+  | reload
+  | undo
+  | redo
+  | sun
+  | other_tab
+
+test "no browsing of links changes what's saved, and away from them it's what shows" {
   set_time_limit(120s)
-  links = [card_with(20), card_with(21)]
+  var rng = random.new(each(1, 2, 3))
+  links = [card_with(60), card_with(61)]
   tab = arrive_with(card_with(2))
   tab.visit(link_to(links[0]))
-  for i, step in steps {
+  for i in 0..40 {
+    step = Browsing.all[rng.below(Browsing.all.size)]
     (before, was_on_link) = (stored_card(tab), links.any(link => shows(tab, link)))
     match step {
-      :open(is_first) => tab.visit(link_to(links[if is_first { 0 } else { 1 }]))
+      :open_first => tab.visit(link_to(links[0]))
+      :open_second => tab.visit(link_to(links[1]))
       :open_damaged => tab.visit("/#AQIO")
       :back => if tab.address().size > 2 { tab.back() }
       :reload => tab.reload()

@@ -1,5 +1,5 @@
 // The drawing that's open, and the ways to change it.
-import extra/undo { History }
+import ./desk { Desk }
 import ./drawing { Drawing, Line, route_of }
 import ./figures { Figure }
 import ./keeping { saved_card }
@@ -19,15 +19,15 @@ const example = Drawing {
   lines: [Line.through(Figure.loops.line())],
 }
 
-pub var drawing = saved_card()?.drawing else example
-pub var sun = saved_card()?.sun else Sun {}
-var history = History<Drawing>.new(max_steps: 200)
+pub var desk = Desk(saved_card() else Postcard { drawing: example, sun: Sun {} })
 
 // Whether the last change was a key of a name that's still being typed.
 var is_typing = false
 
-pub live can_undo = @history.can_undo()
-pub live can_redo = @history.can_redo()
+pub live drawing = @desk.shown().drawing
+pub live sun = @desk.shown().sun
+pub live can_undo = @desk.can_undo()
+pub live can_redo = @desk.can_redo()
 
 // These two are apart from `drawing` so that a change of tread doesn't plan the route again.
 pub live site = @drawing.site
@@ -56,14 +56,14 @@ pub fn add_line(line: Line) -> Outcome {
   outcome
 }
 
-pub fn set_sun(sun: Sun) { @sun = sun }
+pub fn set_sun(sun: Sun) { @desk.set_sun(sun) }
 
 pub fn set_tread(take tread: Tread) { change_to(Drawing { ..@drawing, tread }) }
 
 // A whole name is one step to undo.
 pub fn type_tread(take tread: Tread) {
   if tread == @drawing.tread { return }
-  if @is_typing { @drawing.tread = tread } else { set_tread(tread) }
+  @desk.change_to(Drawing { ..@drawing, tread }, joins_last_step: @is_typing)
   @is_typing = true
 }
 
@@ -80,33 +80,29 @@ fn start_over(site: Site, take lines: List<Line>) {
   playback.replay()
 }
 
-// Undo brings back the drawing that was open before.
-pub fn open(card: Postcard) {
-  change_to(card.drawing)
-  @sun = card.sun
-  playback.skip_to_end()
+pub fn open_link(card: Postcard) {
+  jump(() => @desk.show_link(card))
+  playback.replay()
 }
 
-pub fn undo() {
-  var earlier = copy @drawing
-  if @history.undo(edit earlier) { restore(earlier) }
+pub fn leave_link() { jump(() => @desk.show_link(none)) }
+
+pub fn follow_other_tab(card: Postcard) { jump(() => @desk.replace_own(card)) }
+
+pub fn undo() { jump(() => @desk.undo()) }
+
+pub fn redo() { jump(() => @desk.redo()) }
+
+// Goes to another drawing. If its route is different, it's shown as already driven.
+fn jump(go: fn()) {
+  before = copy @drawing
+  go()
+  if @drawing != before { finish_typing() }
+  if @site != before.site or @lines != before.lines { playback.skip_to_end() }
 }
 
-pub fn redo() {
-  var later = copy @drawing
-  if @history.redo(edit later) { restore(later) }
-}
-
-fn restore(take other: Drawing) {
-  is_same_route = other.site == @site and other.lines == @lines
-  @drawing = other
-  finish_typing()
-  if not is_same_route { playback.skip_to_end() }
-}
-
-fn change_to(take changed: Drawing) {
+fn change_to(changed: Drawing) {
   if changed == @drawing { return }
-  @history.record(@drawing)
-  @drawing = changed
+  @desk.change_to(changed)
   finish_typing()
 }
