@@ -66,8 +66,8 @@ fn stored_card(tab: BrowserTab) -> Postcard? {
   postcard.decode(try json.try_decode<Text>(try tab.stored(:local, "postcard")))
 }
 
-fn store_from_other_tab(tab: BrowserTab, theirs: Postcard) {
-  tab.store(:local, "postcard", json.encode(postcard.encode(theirs)))
+fn store_from_other_tab(tab: BrowserTab, theirs: Postcard, is_heard: Bool = true) {
+  tab.store(:local, "postcard", json.encode(postcard.encode(theirs)), is_heard: is_heard)
 }
 
 fn shows(tab: BrowserTab, expected: Postcard) -> Bool {
@@ -165,6 +165,18 @@ test "no browsing of links changes what's saved, and away from them it's what sh
       expect after == before
     }
   }
+}
+
+test "a tab that was frozen wakes to the newer drawing, and moving the sun keeps it" {
+  newer = card_with(3)
+  tab = arrive_with(card_with(2))
+  tab.hide()
+  store_from_other_tab(tab, newer, is_heard: false)
+  tab.show()
+  was_shown = shows(tab, newer)
+  tab.press_in(css("#sky"), "left")
+  expect stored_card(tab)?.drawing == newer.drawing and was_shown
+  expect tab.is_visible("14° high, N") and stored_card(tab)?.sun.bearing == 348
 }
 
 test "a damaged link is explained, and the page still opens" {
