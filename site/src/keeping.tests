@@ -179,6 +179,46 @@ test "a tab that was frozen wakes to the newer drawing, and moving the sun keeps
   expect tab.is_visible("14° high, N") and stored_card(tab)?.sun.bearing == 348
 }
 
+// Every way to change what's saved.
+type Change = sun | name | pattern | line | figure | site | clear | undo
+
+fn make(tab: BrowserTab, change: Change) {
+  match change {
+    :sun => tab.press_in(css("#sky"), "left")
+    :name => tab.type("Name on the tread", "I")
+    :pattern => tab.click("Rockets")
+    :line => sweep(tab, [(12.0, 9.0), (15.0, 9.0)])
+    :figure => tab.click("Heart")
+    :site => tab.type("Landing site", "Meridiani Planum")
+    :clear => tab.click("Clear sand")
+    :undo => tab.click("Undo")
+  }
+}
+
+test "no change is saved over a drawing that its tab has never shown" {
+  set_time_limit(120s)
+  tab = arrive_with(card_with(2))
+  for change in Change.all {
+    unseen = card_with(3 + Int(change))
+    store_from_other_tab(tab, unseen, is_heard: false)
+    make(tab, change)
+    expect stored_card(tab) == unseen and shows(tab, unseen)
+  }
+}
+
+test "while storage is full changes stay on the page, and they're saved once there's room" {
+  tab = arrive_with(card_with(2))
+  tab.set_storage_full(true)
+  tab.click("Invert")
+  tab.press_in(css("#sky"), "down")
+  tab.hide()
+  tab.show()
+  expect tab.name_of(css("#tread")) == "A tread with 574 cleats" and tab.is_visible("12° high, N")
+  tab.set_storage_full(false)
+  tab.press_in(css("#sky"), "down")
+  expect stored_card(tab)?.drawing.tread.cleat_count() == 574
+}
+
 test "a damaged link is explained, and the page still opens" {
   tab = arrive("/#AQIO")
   expect tab.is_visible("That link is damaged, so its drawing can't be shown.")
