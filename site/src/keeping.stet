@@ -9,11 +9,9 @@ import ./postcard { Postcard }
 import ./playback
 import ./studio
 
-live saved = storage.slot("postcard", "", on.outside_change: follow_other_tab())
+live saved = storage.slot("postcard", "")
 
 pub fn saved_card() -> Postcard? { postcard.decode(@saved.value) }
-
-fn follow_other_tab() { studio.follow_other_tab(saved_card() else return) }
 
 // A link stays in the address until the person has moved on from it.
 task open_link {
@@ -33,11 +31,26 @@ task open_link {
   router.replace("#")
 }
 
-task save_changes {
+// Saves this tab's changes, and follows those of other tabs. If there are both, the other tab's
+// stays, since nobody here has seen it, and Undo brings back this one's.
+task keep_in_step {
   loop {
-    before = copy studio.desk.own
-    await until studio.desk.own != before
-    @saved.set(postcard.encode(studio.desk.own))
+    (text, own) = (copy @saved.value, copy studio.desk.own)
+    await until @saved.value != text or studio.desk.own != own
+    @saved.read_again()
+    if @saved.value != text and saved_card() is some(theirs) {
+      studio.follow_other_tab(theirs)
+    } else if studio.desk.own != own {
+      @saved.set(postcard.encode(studio.desk.own))
+    }
+  }
+}
+
+// A tab that's frozen in the background doesn't hear what the others save.
+task catch_up_on_waking {
+  loop {
+    await Window.wait_for(["visibilitychange", "pageshow"])
+    @saved.read_again()
   }
 }
 

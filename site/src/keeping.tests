@@ -206,6 +206,15 @@ test "no change is saved over a drawing that its tab has never shown" {
   }
 }
 
+test "Undo brings back a change that lost to another tab's" {
+  own = card_with(2)
+  tab = arrive_with(own)
+  store_from_other_tab(tab, card_with(3), is_heard: false)
+  tab.click("Invert")
+  tab.click("Undo")
+  expect stored_card(tab)?.drawing.tread == own.drawing.tread.inverted()
+}
+
 test "while storage is full changes stay on the page, and they're saved once there's room" {
   tab = arrive_with(card_with(2))
   tab.set_storage_full(true)
