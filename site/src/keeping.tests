@@ -228,6 +228,17 @@ test "while storage is full changes stay on the page, and they're saved once the
   expect stored_card(tab)?.drawing.tread.cleat_count() == 574
 }
 
+test "a saved drawing that can't be read is explained, and set aside at the next save" {
+  // This begins with version 2, as a later build's drawing might.
+  later = json.encode("Ag{postcard.encode(card_with(2))[2..]}")
+  tab = arrive()
+  tab.store(:local, "postcard", later)
+  tab.reload()
+  tab.press_in(css("#sky"), "left")
+  expect tab.stored(:local, "postcard.unread") == later and stored_card(tab) is not none
+  expect tab.is_visible("Your saved drawing couldn't be read, so it has been set aside.")
+}
+
 test "a damaged link is explained, and the page still opens" {
   tab = arrive("/#AQIO")
   expect tab.is_visible("That link is damaged, so its drawing can't be shown.")
