@@ -76,6 +76,7 @@ The light, the camera, the rest of Undo, saving and the controls are only tested
 - A name may have about ten letters, from A to Z, digits, a little punctuation and ♥. Accents are dropped, and the page says what else it left out.
 - The browser keeps one drawing. One that's opened from a link replaces it only once you change that drawing. Until then, Undo or Back returns to yours.
 - Tabs share that drawing, and another tab's change is a step to undo. If two change it at once, the first to save wins, and Undo in the other brings back its own.
+- If the saved drawing can't be read, the page says so, and at the next save moves it to the key `postcard.unread`.
 
 ## The code
 

@@ -1,5 +1,6 @@
 // Keeps the drawing in the browser, and shares it as a link or a picture.
 import browser
+import json
 import router
 import storage
 import widgets/toasts
@@ -9,9 +10,21 @@ import ./postcard { Postcard }
 import ./playback
 import ./studio
 
-live saved = storage.slot("postcard", "")
+live saved = storage.slot("postcard", "", from_text: readable)
+
+// The slot keeps a copy of whatever this refuses, when it's next saved.
+fn readable(stored: Str) -> Text? {
+  text = try json.try_decode<Text>(stored)
+  if postcard.decode(text) is not none { text } else { none }
+}
 
 pub fn saved_card() -> Postcard? { postcard.decode(@saved.value) }
+
+task report_unreadable {
+  run while @saved.is_unreadable
+
+  toasts.show("Your saved drawing couldn't be read, so it has been set aside.", kind: :warning)
+}
 
 // A link stays in the address until the person has moved on from it.
 task open_link {
