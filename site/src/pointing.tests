@@ -64,6 +64,18 @@ test "a touch that's interrupted draws nothing" {
   expect tab.is_visible("Replay")
 }
 
+test "a mouse that's nudged while a finger draws adds nothing to the line" {
+  tab = arrive()
+  tab.click("Clear sand")
+  tab.finger_down(field(), 300.0, 250.0)
+  tab.finger_move(field(), 425.0, 250.0)
+  tab.point_at(field(), 800.0, 400.0)
+  tab.finger_move(field(), 550.0, 250.0)
+  tab.finger_up()
+  finish_drive(tab)
+  expect tally(tab) == "10 m driven, 0 turns on the spot"
+}
+
 test "the rover hurries to a line that's drawn while it's still driving" {
   tab = arrive()
   sweep(tab, [(12.0, 9.0), (22.0, 9.0)])

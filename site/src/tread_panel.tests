@@ -64,3 +64,15 @@ test "a stroke that's interrupted leaves the tread as it was" {
   tab.cancel_touch()
   expect cleats(tab) == before and tab.is_disabled("Undo")
 }
+
+test "a second finger that brushes the tread doesn't end the stroke" {
+  tab = arrive()
+  tab.click("Blank tread")
+  tab.finger_down(css("#tread"), 2.0, 3.0)
+  tab.finger_move(css("#tread"), 22.0, 3.0)
+  tab.finger_down(css("#tread"), 200.0, 30.0, finger: 2)
+  tab.finger_up(finger: 2)
+  tab.finger_move(css("#tread"), 47.0, 3.0)
+  tab.finger_up()
+  expect tab.name_of(css("#tread")) == "A tread with 10 cleats"
+}
