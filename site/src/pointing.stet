@@ -15,6 +15,9 @@ pub var camera = Camera(point(0.0, 0.0))
 pub var sweep: Sweep? = none
 var pointers = gestures.Pointers()
 
+// The sweep follows just the pointer that began it.
+var drawing_pointer = 0
+
 // After a replay or a zoom button, the camera keeps up with the rover until the sand is touched.
 var rides_along = true
 
@@ -39,6 +42,7 @@ pub fn press(event: PointerEvent) {
   draws = @tool == :draw and @pointers.count() == 1 and event.button == 0 and not event.shift
   start = @camera.to_ground(point(event.x, event.y))
   @sweep = if draws { Sweep(start, studio.drawing.range_left()) } else { none }
+  @drawing_pointer = event.id
 }
 
 pub fn move(event: PointerEvent) {
@@ -48,6 +52,7 @@ pub fn move(event: PointerEvent) {
     return
   }
 
+  if event.id != @drawing_pointer { return }
   for pixel in pixels_passed(event) {
     place = @camera.to_ground(pixel)
     if edit @sweep is some(sweep) { sweep.extend(place) }
@@ -68,6 +73,7 @@ fn pixels_passed(event: PointerEvent) -> List<Point> {
 
 pub fn lift(event: PointerEvent) {
   @pointers.lift(event)
+  if event.id != @drawing_pointer { return }
   finished = @sweep.take() else return
   outcome = studio.add_line(finished.line)
   if finished.is_cut_short {
@@ -84,7 +90,7 @@ pub fn lift(event: PointerEvent) {
 
 pub fn cancel(event: PointerEvent) {
   @pointers.cancel(event)
-  abandon_sweep()
+  if event.id == @drawing_pointer { abandon_sweep() }
 }
 
 // The pointer is forgotten too, or the rest of its drag would pan.

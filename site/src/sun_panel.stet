@@ -7,16 +7,21 @@ const horizon = 42.0
 const compass = ["N", "NE", "E", "SE", "S", "SW", "W", "NW"]
 
 pub view SunPanel() {
-  var is_held = false
+  // The pointer that has hold of the sun.
+  var holder: Int? = none
   live place = studio.sun.on_dial() * horizon
   live shadow_tip = studio.sun.toward() * -min(horizon - 4.0, 5.0 / studio.sun.slope())
   live description = "{studio.sun.elevation}° high, {compass[(studio.sun.bearing + 22) / 45 % 8]}"
 
   fn drag(event: PointerEvent) {
     share = point(event.x / event.width, event.y / event.height)
-    if @is_held {
+    if @holder == event.id {
       studio.set_sun(Sun.from_dial((share - 0.5) * (100.0 / horizon)))
     }
+  }
+
+  fn let_go(event: PointerEvent) {
+    if @holder == event.id { @holder = none }
   }
 
   <section class="panel" aria-label="Sun">
@@ -31,12 +36,12 @@ pub view SunPanel() {
       aria-valuetext={@description}
       data-tip="Drag the sun. The rim is the horizon."
       on.pointerdown={
-        @is_held = event.button == 0
+        if @holder is none and event.button == 0 { @holder = event.id }
         drag(event)
       }
       on.pointermove={drag(event)}
-      on.pointerup={@is_held = false}
-      on.pointercancel={@is_held = false}
+      on.pointerup={let_go(event)}
+      on.pointercancel={let_go(event)}
       on.keydown={nudge(event)}
     >
       <circle class="sky" r={horizon}/>

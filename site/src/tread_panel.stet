@@ -84,6 +84,10 @@ view Squares() {
     }
   }
 
+  fn take_stroke(event: PointerEvent) -> Stroke? {
+    if @stroke?.pointer == event.id { @stroke.take() } else { none }
+  }
+
   <svg
     id="tread"
     viewBox="0 0 {columns * square_width} {rows * square_height}"
@@ -92,8 +96,8 @@ view Squares() {
     aria-label="A tread with {@shown.cleat_count().with_noun("cleat", "cleats")}"
     on.pointerdown={start(event)}
     on.pointermove={paint(event)}
-    on.pointerup={if @stroke.take() is some(finished) { studio.set_tread(finished.tread) }}
-    on.pointercancel={@stroke = none}
+    on.pointerup={if take_stroke(event) is some(finished) { studio.set_tread(finished.tread) }}
+    on.pointercancel={_ = take_stroke(event)}
   >
     <path class="gaps" d={outline(@shown.inverted())}/>
     <path class="cleats" d={outline(@shown)}/>
