@@ -1,5 +1,5 @@
-// A person's own drawing, and perhaps one from a link that lies on top of it. Only their own is ever
-// saved, and a link's becomes their own only when they change it.
+// A person's own drawing, and perhaps one from a link that lies on top of it. Only their own is
+// ever saved, and a link's becomes their own only when they change it.
 import extra/undo { History }
 import ./drawing { Drawing }
 import ./postcard { Postcard }

@@ -95,3 +95,23 @@ test "a line stops where the rover's range runs out" {
   // There's range for 28 lengths of 30 m.
   expect tally(tab) == "984 m driven, 27 turns on the spot"
 }
+
+test "a line is drawn from the rover with the keys, and Escape abandons one" {
+  tab = arrive()
+  tab.click("Clear sand")
+  tab.press_in(field(), "enter")
+  for key in ["space", "right", "right", "right", "right", "escape"] { tab.press(key) }
+  expect tab.is_disabled("Clear sand")
+
+  for key in ["enter", "space"] { tab.press(key) }
+  for _ in 0..12 { tab.press("right") }
+
+  // The camera has followed the cursor to the field's south edge, which is 4.5 m from the line.
+  color = tab.color_at(field(), 7.3 * 25.0, tab.bounding_box(field()).height - 4.5 * 25.0)
+  expect color.b > color.r
+  tab.press("space")
+  for _ in 0..8 { tab.press("up") }
+  tab.press("enter")
+  finish_drive(tab)
+  expect tally(tab) == "10 m driven, 1 turn on the spot"
+}

@@ -76,3 +76,12 @@ test "a second finger that brushes the tread doesn't end the stroke" {
   tab.finger_up()
   expect tab.name_of(css("#tread")) == "A tread with 10 cleats"
 }
+
+test "the arrows and Space set a square, and the cursor stops at the edge" {
+  tab = arrive()
+  tab.click("Blank tread")
+  for key in ["left", "up", "right", "right", "down", "space"] { tab.press_in(css("#tread"), key) }
+  expect cleats(tab) == "M10 6h4.5v5.5h-4.5z"
+  tab.press("space")
+  expect cleats(tab) == ""
+}
