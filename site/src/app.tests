@@ -1,5 +1,9 @@
+import random
 import test_tabs { BrowserTab, css }
-import ./visitor { arrive, brightness, field }
+import ./drawing { Line }
+import ./geometry { point }
+import ./tread { Tread }
+import ./visitor { arrive, brightness, field, stored_card }
 
 with test_tabs
 
@@ -62,6 +66,59 @@ test "a drag gives the same result, whatever another pointer does meanwhile" {
     if selector == "#field" and intruder == :second_finger { continue }
     expect after_drag(tab, selector, size, intruder) == undisturbed
   }
+}
+
+// Presses the arrows, from one place of a grid to another.
+fn arrow_to(tab: BrowserTab, from: (Int, Int), to: (Int, Int)) {
+  for _ in 0..(to.0 - from.0).abs() {
+    tab.press(if to.0 > from.0 { "right" } else { "left" })
+  }
+
+  for _ in 0..(to.1 - from.1).abs() {
+    tab.press(if to.1 > from.1 { "down" } else { "up" })
+  }
+}
+
+test "any squares, any line and any sun can be had with the keys alone" {
+  set_time_limit(120s)
+  var rng = random.new(each(1, 2))
+  tab = arrive()
+  tab.press_in("Clear sand", "enter")
+  tab.press_in("Blank tread", "enter")
+
+  var tread = Tread.blank(), square = (0, 0)
+  tab.focus(css("#tread"))
+  for next in [(rng.below(30), rng.below(9)), (30 + rng.below(33), rng.below(9)), (63, 8)] {
+    arrow_to(tab, square, next)
+    tab.press("space")
+    tread.set(next.0, next.1, true)
+    square = next
+  }
+
+  // These are in half meters, and the cursor begins on the rover.
+  var places = List<(Int, Int)>(), place = (8, 39)
+  tab.press_in(field(), "enter")
+  for i in 0..3 {
+    places.push((16 + 6 * i + rng.below(4), 28 + rng.below(12)))
+    arrow_to(tab, place, places[i])
+    tab.press(if i < 2 { "space" } else { "enter" })
+    place = places[i]
+  }
+
+  (turn, rise) = (1 + rng.below(14), 1 + 2 * rng.below(3))
+  for _ in 0..turn { tab.press_in(css("#sky"), "shift+right") }
+  for _ in 0..rise { tab.press("shift+up") }
+
+  made = stored_card(tab) else panic("it's saved")
+  expect made.drawing.tread == tread
+  expect made.drawing.lines == [Line.through(places.map(((x, y)) => point(F64(x), F64(y)) / 2.0))]
+  expect made.sun.bearing == 305 + turn and made.sun.elevation == 14 + rise
+}
+
+test "whatever has a tooltip can take the focus, and so show it" {
+  tab = arrive()
+  expect tab.count(css("[data-tip]")) > 10
+  expect tab.count(css(`[data-tip]:not(button, [tabindex="0"])`)) == 0
 }
 
 test "nothing that a person might press makes the page panic" {

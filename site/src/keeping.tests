@@ -5,7 +5,7 @@ import ./drawing { Drawing, Line }
 import ./geometry { point }
 import ./sun { Sun }
 import ./tread { Tread }
-import ./visitor { arrive, finish_drive, sweep, tally }
+import ./visitor { arrive, finish_drive, stored_card, sweep, tally }
 
 with test_tabs
 
@@ -61,10 +61,6 @@ fn card_with(cleats: Int) -> Postcard {
 }
 
 fn link_to(shared: Postcard) -> Text { "/#{postcard.encode(shared)}" }
-
-fn stored_card(tab: BrowserTab) -> Postcard? {
-  postcard.decode(try json.try_decode<Text>(try tab.stored(:local, "postcard")))
-}
 
 fn store_from_other_tab(tab: BrowserTab, theirs: Postcard, is_heard: Bool = true) {
   tab.store(:local, "postcard", json.encode(postcard.encode(theirs)), is_heard: is_heard)

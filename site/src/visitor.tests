@@ -1,5 +1,7 @@
 // Helpers for page tests, which point and look in meters on the ground.
+import json
 import test_tabs { BrowserTab, becomes_true, css, open_blank_tab, wait }
+import ./postcard { Postcard }
 
 pub fn field() -> Text { css("#field") }
 
@@ -39,6 +41,10 @@ pub fn finish_drive(tab: BrowserTab) {
 }
 
 pub fn tally(tab: BrowserTab) -> Text { tab.texts(css("#tally")).join("") }
+
+pub fn stored_card(tab: BrowserTab) -> Postcard? {
+  postcard.decode(try json.try_decode<Text>(try tab.stored(:local, "postcard")))
+}
 
 // The brightness of five places in a line that runs south, far enough to cross a rover's tracks.
 pub fn transect(tab: BrowserTab, x: F64, y: F64) -> List<Int> {
