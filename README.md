@@ -11,7 +11,7 @@ It's a web page written in Stet. Stet's pages are experimental, and this one has
 
 ## Using it
 
-- **The tread.** Type a name, pick a pattern, or draw on the squares. The tracks that are already there are printed again with the new tread.
+- **The tread.** Type a name, pick a pattern, or draw on the squares, with a pointer or with the arrows and Space. The tracks that are already there are printed again with the new tread.
 - **The route.** Sweep a line on the sand, or start from a figure. While you sweep, a blue line shows what the rover will drive, with a dot for each turn on the spot. Escape abandons it. Start on the rover to go on from its tracks. Start anywhere else, and a sky crane carries it there.
 - **The ground.** The dark, deeply rippled drifts are soft, and the rest is firm. There are four sites.
 - **The sun.** Drag it round its dial, or use the arrow keys there. The rim is the horizon.

@@ -17,6 +17,10 @@ input {
 
 .gaps { fill: #3a251e; }
 .cleats { fill: var(--amber); }
+.cursor { fill: none; stroke-width: 1; }
+#tread:focus-visible .cursor { stroke: #9fe8ff; }
+.for-keys, #tread:focus-visible + p .for-pointer { display: none; }
+#tread:focus-visible + p .for-keys { display: inline; }
 p.warning { color: #ffd166; }
 
 @media (width < 720px) {

@@ -1,5 +1,6 @@
 // The tread's editor: a name to type, patterns to pick, and squares to paint.
 import icons { Icon }
+import ./arrows { arrow_of }
 import ./lettering { spell }
 import ./patterns { Pattern }
 import ./studio
@@ -55,7 +56,9 @@ pub view TreadPanel() {
     <Squares/>
     <p role="status" class.warning={not @left_out.is_empty()}>
       if @left_out.is_empty() {
-        "Draw on the squares. This strip is one turn of a wheel, or 3.2 m of firm ground."
+        <span class="for-pointer">"Draw on the squares. "</span>
+        <span class="for-keys">"Use the arrows and Space. "</span>
+        "This strip is one turn of a wheel, or 3.2 m of firm ground."
       } else {
         "Left out: {@left_out}. A wheel has room for about ten letters, from A to Z."
       }
@@ -68,6 +71,9 @@ data Stroke { tread: Tread, pointer: Int, last: (Column, Row), adds: Bool }
 
 view Squares() {
   var stroke: Stroke? = none
+
+  // The square that the keys act on.
+  var cursor: (Column, Row) = (0, 0)
   live shown = @stroke?.tread else studio.drawing.tread
 
   fn start(event: PointerEvent) {
@@ -88,19 +94,43 @@ view Squares() {
     if @stroke?.pointer == event.id { @stroke.take() } else { none }
   }
 
+  fn press_key(event: KeyEvent) {
+    (column, row) = @cursor
+    if arrow_of(event) is some((across, down)) {
+      @cursor = ((column + across).clamp(0, columns - 1), (row + down).clamp(0, rows - 1))
+    } else if event.key == " " {
+      var changed = copy studio.drawing.tread
+      changed.set(column, row, not changed.has_cleat(column, row))
+      studio.set_tread(changed)
+    } else {
+      return
+    }
+
+    event.prevent_default()
+  }
+
   <svg
     id="tread"
     viewBox="0 0 {columns * square_width} {rows * square_height}"
     preserveAspectRatio="none"
     role="img"
+    tabindex="0"
     aria-label="A tread with {@shown.cleat_count().with_noun("cleat", "cleats")}"
     on.pointerdown={start(event)}
     on.pointermove={paint(event)}
     on.pointerup={if take_stroke(event) is some(finished) { studio.set_tread(finished.tread) }}
     on.pointercancel={_ = take_stroke(event)}
+    on.keydown={press_key(event)}
   >
     <path class="gaps" d={outline(@shown.inverted())}/>
     <path class="cleats" d={outline(@shown)}/>
+    <rect
+      class="cursor"
+      x={@cursor.0 * square_width}
+      y={@cursor.1 * square_height}
+      width="4.5"
+      height="5.5"
+    />
   </svg>
 }
 
