@@ -13,6 +13,7 @@ It's a web page written in Stet. Stet's pages are experimental, and this one has
 
 - **The tread.** Type a name, pick a pattern, or draw on the squares, with a pointer or with the arrows and Space. The tracks that are already there are printed again with the new tread.
 - **The route.** Sweep a line on the sand, or start from a figure. While you sweep, a blue line shows what the rover will drive, with a dot for each turn on the spot. Escape abandons it. Start on the rover to go on from its tracks. Start anywhere else, and a sky crane carries it there.
+- **A route by keyboard.** Tab to the sand and press Enter. The arrows move a cursor by half a meter, Space adds a point there, and Enter adds the last one and drives the line.
 - **The ground.** The dark, deeply rippled drifts are soft, and the rest is firm. There are four sites.
 - **The sun.** Drag it round its dial, or use the arrow keys there. The rim is the horizon.
 - **A closer look.** Zoom with the wheel, a pinch or the buttons. Pan with the hand, two fingers, Shift or the right button.

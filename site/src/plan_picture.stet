@@ -33,6 +33,10 @@ pub fn draw_plan(pen: Pen, line: [Point], plan: Route, pixel: F64) {
   pen.restore()
 }
 
+pub fn draw_cursor(pen: Pen, place: Point, pixel: F64) {
+  draw_ring(pen, Disc { center: place, radius: 6.0 * pixel }, "#1a100e", pixel)
+}
+
 fn draw_line(pen: Pen, places: [Point], color: Str, width: F64) {
   pen.begin_path()
   for place in places { pen.line_to(place.x, place.y) }

@@ -1,12 +1,17 @@
-// What the pointers are doing on the sand.
+// What the pointers and the keys are doing on the sand.
 import browser
 import extra/gestures
 import widgets/toasts
+import ./arrows { arrow_of }
 import ./camera { Camera }
+import ./drawing { Spot }
 import ./geometry { Point, point }
 import ./playback
 import ./studio
 import ./sweep { Sweep }
+
+// An arrow moves the cursor by this many meters.
+const cursor_step = 0.5
 
 pub type Tool = draw | pan
 
@@ -15,8 +20,11 @@ pub var camera = Camera(point(0.0, 0.0))
 pub var sweep: Sweep? = none
 var pointers = gestures.Pointers()
 
-// The sweep follows just the pointer that began it.
-var drawing_pointer = 0
+// The sweep follows just the pointer that began it. It's none for a sweep that the keys began.
+var drawing_pointer: Int? = none
+
+// Where the keys would add a point to a line, while they're drawing one.
+pub var cursor: Point? = none
 
 // After a replay or a zoom button, the camera keeps up with the rover until the sand is touched.
 var rides_along = true
@@ -42,7 +50,7 @@ pub fn press(event: PointerEvent) {
   draws = @tool == :draw and @pointers.count() == 1 and event.button == 0 and not event.shift
   start = @camera.to_ground(point(event.x, event.y))
   @sweep = if draws { Sweep(start, studio.drawing.range_left()) } else { none }
-  @drawing_pointer = event.id
+  (@drawing_pointer, @cursor) = (event.id, none)
 }
 
 pub fn move(event: PointerEvent) {
@@ -73,7 +81,40 @@ fn pixels_passed(event: PointerEvent) -> List<Point> {
 
 pub fn lift(event: PointerEvent) {
   @pointers.lift(event)
-  if event.id != @drawing_pointer { return }
+  if event.id == @drawing_pointer { finish_sweep() }
+}
+
+// Enter puts a cursor on the rover. At other times, the keys pan and zoom.
+pub fn press_key(event: KeyEvent) {
+  if @cursor is some(place) and arrow_of(event) is some((across, down)) {
+    put_cursor(place + point(F64(across), F64(down)) * cursor_step)
+  } else if @cursor is some(place) and event.key is " " | "Enter" {
+    add_point(place)
+    if event.key == "Enter" { finish_sweep() }
+  } else if @sweep is none and event.key == "Enter" {
+    @drawing_pointer = none
+    put_cursor(studio.route.end().pose.position)
+  } else {
+    move_camera(gestures.key(event, @camera.frame.x, @camera.frame.y) else return)
+  }
+
+  event.prevent_default()
+}
+
+fn put_cursor(wanted: Point) {
+  place = Spot.near(wanted).place()
+  @cursor = place
+  @rides_along = false
+  @camera.drift_toward(place, F64.infinity())
+}
+
+fn add_point(place: Point) {
+  if @sweep is none { @sweep = Sweep(place, studio.drawing.range_left()) }
+  if edit @sweep is some(sweep) { sweep.extend(place) }
+}
+
+fn finish_sweep() {
+  @cursor = none
   finished = @sweep.take() else return
   outcome = studio.add_line(finished.line)
   if finished.is_cut_short {
@@ -95,6 +136,7 @@ pub fn cancel(event: PointerEvent) {
 
 // The pointer is forgotten too, or the rest of its drag would pan.
 pub fn abandon_sweep() {
+  @cursor = none
   if @sweep.take() is not none { @pointers = gestures.Pointers() }
 }
 

@@ -44,6 +44,8 @@ canvas {
 
 canvas.pans { cursor: grab; }
 canvas:focus-visible { outline-offset: -2px; }
+.hint.for-keys { inset: 6rem 0 auto; }
+canvas:not(:focus-visible) + .for-keys { display: none; }
 
 .tools {
   position: absolute;

@@ -5,7 +5,7 @@ import extra/gestures
 import extra/zoomable/buttons { Buttons }
 import ./darkroom
 import ./geometry { point }
-import ./plan_picture { draw_plan }
+import ./plan_picture { draw_cursor, draw_plan }
 import ./pointing
 import ./studio
 
@@ -25,12 +25,15 @@ pub view Stage() {
       on.pointercancel={pointing.cancel(event)}
       on.contextmenu={event.prevent_default()}
       on.wheel.prevent={pointing.move_camera(gestures.wheel(event, always_zooms: true))}
-      on.keydown={
-        size = pointing.camera.frame
-        pointing.move_camera(gestures.key(event, size.x, size.y) else return)
-        event.prevent_default()
-      }
+      on.keydown={pointing.press_key(event)}
     ></canvas>
+    <p class="hint for-keys">
+      if pointing.cursor is none {
+        "Press Enter to draw a line with the keys."
+      } else {
+        "Arrows move the cursor, Space adds a point, and Enter drives the line."
+      }
+    </p>
     <div class="tools segmented" role="group" aria-label="What dragging does">
       <ToolButton tool={:draw} label="Draw"><Icon name={icons.pencil}/></ToolButton>
       <ToolButton tool={:pan} label="Pan"><Icon name={icons.hand}/></ToolButton>
@@ -82,16 +85,21 @@ fn watch_size(canvas: HTMLCanvasElement) {
 }
 
 task repaint {
-  restart on pointing.camera, pointing.sweep, darkroom.shown
+  restart on pointing.camera, pointing.sweep, pointing.cursor, darkroom.shown
 
   await next_draw()
   canvas = document.element("canvas#field")
   pen = pen_in_meters(canvas) else return
   darkroom.draw_scene(pen)
+  pixel = 1.0 / pointing.camera.pixels_per_meter()
   if pointing.sweep is some(sweep) {
-    (plan, _) = studio.rehearse(sweep.line)
-    draw_plan(pen, sweep.line.places(), plan, 1.0 / pointing.camera.pixels_per_meter())
+    var planned = copy sweep
+    if pointing.cursor is some(place) { planned.extend(place) }
+    (plan, _) = studio.rehearse(planned.line)
+    draw_plan(pen, planned.line.places(), plan, pixel)
   }
+
+  if pointing.cursor is some(place) { draw_cursor(pen, place, pixel) }
 }
 
 // Clears the canvas, and returns a pen that takes places on the ground.

@@ -35,7 +35,7 @@ pub live lines = @drawing.lines
 
 pub live shows_example = @lines == example.lines
 
-live route = route_of(@site, @lines)
+pub live route = route_of(@site, @lines)
 pub live frames = frames_of(@route.steps, @site.drifts())
 
 // What the rover would make of one more line, from where it ends up now.
