@@ -15,7 +15,7 @@ It's a web page written in Stet. Stet's pages are experimental, and this one has
 - **The route.** Sweep a line on the sand, or start from a figure. While you sweep, a blue line shows what the rover will drive, with a dot for each turn on the spot. Escape abandons it. Start on the rover to go on from its tracks. Start anywhere else, and a sky crane carries it there.
 - **A route by keyboard.** Tab to the sand and press Enter. The arrows move a cursor by half a meter, Space adds a point there, and Enter adds the last one and drives the line.
 - **The ground.** The dark, deeply rippled drifts are soft, and the rest is firm. There are four sites.
-- **The sun.** Drag it round its dial, or use the arrow keys there. The rim is the horizon.
+- **The sun.** Drag it round its dial, or use the arrow keys there, with Shift for a degree at a time. The rim is the horizon.
 - **A closer look.** Zoom with the wheel, a pinch or the buttons. Pan with the hand, two fingers, Shift or the right button.
 - **Keeping it.** The drawing is saved in the browser, and Ctrl+Z undoes a change. Copy link puts the whole drawing in a link, and Save picture gives a PNG of 2400 by 1200.
 

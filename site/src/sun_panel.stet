@@ -1,4 +1,5 @@
 // A little sky, in which to drag the sun.
+import ./arrows { arrow_of }
 import ./geometry { point }
 import ./studio
 import ./sun { Sun }
@@ -55,15 +56,10 @@ pub view SunPanel() {
   </section>
 }
 
+// With Shift, it moves by just a degree.
 fn nudge(event: KeyEvent) {
-  (bearing, elevation) = match event.key {
-    "ArrowLeft" => (-15, 0)
-    "ArrowRight" => (15, 0)
-    "ArrowUp" => (0, 2)
-    "ArrowDown" => (0, -2)
-    else => return
-  }
-
+  (across, down) = arrow_of(event) else return
+  (turn, rise) = if event.shift { (1, 1) } else { (15, 2) }
   event.prevent_default()
-  studio.set_sun(studio.sun.moved_by(bearing, elevation))
+  studio.set_sun(studio.sun.moved_by(across * turn, -down * rise))
 }

@@ -25,7 +25,7 @@ pub view WheelsPanel() {
 view Gauge(hub: Hub, wheel: Wheel) {
   live revolutions = F64(wheel.turned) / F64(circumference)
 
-  <div class.slipping={wheel.slip > 0} data-tip={hub.label}>
+  <div class.slipping={wheel.slip > 0} tabindex="0" data-tip={hub.label}>
     <dt>
       <span class="sr-only">{hub.label}</span>
       <svg viewBox="-10 -10 20 20" aria-hidden="true">
