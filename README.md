@@ -32,7 +32,7 @@ A proof covers the calls that return, so it doesn't rule out a panic. That the p
 **A bend tighter than the steering allows becomes a turn on the spot.**
 - Proved (chassis.stet): the move toward a point ahead is an arc if that needs a radius of 2.5 m or more. If it needs less, or the point isn't ahead, the move is a turn on the spot, which leaves the rover's middle where it was.
 - Checked as each move is made: its type can't hold a tighter arc.
-- Only tested: that a move reaches or faces its point, and choosing those points so that the rover follows the line and turns just once at a corner.
+- Only tested: that a move reaches or faces its point, that one with room is driven and not refused, and choosing those points so that the rover follows the line and turns just once at a corner.
 
 The 2.5 m is the rover's limit. A swept line is made of points that are 30 cm or more apart, so a bend has to be somewhat wider to be driven without stopping. These margins are tested on samples, and aren't proved.
 
@@ -45,11 +45,15 @@ The 2.5 m is the rover's limit. A swept line is made of points that are 30 cm or
 | A circle of 5 m, with the same shake | None |
 | A corner of up to 23° between long straight lines | None, as it's rounded |
 | Such a corner of 26° or more | One |
+| A bend of 25° with a radius of 1 to 2.3 m | None, as it's rounded |
+| Such a bend of 45° | One |
+| Doubling back by 60 cm, partway along a straight line | None, as it's ignored |
+| Doubling back by 1.1 m | Two |
 
 Between those, the rover may stop for a bend that it could have steered. A steady circle of 2.6 m gets about seven turns, and a shaky one of 3 m can get several.
 
 **Later tracks always press over earlier ones.**
-- Proved (pilot.stet, odometry.stet): a new line only adds steps after the earlier ones, and the steps become frames in the same order.
+- Proved (pilot.stet, odometry.stet): following a line only adds steps after the earlier ones, and the steps become frames in the same order. That a drawing's lines are followed in order is only tested.
 - Proved (relief.stet, sand.stet): after `Relief.press`, which the page calls, each cell of sand has the mark of the last frame that touched it, whatever was there before. Within a frame, a wheel presses after those ahead of it. No other cell changes.
 - Proved (footprint.stet, grid.stet): a footprint marks just the cells of the field whose middles are in the strip under its wheel. None is cut off, at any heading.
 - Checked for each footprint as it's made, since that proof relies on it: its direction has a length of 1, and it's within 1,000 km of the field.
@@ -60,7 +64,7 @@ Between those, the rover may stop for a bend that it could have steered. A stead
 - Proved (route.stet, sand.stet): a step of a flight presses nothing, so every footprint is made with the rover that far from the rocks. Driving never adds such a step, a flight is refused just when there's no room to land, and no route ends in the air.
 - Checked as each route is begun: that there's room where it starts.
 - Only tested: that the wheels and their footprints are within those 2.25 m, that steps are at most 5 cm apart, that the rocks which are drawn are those which are avoided, and that a line is bent round a rock and not refused.
-- Not checked: how high the sky crane is as it crosses a rock.
+- Only tested: that the sky crane lifts the rover clear of a rock from 2.3 m away. The claims let a flight be at any height.
 
 **A link doesn't replace your drawing until you change it.**
 - Proved (desk.stet): opening or leaving a link leaves your own drawing and sun as they were. So do Undo, Redo and moving the sun while a link shows.
@@ -72,8 +76,8 @@ The light, the camera, the rest of Undo, saving and the controls are only tested
 
 - In soft ground a wheel skids, by up to 60%, since that's what stretches a print. A wheel that spun would squeeze it.
 - The corner wheels swivel where they stand before and after a turn on the spot, and wherever the steering changes by more than 5° at once. That scuffs the sand under them, even on firm ground.
-- A line that crosses a rock swerves round it, and an end that's too near one is cut off. A line of less than about a meter isn't driven.
-- A drawing's lines may add up to 1 km. Printing that much again with a new tread takes a few seconds.
+- A line that comes within a rock's dotted ring swerves round it the shorter way, even if it was drawn round the other side, and an end that's too near one is cut off. A line of less than about a meter isn't driven.
+- A drawing's lines may add up to 1 km. Printing that much again with a new tread takes a few seconds, or tens of seconds if it's mostly turns on the spot.
 - A name may have about ten letters, from A to Z, digits, a little punctuation and ♥. Accents are dropped, and the page says what else it left out.
 - The browser keeps one drawing. One that's opened from a link replaces it only once you change that drawing. Until then, Undo or Back returns to yours.
 - Tabs share that drawing, and another tab's change is a step to undo. If two change it at once, the first to save wins, and Undo in the other brings back its own.

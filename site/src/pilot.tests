@@ -93,6 +93,23 @@ test "a corner of 26 degrees or more is one turn on the spot, and one of up to 2
   }
 }
 
+test "a short bend that's too tight is rounded if it turns by 25 degrees, and not by 45" {
+  (radius, degrees) = (each(1.0, 1.5, 2.0, 2.3), each(25, 45))
+  angle = F64(degrees).to_radians()
+  bend = List.filled_by(30, i => {
+    point(10.0, radius) + direction(F64(i) * angle / 29.0 - pi / 2.0) * radius
+  })
+
+  route = driven([point(0.0, 0.0)] + bend + [bend[29] + direction(angle) * 6.0])
+  expect route.end().spins == if degrees == 45 { 1 } else { 0 }
+}
+
+test "doubling back by 60 cm in a straight line is ignored, and by 1.1 m is driven" {
+  (back, spins) = each((0.6, 0), (1.1, 2))
+  line = [point(0.0, 0.0), point(5.0, 0.0), point(5.0 - back, 0.0), point(10.0, 0.0)]
+  expect driven(line).end().spins == spins
+}
+
 test "a shaky hand doesn't make the rover stop and turn" (shakes: List<Bool>) {
   line =
     List.filled_by(60, i => point(F64(i) * 0.3, if shakes.get(i) == true { 0.08 } else { 0.0 }))

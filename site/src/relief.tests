@@ -1,5 +1,5 @@
 import math { pi }
-import ./geometry { Pose }
+import ./geometry { Disc, Point, Pose, direction, distance }
 import ./lettering { spell }
 import ./odometry { drive, frames_of }
 import ./route { Route }
@@ -100,6 +100,41 @@ test "a drive sinks just the cells that it marks, and a flight over a rock marks
       none => expect cell == ground.terrain.cells[i]
       some(depth) =>
         expect F64(ground.terrain.bed[i] - cell.height).is_near(F64(depth) / 1000.0, 1e-6)
+    }
+  }
+}
+
+// The tallest that the rock is above its bed, anywhere under a rover that's at this place.
+fn tallest_under(ground: Terrain, rock: Disc, rover: Point) -> F64? {
+  patch = Patch.around(rock.center, point(rock.radius, rock.radius))
+  var tallest: F64? = none
+  for y in patch.top..patch.bottom {
+    for x in patch.left..patch.right {
+      (place, i) = (grid.middle_of(x, y), grid.index(x, y))
+      if not rock.covers(place) or distance(place, rover) >= 2.25 { continue }
+      tallest = max(tallest else 0.0, F64(ground.cells[i].height - ground.bed[i]))
+    }
+  }
+
+  tallest
+}
+
+test "the sky crane lifts the rover over each rock, from 2.3 m away" {
+  set_time_limit(120s)
+  site = each(Site.all)
+  ground = Terrain(site)
+  for rock in site.rocks() {
+    for eighth in 0..8 {
+      // No flight is longer than this, and a long one climbs least steeply.
+      way = direction(F64(eighth) * pi / 4.0)
+      start = rock.center - way * (rock.radius + 2.3)
+      var route = Route([rock], Pose { position: start, heading: 0.0 })
+      expect route.fly_to(Pose { position: start + way * 54.0, heading: 0.0 })
+      for step in route.steps {
+        :fly(lift) = step.action else continue
+        if distance(step.pose.position, rock.center) > rock.radius + 2.25 { continue }
+        expect (tallest_under(ground, rock, step.pose.position) else 0.0) < lift * 3.0
+      }
     }
   }
 }

@@ -51,3 +51,9 @@ test "the wheel zooms, and a drag with Shift pans" {
   sweep(tab, [(20.0, 12.0), (28.0, 12.0)])
   expect tab.color_at(field(), 800.0, 200.0) == before and tab.is_disabled("Undo")
 }
+
+test "the keys still zoom while a line isn't being drawn with them" {
+  tab = arrive()
+  for _ in 0..12 { tab.press_in(field(), "+") }
+  expect tab.is_disabled("Zoom in")
+}
