@@ -118,6 +118,15 @@ test "a change to a link's drawing makes it yours, and two Undos bring back the 
   expect stored_card(tab)?.drawing == own.drawing and shows(tab, own)
 }
 
+test "trying another site on a link doesn't cost you your own drawing" {
+  own = card_with(2)
+  tab = arrive_with(own)
+  tab.visit(link_to(card_with(20)))
+  tab.type("Landing site", "Ares Vallis")
+  tab.reload()
+  expect stored_card(tab) == own
+}
+
 // All that a person can do with links, short of changing a drawing.
 type Browsing =
   | open_first
