@@ -3,7 +3,7 @@ import test_tabs { BrowserTab, css }
 import ./drawing { Line }
 import ./geometry { point }
 import ./tread { Tread }
-import ./visitor { arrive, brightness, field, stored_card }
+import ./visitor { arrive, brightness, field, stored_card, surfaces }
 
 with test_tabs
 
@@ -23,9 +23,6 @@ test "the page fits a phone, a tablet and a small laptop, with room for the sand
 }
 
 type Intruder = nobody | hovering_mouse | released_mouse | second_finger
-
-// Everything that can be dragged, and a distance that's well inside it.
-const surfaces = [("#field", 300.0), ("#tread", 50.0), ("#sky", 30.0)]
 
 // What's saved after a finger has been dragged across a surface, with an intruder halfway.
 fn after_drag(tab: BrowserTab, selector: Str, size: F64, intruder: Intruder) -> Text? {

@@ -18,6 +18,12 @@ pub fn Desk.new(take own: Postcard) -> Desk {
 
 pub fn Desk.shown(self) -> Postcard { @linked else @own }
 
+// Their own drawing, its sun and the steps that Undo and Redo would take there are all as they
+// were.
+spec fn Desk.keeps_own(self, earlier: Desk) -> Bool {
+  identical(@own, earlier.own) and identical(@history, earlier.history)
+}
+
 // With none, their own drawing shows again.
 pub fn Desk.show_link(edit self, take card: Postcard?) {
   claim identical(self, Desk { ..old self, linked: old card })
@@ -34,11 +40,9 @@ pub fn Desk.set_sun(edit self, sun: Sun) {
 
 // With `joins_last_step`, one Undo takes back this change and the one before it.
 pub fn Desk.change_to(edit self, drawing: Drawing, joins_last_step: Bool = false) {
-  claim if drawing == old @shown().drawing {
-    identical(self, old self)
-  } else {
-    @own.drawing == drawing and @linked is none
-  }
+  claim @shown() == Postcard { drawing, sun: old @shown().sun }
+  claim if drawing == old @shown().drawing { identical(self, old self) }
+  claim if old @linked is not none { @keeps_own(old self) }
 
   if drawing == @shown().drawing { return }
   if @linked.take() is some(card) { @replace_own(card) }

@@ -5,7 +5,7 @@ import ./drawing { Drawing, Line }
 import ./geometry { point }
 import ./sun { Sun }
 import ./tread { Tread }
-import ./visitor { arrive, finish_drive, stored_card, sweep, tally }
+import ./visitor { arrive, finish_drive, stored_card, surfaces, sweep, tally }
 
 with test_tabs
 
@@ -185,13 +185,14 @@ test "a tab that was frozen wakes to the newer drawing, and moving the sun keeps
 }
 
 // Every way to change what's saved.
-type Change = sun | name | pattern | line | figure | site | clear | undo
+type Change = sun | name | pattern | square | line | figure | site | clear | undo
 
 fn make(tab: BrowserTab, change: Change) {
   match change {
     :sun => tab.press_in(css("#sky"), "left")
     :name => tab.type("Name on the tread", "I")
     :pattern => tab.click("Rockets")
+    :square => tab.press_in(css("#tread"), "space")
     :line => sweep(tab, [(12.0, 9.0), (15.0, 9.0)])
     :figure => tab.click("Heart")
     :site => tab.type("Landing site", "Meridiani Planum")
@@ -208,6 +209,33 @@ test "no change is saved over a drawing that its tab has never shown" {
     store_from_other_tab(tab, unseen, is_heard: false)
     make(tab, change)
     expect stored_card(tab) == unseen and shows(tab, unseen)
+  }
+}
+
+test "no change to a link's drawing is saved, whether it's the first or follows others" {
+  set_time_limit(120s)
+  starts_afresh = each(true, false)
+  own = card_with(2)
+  tab = arrive_with(own)
+  for i, change in Change.all {
+    if i == 0 or starts_afresh { tab.visit(link_to(card_with(20 + i))) }
+    make(tab, change)
+    expect stored_card(tab) == own
+  }
+}
+
+test "a drag that began on a link's drawing doesn't end on your own" {
+  set_time_limit(120s)
+  own = card_with(2)
+  tab = arrive_with(own)
+  for (selector, size) in surfaces {
+    tab.visit(link_to(card_with(20)))
+    tab.finger_down(css(selector), 0.2 * size, 0.5 * size)
+    tab.finger_move(css(selector), 0.6 * size, 0.5 * size)
+    tab.press("ctrl+z")
+    tab.finger_move(css(selector), size, 0.5 * size)
+    tab.finger_up()
+    expect stored_card(tab) == own and shows(tab, own)
   }
 }
 

@@ -3,6 +3,9 @@ import json
 import test_tabs { BrowserTab, becomes_true, css, open_blank_tab, wait }
 import ./postcard { Postcard }
 
+// Everything that can be dragged, and a distance that's well inside it.
+pub const surfaces = [("#field", 300.0), ("#tread", 50.0), ("#sky", 30.0)]
+
 pub fn field() -> Text { css("#field") }
 
 pub fn arrive(address: Str = "/", browser: Str = "tab") -> BrowserTab {
