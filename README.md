@@ -18,6 +18,7 @@ It's a web page written in Stet. Stet's pages are experimental, and this one has
 - **The sun.** Drag it round its dial, or use the arrow keys there, with Shift for a degree at a time. The rim is the horizon.
 - **A closer look.** Zoom with the wheel, a pinch or the buttons. Pan with the hand, two fingers, Shift or the right button.
 - **Keeping it.** The drawing is saved in the browser, and Ctrl+Z undoes a change. Copy link puts the whole drawing in a link, and Save picture gives a PNG of 2400 by 1200.
+- **A friend's link.** Change its drawing as you like, with Undo and Redo. A notice says that it isn't saved, and a reload shows the link as it was sent. "Keep as mine" replaces your drawing and sun with what shows, and one Undo brings back your drawing. "Back to mine", the browser's Back, or Undo with no change left to undo, shows your own.
 
 ## Its rules
 
@@ -66,9 +67,9 @@ Between those, the rover may stop for a bend that it could have steered. A stead
 - Only tested: that the wheels and their footprints are within those 2.25 m, that steps are at most 5 cm apart, that the rocks which are drawn are those which are avoided, and that a line is bent round a rock and not refused.
 - Only tested: that the sky crane lifts the rover clear of a rock from 2.3 m away. The claims let a flight be at any height.
 
-**A link doesn't replace your drawing until you change it.**
-- Proved (desk.stet): opening or leaving a link leaves your own drawing and sun as they were. So do Undo, Redo and moving the sun while a link shows.
-- Only tested: that your own drawing is the one that's saved, and that the address chooses the link.
+**Nothing that you do to a link's drawing changes your saved one, until you press "Keep as mine".**
+- Proved (desk.stet): opening or leaving a link leaves your own drawing, its sun and its steps to undo as they were. So do changing the drawing, moving the sun, Undo and Redo while a link shows. Keeping a link makes exactly what shows your own.
+- Only tested: that your own drawing is the one that's saved, that the address chooses the link, and that only the button keeps a link if you have a saved drawing.
 
 The light, the camera, the rest of Undo, saving and the controls are only tested. The drawing of the rover has only been looked at, apart from where it is.
 
@@ -79,7 +80,9 @@ The light, the camera, the rest of Undo, saving and the controls are only tested
 - A line that comes within a rock's dotted ring swerves round it the shorter way, even if it was drawn round the other side, and an end that's too near one is cut off. A line of less than about a meter isn't driven.
 - A drawing's lines may add up to 1 km. Printing that much again with a new tread takes a few seconds, or tens of seconds if it's mostly turns on the spot.
 - A name may have about ten letters, from A to Z, digits, a little punctuation and ♥. Accents are dropped, and the page says what else it left out.
-- The browser keeps one drawing. One that's opened from a link replaces it only once you change that drawing. Until then, Undo or Back returns to yours.
+- The browser keeps one drawing. Someone who has none saved gets no notice on a link, and their first change keeps its drawing. A saved drawing that can't be read still counts as one.
+- Moving the sun isn't a step to undo, and doesn't count as that first change. So Undo after "Keep as mine" leaves the link's sun.
+- Leaving a link drops its changes, and any drag that's under way.
 - Tabs share that drawing, and another tab's change is a step to undo. If two change it at once, the first to save wins, and Undo in the other brings back its own.
 - If the saved drawing can't be read, the page says so, and at the next save moves it to the key `postcard.unread`.
 
@@ -93,6 +96,6 @@ It's all in site/src. The rules have no vars or views.
 | From a drive to marks | tread, wheel, odometry, footprint, sand |
 | From marks to pixels, as Wasm in a worker | terrain, outcrop, light, relief |
 | The page's state | desk, studio, playback, darkroom, pointing, keeping |
-| What it shows | app, stage, toolbar, the panels and the pictures |
+| What it shows | app, stage, toolbar, link_notice, the panels and the pictures |
 
-It uses Stet's look, icons, toasts, tooltips, shortcuts, undo and gestures, and the rules and buttons of extra/zoomable. It leaves the `Zoomable` view, in which a drag pans, since a drag here draws. It leaves extra/panes, since the controls have one useful size.
+It uses Stet's look, icons, toasts, tooltips, shortcuts, undo and gestures, and the rules and buttons of extra/zoomable. It leaves the `Zoomable` view, in which a drag pans, since a drag here draws. It leaves extra/panes, since the controls have one useful size. The notice on a link isn't a toast, since a toast would lie over the sand.

@@ -3,6 +3,7 @@ import widgets/shortcuts
 import widgets/toasts
 import widgets/tooltips
 import ./commands
+import ./link_notice { LinkNotice }
 import ./sun_panel { SunPanel }
 import ./toolbar { Toolbar }
 import ./tread_panel { TreadPanel }
@@ -24,6 +25,7 @@ view Page() {
       <Toolbar/>
     </header>
     <Stage/>
+    <LinkNotice/>
     <div class="dock">
       <TreadPanel/>
       <RoutePanel/>

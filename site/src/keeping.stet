@@ -20,6 +20,12 @@ fn readable(stored: Str) -> Text? {
 
 pub fn saved_card() -> Postcard? { postcard.decode(@saved.value) }
 
+// One that can't be read counts too, since a later version of the page may have saved it.
+pub live has_saved = @saved.found is not none or @saved.is_unreadable
+
+// Takes in a save that this tab hasn't heard of.
+pub fn catch_up() { @saved.read_again() }
+
 task report_unreadable {
   run while @saved.is_unreadable
 
@@ -32,7 +38,7 @@ task open_link {
 
   if postcard.decode(router.fragment()) is some(shared) {
     studio.open_link(shared)
-    await until studio.desk.linked is none
+    await until not studio.shows_link
   } else {
     studio.leave_link()
     if router.fragment().is_empty() { return }
@@ -50,7 +56,7 @@ task keep_in_step {
   loop {
     (text, own) = (copy @saved.value, copy studio.desk.own)
     await until @saved.value != text or studio.desk.own != own
-    @saved.read_again()
+    catch_up()
     if @saved.value != text and saved_card() is some(theirs) {
       studio.follow_other_tab(theirs)
     } else if studio.desk.own != own {
@@ -63,7 +69,7 @@ task keep_in_step {
 task catch_up_on_waking {
   loop {
     await Window.wait_for(["visibilitychange", "pageshow"])
-    @saved.read_again()
+    catch_up()
   }
 }
 

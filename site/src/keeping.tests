@@ -31,7 +31,7 @@ test "a drawing reaches another open tab, and is still there after a reload" {
   expect_that_drawing(tab)
 }
 
-test "a link replays a drawing for a friend, and leaves theirs alone until they change it" {
+test "a link replays a drawing for a friend, and leaves theirs alone until they keep it" {
   set_time_limit(120s)
   tab = arrive()
   draw_something(tab)
@@ -49,6 +49,7 @@ test "a link replays a drawing for a friend, and leaves theirs alone until they 
   expect friend.stored(:local, "postcard") == own
 
   friend.click("Invert")
+  friend.click("Keep as mine")
   friend.reload()
   expect friend.name_of(css("#tread")) == "A tread with 554 cleats"
 }
@@ -105,17 +106,126 @@ test "Undo on a link doesn't erase what another tab has drawn since it was opene
   expect stored_card(tab) == newer and shows(tab, newer)
 }
 
-test "a change to a link's drawing makes it yours, and two Undos bring back the one before" {
+fn inverted(card: Postcard) -> Postcard {
+  Postcard { ..card, drawing: Drawing { ..card.drawing, tread: card.drawing.tread.inverted() } }
+}
+
+fn has_notice(tab: BrowserTab) -> Bool {
+  tab.is_visible(
+    "This is a shared drawing. Changes to it aren't saved, and keeping it replaces yours."
+  )
+}
+
+fn copied_card(tab: BrowserTab) -> Postcard? {
+  tab.click("Copy link")
+  postcard.decode(try (try tab.copied()).cut('#').1)
+}
+
+test "a link's drawing can be changed and copied, and a reload shows it as it was sent" {
+  set_time_limit(120s)
+  (own, shared) = (card_with(2), card_with(20))
+  tab = arrive_with(own)
+  tab.visit(link_to(shared))
+  tab.type("Landing site", "Ares Vallis")
+  tab.click("Invert")
+  sweep(tab, [(14.0, 12.0), (18.0, 12.0)])
+  tab.press_in(css("#sky"), "down")
+  lines = shared.drawing.lines + [Line.through([point(14.0, 12.0), point(18.0, 12.0)])]
+  expect copied_card(tab) == Postcard {
+    drawing: Drawing { site: :ares, tread: shared.drawing.tread.inverted(), lines },
+    sun: Sun { bearing: 20, elevation: 12 },
+  }
+
+  expect stored_card(tab) == own and has_notice(tab)
+
+  tab.reload()
+  expect copied_card(tab) == shared and has_notice(tab)
+  tab.press_in("Back to mine", "enter")
+  expect copied_card(tab) == own and stored_card(tab) == own
+  expect not has_notice(tab) and tab.address().size <= 2
+}
+
+test "Keep as mine saves what shows with its sun, and one Undo brings back the drawing before" {
   (own, shared) = (card_with(2), card_with(20))
   tab = arrive_with(own)
   tab.visit(link_to(shared))
   tab.click("Invert")
-  expect stored_card(tab)?.drawing.tread == shared.drawing.tread.inverted()
-  expect tab.address().size <= 2
   tab.click("Undo")
   expect shows(tab, shared)
-  tab.click("Undo")
+  tab.click("Redo")
+  expect shows(tab, inverted(shared)) and stored_card(tab) == own
+  tab.press_in("Keep as mine", "enter")
+  expect stored_card(tab) == inverted(shared)
+  expect not has_notice(tab) and tab.address().size <= 2
+  tab.press("ctrl+z")
   expect stored_card(tab)?.drawing == own.drawing and shows(tab, own)
+}
+
+test "Undo after keeping a link to your own drawing goes no farther back than that drawing" {
+  own = card_with(2)
+  tab = arrive_with(own)
+  tab.visit(link_to(own))
+  tab.click("Keep as mine")
+  tab.click("Undo")
+  expect stored_card(tab) == own
+}
+
+test "a changed link is left by Back or by undoing it all, and the next starts with no steps" {
+  (own, shared) = (card_with(2), card_with(20))
+  tab = arrive_with(own)
+  tab.visit(link_to(shared))
+  tab.click("Invert")
+  tab.back()
+  expect shows(tab, own) and not has_notice(tab)
+
+  tab.forward()
+  for name in ["I", "II"] { tab.type("Name on the tread", name) }
+  tab.click("Undo")
+  expect shows(tab, shared) and has_notice(tab)
+  tab.click("Undo")
+  expect shows(tab, own) and stored_card(tab) == own and tab.is_disabled("Redo")
+}
+
+test "a changed link stays while another tab draws, and Back to mine shows that tab's line" {
+  set_time_limit(120s)
+  shared = card_with(20)
+  (other, tab) = (arrive_with(card_with(2)), arrive(link_to(shared)))
+  tab.click("Invert")
+  sweep(other, [(12.0, 14.0), (17.0, 14.0)])
+  expect copied_card(tab) == inverted(shared)
+  tab.click("Back to mine")
+  expect tally(tab) == "7 m driven, 0 turns on the spot" and shows(tab, card_with(2))
+}
+
+test "with no saved drawing there's no notice, and the first change keeps the link's" {
+  shared = card_with(20)
+  tab = arrive(link_to(shared))
+  expect shows(tab, shared) and not has_notice(tab)
+  tab.click("Invert")
+  tab.reload()
+  expect stored_card(tab) == inverted(shared) and shows(tab, inverted(shared))
+  expect not has_notice(tab) and tab.address().size <= 2
+}
+
+test "a first drawing that another tab saves is safe from a link that's already open" {
+  (own, shared) = (card_with(2), card_with(20))
+  tab = arrive(link_to(shared))
+  store_from_other_tab(tab, own, is_heard: each(true, false))
+  tab.click("Invert")
+  expect stored_card(tab) == own and shows(tab, inverted(shared)) and has_notice(tab)
+}
+
+test "the notice fits on any first screen, between the sand and the other controls" {
+  tab = arrive_with(card_with(2))
+  tab.visit(link_to(card_with(20)))
+  for (width, height) in [(340, 640), (800, 390), (768, 1024), (1100, 700)] {
+    tab.resize(width, height)
+    (sand, dock) = (tab.bounding_box(css(".stage")), tab.bounding_box(css(".dock")))
+    notice = tab.bounding_box(css("#link-notice"))
+    expect sand.y + sand.height <= notice.y and notice.height < 100.0
+    expect notice.y + notice.height <= min(dock.y, F64(height))
+    expect not tab.overflows_horizontally(css("html"))
+  }
 }
 
 test "trying another site on a link doesn't cost you your own drawing" {
@@ -212,6 +322,17 @@ test "no change is saved over a drawing that its tab has never shown" {
   }
 }
 
+test "Keep as mine isn't saved over a drawing that its tab hasn't heard of, but is one Undo away" {
+  (unseen, shared) = (card_with(3), card_with(20))
+  tab = arrive_with(card_with(2))
+  tab.visit(link_to(shared))
+  store_from_other_tab(tab, unseen, is_heard: false)
+  tab.click("Keep as mine")
+  expect stored_card(tab) == unseen
+  tab.click("Undo")
+  expect stored_card(tab)?.drawing == shared.drawing
+}
+
 test "no change to a link's drawing is saved, whether it's the first or follows others" {
   set_time_limit(120s)
   starts_afresh = each(true, false)
@@ -270,6 +391,14 @@ test "a saved drawing that can't be read is explained, and set aside at the next
   tab.press_in(css("#sky"), "left")
   expect tab.stored(:local, "postcard.unread") == later and stored_card(tab) is not none
   expect tab.is_visible("Your saved drawing couldn't be read, so it has been set aside.")
+}
+
+test "a change to a link's drawing doesn't replace a saved one that can't be read" {
+  tab = arrive()
+  tab.store(:local, "postcard", json.encode("Ag"))
+  tab.visit(link_to(card_with(20)))
+  tab.click("Invert")
+  expect tab.stored(:local, "postcard") == json.encode("Ag") and has_notice(tab)
 }
 
 test "a damaged link is explained, and the page still opens" {

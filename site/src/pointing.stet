@@ -141,8 +141,9 @@ pub fn abandon_sweep() {
 }
 
 // A sweep's range was measured against the lines before it, so it can't outlast a change to them.
+// Nor may one that began on a link's drawing end on the person's own.
 task abandon_stale_sweep {
-  restart on studio.lines
+  restart on studio.lines, studio.shows_link
 
   abandon_sweep()
 }

@@ -26,6 +26,7 @@ var is_typing = false
 
 pub live drawing = @desk.shown().drawing
 pub live sun = @desk.shown().sun
+pub live shows_link = @desk.linked is not none
 pub live can_undo = @desk.can_undo()
 pub live can_redo = @desk.can_redo()
 
@@ -63,7 +64,7 @@ pub fn set_tread(take tread: Tread) { change_to(Drawing { ..@drawing, tread }) }
 // A whole name is one step to undo.
 pub fn type_tread(take tread: Tread) {
   if tread == @drawing.tread { return }
-  @desk.change_to(Drawing { ..@drawing, tread }, joins_last_step: @is_typing)
+  change_to(Drawing { ..@drawing, tread }, joins_last_step: @is_typing)
   @is_typing = true
 }
 
@@ -82,10 +83,13 @@ fn start_over(site: Site, take lines: List<Line>) {
 
 pub fn open_link(card: Postcard) {
   jump(() => @desk.show_link(card))
+  finish_typing()
   playback.replay()
 }
 
 pub fn leave_link() { jump(() => @desk.show_link(none)) }
+
+pub fn keep_link() { jump(() => @desk.keep_link()) }
 
 pub fn follow_other_tab(card: Postcard) { jump(() => @desk.replace_own(card)) }
 
@@ -95,14 +99,21 @@ pub fn redo() { jump(() => @desk.redo()) }
 
 // Goes to another drawing. If its route is different, it's shown as already driven.
 fn jump(go: fn()) {
-  before = copy @drawing
+  (before, showed_link) = (copy @drawing, @shows_link)
   go()
-  if @drawing != before { finish_typing() }
+  if @drawing != before or @shows_link != showed_link { finish_typing() }
   if @site != before.site or @lines != before.lines { playback.skip_to_end() }
 }
 
-fn change_to(changed: Drawing) {
+fn change_to(changed: Drawing, joins_last_step: Bool = false) {
   if changed == @drawing { return }
-  @desk.change_to(changed)
+  if @shows_link {
+    keeping.catch_up()
+
+    // Someone with no saved drawing has nothing to lose, so their first change keeps the link's.
+    if not keeping.has_saved { @desk.keep_link() }
+  }
+
+  @desk.change_to(changed, joins_last_step: joins_last_step)
   finish_typing()
 }

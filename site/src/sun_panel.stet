@@ -14,6 +14,13 @@ pub view SunPanel() {
   live shadow_tip = studio.sun.toward() * -min(horizon - 4.0, 5.0 / studio.sun.slope())
   live description = "{studio.sun.elevation}° high, {compass[(studio.sun.bearing + 22) / 45 % 8]}"
 
+  // A drag of a link's sun mustn't go on to move the person's own.
+  task abandon_stale_drag {
+    restart on studio.shows_link
+
+    @holder = none
+  }
+
   fn drag(event: PointerEvent) {
     share = point(event.x / event.width, event.y / event.height)
     if @holder == event.id {

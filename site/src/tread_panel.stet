@@ -76,6 +76,13 @@ view Squares() {
   var cursor: (Column, Row) = (0, 0)
   live shown = @stroke?.tread else studio.drawing.tread
 
+  // A stroke holds a whole tread, which mustn't pass from a link's drawing to the person's own.
+  task abandon_stale_stroke {
+    restart on studio.shows_link
+
+    @stroke = none
+  }
+
   fn start(event: PointerEvent) {
     if event.button != 0 or @stroke is not none { return }
     (tread, last) = (studio.drawing.tread, square_under(event))
