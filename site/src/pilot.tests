@@ -128,6 +128,43 @@ test "the rover swerves round a rock without stopping" {
   expect end.spins == 0 and distance(end.pose.position, point(24.0, 0.0)) < 1e-6
 }
 
+// The middle of a rock at Jezero, whose stone has a radius of 0.9 m and whose ring has one of 3.45
+// m.
+const boulder = point(37.6, 9.2)
+
+// Part of a circle round it. Angles run clockwise from the east.
+fn round_boulder(radius: F64, from: F64, turn: F64) -> List<Point> {
+  List.filled_by(101, i => boulder + direction(from + turn * F64(i) / 100.0) * radius)
+}
+
+// Where the rover's middle is while it's rolling.
+fn track_of(route: Route) -> List<Point> {
+  route.steps.filter(it => it.action is :roll(_)).map(it => it.pose.position)
+}
+
+test "a hairpin round a rock is driven round it, without stopping" {
+  line = [point(26.0, 6.7)] + round_boulder(2.5, -pi / 2.0, pi) + [point(26.0, 11.7)]
+  route = driven(line, Site.jezero.rocks())
+  expect track_of(route).any(place => place.x > 40.75)
+  expect route.end().spins == 0 and route.end().meters.is_near(34.0, 0.5)
+}
+
+test "a circle inside a rock's ring is driven along the ring, as often as it was drawn" {
+  (laps, meters) = each((1.0, 22.0), (-1.0, 22.0), (2.0, 43.0), (-2.0, 43.0))
+  route = driven(round_boulder(2.0, 0.0, laps * tau), Site.jezero.rocks())
+  track = track_of(route)
+  expect route.end().spins == 0 and route.end().meters.is_near(meters, 0.5)
+  expect track.all(place => distance(place, boulder).is_near(3.45, 0.1))
+  expect (track[50].y - boulder.y) * laps > 0.0
+}
+
+test "half a circle inside a rock's ring is driven on the side that was drawn" {
+  northward = each(1.0, -1.0)
+  route = driven(round_boulder(2.0, pi, northward * pi), Site.jezero.rocks())
+  expect route.end().spins == 0 and route.end().meters.is_near(11.0, 0.5)
+  expect track_of(route).all(place => (boulder.y - place.y) * northward > -0.01)
+}
+
 test "a dot, or a line on a rock, goes nowhere" {
   var route = Route([disc(20.0, 5.0, 1.0)], parking)
   expect follow(edit route, []) == :too_short
