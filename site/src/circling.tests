@@ -2,6 +2,7 @@
 import math { pi, tau }
 import random
 import ./chassis { reach }
+import ./detour { keep_out }
 import ./drawing { Line, route_of }
 import ./geometry { Disc, Point, direction, distance, point }
 import ./pilot { follow }
@@ -27,6 +28,16 @@ fn turn_as_drawn(rock: Disc, line: [Point]) -> F64? {
 
   turns = turns_round(rock, walked.filter(place => distance(place, rock.center) >= rock.radius))
   if turns.any(turn => turn.abs() > pi - 0.03) { none } else { turns.sum(turn => turn) }
+}
+
+// An end in another rock's ring is moved by that rock, so this one sees it where the track has it.
+// If the line was refused, it has nothing to go by.
+fn seen_from(rock: Disc, rocks: [Disc], line: [Point], track: [Point]) -> List<Point>? {
+  rings = rocks.filter(other => other != rock).map(keep_out)
+  var seen: List<Point> = line
+  if rings.any(ring => ring.covers(line[0])) { seen.insert(0, try track.first()) }
+  if rings.any(ring => ring.covers(line[line.size - 1])) { seen.push(try track.last()) }
+  seen
 }
 
 // A line that wanders round a rock, on its stone, inside its ring and beyond. It may have a hand's
@@ -70,7 +81,8 @@ test "the rover goes round every rock the same way as its line, and as far" (
     expect outcome == :driven or route.steps.size == earlier
     for other in route.rocks {
       expect track.all(place => distance(place, other.center) >= other.radius + reach)
-      wanted = turn_as_drawn(other, drawn) else continue
+      seen = seen_from(other, route.rocks, drawn, track) else continue
+      wanted = turn_as_drawn(other, seen) else continue
 
       // A line that's refused may have gone round for up to a meter of the ring.
       slack = if outcome == :driven { 0.15 } else { 0.35 }

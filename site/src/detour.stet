@@ -1,4 +1,5 @@
-// Bends a drawn line round the rocks in its way.
+// Bends a drawn line round the rocks in its way, on the side that it was drawn.
+import math { pi, tau }
 import ./chassis { reach }
 import ./geometry { Disc, Point, angle_of, direction, distance, shortest_turn }
 
@@ -15,29 +16,44 @@ const easing_rounds = 120
 // The ground round a rock that a line may not cross.
 pub fn keep_out(rock: Disc) -> Disc { Disc { ..rock, radius: rock.radius + reach + margin } }
 
-// Evenly spaced points along the line, none of them near a rock. An end that's too near one is cut
-// off, so there may be nothing left.
-pub fn around_rocks(line: [Point], rocks: [Disc]) -> List<Point> {
+// Evenly spaced points along the line, none of them near a rock. What's inside a rock's zone is
+// moved out to its edge, and an end that's on the stone is cut off, so there may be nothing left.
+//
+// `skipped` were drawn between the line's first two points. The path doesn't visit them, but they
+// still decide on which side it passes a rock.
+pub fn around_rocks(line: [Point], rocks: [Disc], skipped: [Point] = []) -> List<Point> {
   zones = rocks.map(keep_out)
-  var path = List<Point>(), swerves = List<(Int, Int)>()
-  var crossed: Disc? = none
-  var depth = 0.0
-  for place in evenly_spaced(line) {
-    if zones.first_where(zone => zone.covers(place)) is some(zone) {
-      crossed = zone
-      depth = max(depth, zone.radius - distance(zone.center, place))
+  marks = marks_along(line)
+  var path = List<Point>(), swerves = List<(Int, Int)>(), at = 0
+  while at < marks.size {
+    nearby = zones.find_where(zone => zone.covers(marks[at].place)) else {
+      path.push(marks[at].place)
+      at += 1
       continue
     }
 
-    if crossed is some(zone) and path.last() is some(entry) {
-      bypass = along_edge(zone, entry, place)
-      lead = (depth.sqrt() * swerve_points).to_int_clamped(1, 30)
-      swerves.push((path.size - lead, path.size + bypass.size + lead))
-      path.append(bypass)
+    (zone, entered) = (zones[nearby], at)
+    var depth = 0.0
+    while at < marks.size and zone.covers(marks[at].place) {
+      depth = max(depth, zone.radius - distance(zone.center, marks[at].place))
+      at += 1
     }
 
-    path.push(place)
-    (crossed, depth) = (none, 0.0)
+    // These are just outside the zone, unless the line begins or ends in it.
+    (from, to) = (marks[max(entered - 1, 0)], marks[min(at, marks.size - 1)])
+    between = if marks[entered].passed == 1 and not skipped.is_empty() {
+      [line[0]] + skipped + line[1..max(to.passed, 2)]
+    } else {
+      line[from.passed..to.passed]
+    }
+
+    bypass = along_edge(zone, off_stone(rocks[nearby], [from.place] + between + [to.place]))
+
+    // An end that only points at the rock has nothing to swerve for.
+    if bypass.is_empty() and (entered == 0 or at == marks.size) { continue }
+    lead = (depth.sqrt() * swerve_points).to_int_clamped(1, 30)
+    swerves.push((path.size - lead, path.size + bypass.size + lead))
+    path.append(bypass)
   }
 
   for (from, to) in swerves { ease(edit path, from, to, zones) }
@@ -45,31 +61,92 @@ pub fn around_rocks(line: [Point], rocks: [Disc]) -> List<Point> {
 }
 
 // The line's two ends are kept, so the last gap may be of another size.
-pub fn evenly_spaced(line: [Point]) -> List<Point> {
-  var spaced: List<Point> = [line.first() else return []]
+pub fn evenly_spaced(line: [Point]) -> List<Point> { marks_along(line).map(mark => mark.place) }
+
+// One of the evenly spaced points, and how many of the line's own points it has passed.
+data Mark { place: Point, passed: Int }
+
+fn marks_along(line: [Point]) -> List<Mark> {
+  var marks: List<Mark> = [Mark { place: line.first() else return [], passed: 1 }]
   var next = spacing
   for i in 1..line.size {
     length = distance(line[i - 1], line[i])
     while next <= length {
-      spaced.push(line[i - 1].mix(line[i], next / length))
+      marks.push(Mark { place: line[i - 1].mix(line[i], next / length), passed: i })
       next += spacing
     }
 
     next -= length
   }
 
-  if spaced.size > 1 { spaced[spaced.size - 1] = line[line.size - 1] }
-  spaced
+  if marks.size > 1 {
+    marks[marks.size - 1] = Mark { place: line[line.size - 1], passed: line.size }
+  }
+
+  marks
 }
 
-// The shorter way round a zone, between two points that are just outside it.
-fn along_edge(zone: Disc, from: Point, to: Point) -> List<Point> {
+// The line without its points on the stone. It goes straight from where it met the stone to where
+// it left it, which passes the middle by the shorter way.
+fn off_stone(stone: Disc, line: [Point]) -> List<Point> {
+  var kept = List<Point>()
+  for i, place in line {
+    if i > 0 and stone.covers(line[i - 1]) != stone.covers(place) {
+      kept.push(edge_between(stone, line[i - 1], place))
+    }
+
+    if not stone.covers(place) { kept.push(place) }
+  }
+
+  kept
+}
+
+// Just one of the two places is on the stone.
+fn edge_between(stone: Disc, a: Point, b: Point) -> Point {
+  var on = a, off = b
+  if stone.covers(b) { (on, off) = (b, a) }
+  for _ in 0..50 {
+    middle = on.mix(off, 0.5)
+    if stone.covers(middle) { on = middle } else { off = middle }
+  }
+
+  off
+}
+
+// Goes round a zone the same way as the line, and as far overall. An end of the line that's outside
+// the zone is left out, since the path has it already.
+fn along_edge(zone: Disc, line: [Point]) -> List<Point> {
+  (some(from), some(to)) = (line.first(), line.last()) else return []
   start = angle_of(from - zone.center)
-  sweep = shortest_turn(angle_of(to - zone.center) - start)
+  sweep = turn_round(zone.center, line)
   count = (sweep.abs() * zone.radius / spacing).to_int_clamped(0)
-  List.filled_by(count, i => {
+  if count == 0 { return [] }
+  var edge = List.filled_by(count, i => {
     zone.center + direction(start + sweep * F64(i + 1) / F64(count + 1)) * zone.radius
   })
+
+  if zone.covers(from) { edge.insert(0, pushed_out(from, [zone])) }
+  if zone.covers(to) { edge.push(pushed_out(to, [zone])) }
+  edge
+}
+
+// How far a line goes clockwise round a center overall, in radians. A stretch right through the
+// center has no side, so it takes whichever makes the total smaller.
+fn turn_round(center: Point, line: [Point]) -> F64 {
+  angles = line.map(place => angle_of(place - center))
+  (some(first), some(last)) = (angles.first(), angles.last()) else return 0.0
+  var most = 0.0, ties = 0.0
+  for i in 1..angles.size {
+    turn = shortest_turn(angles[i] - angles[i - 1])
+    is_tie = turn.abs() > pi - 1e-9
+    most += if is_tie { pi } else { turn }
+    if is_tie { ties += 1.0 }
+  }
+
+  // Counting whole laps keeps the sum's rounding out of the answer.
+  shortest = shortest_turn(last - first)
+  most_laps = ((most - shortest) / tau).round()
+  shortest + tau * F64(0.0).clamp(most_laps - ties, most_laps)
 }
 
 // Pulls part of a path taut, like a string, so that the rover swerves and needn't stop to turn.

@@ -30,7 +30,24 @@ test "a line that ends on a rock stops short of it" {
   expect distance(end, point(6.4, 0.0)) < 1e-9
 }
 
-expect around_rocks([point(9.0, 0.0), point(12.0, 0.0)], rocks) == []
+test "an end on the stone is cut back to where the line met it, at either end" {
+  // This meets the stone at (10.6, -0.8), which is in line with (12.13, -2.84) on the ring.
+  line = [point(20.0, -0.8), point(9.9, -0.8)]
+  ends = [around_rocks(line, rocks).last(), around_rocks(line.reversed(), rocks).first()]
+  expect ends.all(end => end is some(place) and distance(place, point(12.13, -2.84)) < 1e-3)
+}
+
+test "the part of a line that's on the stone goes the shorter way, however it curls there" {
+  curl: List<Point> = [
+    point(10.0, 0.5), point(10.5, 0.0), point(10.0, -0.5), point(9.5, 0.0), point(10.0, 0.5),
+  ]
+  line = [point(0.0, -0.5), point(9.5, -0.5)] + curl + [point(10.5, -0.5), point(20.0, -0.5)]
+  expect around_rocks(line, rocks).all(place => place.y < -0.49)
+}
+
+expect around_rocks([point(9.1, 0.0), point(10.0, 0.9), point(10.9, 0.0)], rocks) == []
+expect around_rocks([point(11.1, 0.0), point(13.0, 0.0)], rocks) == []
+expect around_rocks([point(12.0, 0.0)], rocks) == []
 expect around_rocks([], rocks) == []
 
 test "no line is left near a rock" (site: Site, places: List<(u8, u8)>) {

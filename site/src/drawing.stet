@@ -5,8 +5,8 @@ import ./route { Route }
 import ./sites { Site, parking }
 import ./tread { Tread }
 
-// A drawing's lines may add up to this many centimeters. That covers the field three times over,
-// and can still be printed again in a few seconds when the tread changes.
+// A drawing's lines may add up to this many centimeters, which covers the field three times over.
+// They count as they were drawn, though going round rocks can make the drive much longer.
 const range = 100_000
 
 const far_x = 4800

@@ -28,7 +28,8 @@ pub fn follow(edit route: Route, line: [Point]) -> Outcome {
   path = if is_joined {
     leaves_at =
       line.find_where(place => distance(place, here) > joining_distance) else return :too_short
-    around_rocks([pushed_out(here, route.rocks.map(keep_out))] + line[leaves_at..], route.rocks)
+    shortcut = [pushed_out(here, route.rocks.map(keep_out))] + line[leaves_at..]
+    around_rocks(shortcut, route.rocks, skipped: line[..leaves_at])
   } else {
     around_rocks(line, route.rocks)
   }

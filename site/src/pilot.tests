@@ -165,11 +165,44 @@ test "half a circle inside a rock's ring is driven on the side that was drawn" {
   expect track_of(route).all(place => (boulder.y - place.y) * northward > -0.01)
 }
 
+test "a line that starts beside the rover passes a rock on its own side, and not the rover's" {
+  var route = Route(Site.jezero.rocks(), Pose { position: point(33.5, 9.2), heading: 0.0 })
+  expect follow(edit route, [point(34.0, 10.6), point(47.0, 9.0)]) == :driven
+  expect not flies(route) and track_of(route).any(place => place.y > 12.5)
+}
+
+test "a circle that wobbles about a rock's ring loses none of its length" {
+  phase = F64(each(0..8)) * tau / 8.0
+  line = round_boulder(1.0, 0.0, tau).map(place => {
+    offset = place - boulder
+    boulder + offset * (3.45 + 0.3 * (2.0 * angle_of(offset) + phase).sin())
+  })
+
+  expect 21.5 < driven(line, Site.jezero.rocks()).end().meters < 23.0
+}
+
+test "a line over a stone passes it, one to it stops short, and one on it is refused" {
+  rocks = Site.jezero.rocks()
+  over = driven([point(28.0, 9.7), point(47.0, 9.7)], rocks)
+  expect over.end().spins == 0 and track_of(over).all(place => place.y > 9.6)
+  stop = driven([point(26.0, 9.2), boulder], rocks).end().pose.position
+  expect distance(stop, point(34.0, 9.2)) < 0.01
+  var route = Route(rocks, parking)
+  expect follow(edit route, [point(37.0, 9.2), point(38.2, 9.2)]) == :blocked
+}
+
+test "what's left of a line inside a ring is driven only if it's about a meter long" {
+  (meters, outcome) = each((0.7, Outcome.blocked), (1.1, Outcome.driven))
+  var route = Route(Site.jezero.rocks(), parking)
+  line = [boulder + point(1.2, 0.0), boulder + direction(meters / 3.45) * 3.0]
+  expect follow(edit route, line) == outcome
+}
+
 test "a dot, or a line on a rock, goes nowhere" {
   var route = Route([disc(20.0, 5.0, 1.0)], parking)
   expect follow(edit route, []) == :too_short
   expect follow(edit route, [point(9.0, 9.0), point(9.3, 9.0)]) == :too_short
-  expect follow(edit route, [point(18.0, 5.0), point(22.0, 5.0)]) == :blocked
+  expect follow(edit route, [point(19.1, 5.0), point(20.9, 5.0)]) == :blocked
   expect route.steps.size == 1
 }
 

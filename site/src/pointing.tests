@@ -47,11 +47,20 @@ test "a line straight over a rock goes round it, and leaves it as it was" {
   expect [37.0, 37.6, 38.2].map(x => brightness(tab, x, 9.2)) == rock
 }
 
+test "half a circle inside a rock's ring is planned and driven along that side of the ring" {
+  tab = arrive_after_the_example()
+  hold_sweep(tab, [(35.6, 9.2), (36.2, 10.6), (37.6, 11.2), (39.0, 10.6), (39.6, 9.2)])
+  expect shows_plan_at(tab, 37.6, 12.65) and not shows_plan_at(tab, 37.6, 5.75)
+  tab.pointer_up()
+  finish_drive(tab)
+  expect tally(tab) == "155 m driven, 0 turns on the spot"
+}
+
 test "a click, or a line on a rock, is explained and not driven" {
   tab = arrive_after_the_example()
   sweep(tab, [(20.0, 12.0)])
   expect tab.is_visible("Hold and sweep a longer line for the rover to follow.")
-  sweep(tab, [(36.0, 9.0), (39.0, 9.0)])
+  sweep(tab, [(37.0, 9.2), (38.2, 9.2)])
   expect tab.is_visible("That's too near a rock. Try outside the dotted rings.")
   expect tab.is_visible("Replay") and tally(tab) == example_tally
 }
