@@ -63,7 +63,7 @@ Between those, the rover may stop for a bend that it could have steered. A stead
 **The rover goes round a rock on the side that you drew.**
 - Where a line is inside a rock's dotted ring but off the stone, the rover keeps to the ring. Seen from the rock's middle, it goes the same way as the line, and as far overall. That holds for a line that begins, ends or lies wholly there. Going partway round and back again, without leaving the ring, cancels out.
 - Where a line crosses the stone, that part goes the shorter way. An end on the stone is cut back to where the line met it, and a line that's wholly on it is refused.
-- Only tested (circling.tests): all of this, to within 9°, against a slow model on drawn lines. The rover's middle may cut inside the ring by up to 30 cm.
+- Only tested (circling.tests): all of this, against a slow model on generated lines. One that's driven agrees with it to within 9°. The rover's middle may cut inside the ring by up to 30 cm.
 
 **Rocks are never driven through.**
 - Proved (route.stet, drawing.stet): at every step of a drawing's route, apart from a flight's, the rover's middle is at least 2.25 m from the edge of each of the site's rocks. That holds because every move is checked, and refused if it comes nearer.
@@ -81,10 +81,10 @@ The light, the camera, the rest of Undo, saving and the controls are only tested
 ## Where the brief was silent
 
 - In soft ground a wheel skids, by up to 60%, since that's what stretches a print. A wheel that spun would squeeze it.
-- The corner wheels swivel where they stand before and after a turn on the spot, and wherever the steering changes by more than 5° at once. That scuffs the sand under them, even on firm ground.
+- The corner wheels swivel where they stand before and after a turn on the spot, and wherever the steering changes by more than 5° at once. That scuffs the sand under them, even on firm ground, and isn't a revolution.
 - A line of less than about a meter isn't driven, whether that's as it was drawn or what's left of it at a rock.
 - A drawing's lines may add up to 1 km, as they were drawn. A drive round rocks can be longer: about 6 times as long for circles that hug the smallest stone, and nearly 10 times for a line that goes to and fro across it.
-- Printing 1 km again with a new tread takes a few seconds, or tens of seconds if it's mostly turns on the spot.
+- Printing 1 km again with a new tread takes a few seconds, or tens of seconds if it's mostly turns on the spot. A drive of 9 km took 30 to 50 seconds, while the page went on responding.
 - A name may have about ten letters, from A to Z, digits, a little punctuation and ♥. Accents are dropped, and the page says what else it left out.
 - The browser keeps one drawing. Someone who has none saved gets no notice on a link, and their first change keeps its drawing. A saved drawing that can't be read still counts as one.
 - Moving the sun isn't a step to undo, and doesn't count as that first change. So Undo after "Keep as mine" leaves the link's sun.

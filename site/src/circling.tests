@@ -113,3 +113,11 @@ test "lines among the rocks, even through their middles, keep the tracks that th
     .sum(step => step.pose.position.x + 2.0 * step.pose.position.y)
     .is_near(350012.717, 1e-3)
 }
+
+test "round the smallest stone, a drive is about 6 times its line, or nearly 10 times across it" {
+  (stride, times) = each((0.66, 5.8), (3.1, 9.3))
+  line = Line.through(List.filled_by(30, i => point(3.7, 15.0) + direction(F64(i) * stride) * 0.51))
+  meters = route_of(:jezero, [line]).end().meters
+  expect (meters * 100.0 / F64(line.centimeters())).is_near(times, 0.4)
+  expect Site.all.all(site => site.rocks().all(rock => rock.radius >= 0.5))
+}

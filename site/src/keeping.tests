@@ -433,3 +433,15 @@ test "a saved picture has the whole field and the whole drive, whatever the scre
   is_same = picture_from(tab) == early
   expect is_same
 }
+
+test "a picture of a changed link is of what shows, and not of your own drawing" {
+  set_time_limit(120s)
+  tab = arrive_with(card_with(2))
+  tab.visit(link_to(card_with(20)))
+  tab.click("Invert")
+  on_link = picture_from(tab)
+  store_from_other_tab(tab, inverted(card_with(20)))
+  tab.click("Back to mine")
+  is_same = picture_from(tab) == on_link
+  expect is_same
+}
