@@ -12,8 +12,11 @@ It's a web page written in Stet. Stet's pages are experimental, and this one has
 ## Using it
 
 - **The tread.** Type a name, pick a pattern, or draw on the squares, with a pointer or with the arrows and Space. The tracks that are already there are printed again with the new tread.
-- **The route.** Sweep a line on the sand, or start from a figure. While you sweep, a blue line shows what the rover will drive, with a dot for each turn on the spot. Escape abandons it. Start on the rover to go on from its tracks. Start anywhere else, and a sky crane carries it there.
+- **The route.** Sweep a line on the sand, or press a figure's button. While you sweep, a blue line shows what the rover will drive, with a dot for each turn on the spot. Escape abandons it. Start on the rover to go on from its tracks. Start anywhere else, and a sky crane carries it there.
 - **A route by keyboard.** Tab to the sand and press Enter. The arrows move a cursor by half a meter, Space adds a point there, and Enter adds the last one and drives the line.
+- **Arranging.** Choose Arrange, and click or tap within 2 m of a line to pick it. Drag it, or move it by half a meter with each arrow key. The buttons under the sand resize it from 20% to 400%, turn it by 15°, put it earlier or later in the drive, and remove it, as Delete does. Escape or a second finger abandons a drag. Otherwise Escape, or a click elsewhere, lets the line go.
+- **Picking by keyboard.** In Arrange, Enter on the sand picks the next line, and Shift+Enter the one before. There are buttons for both.
+- **Figures.** A figure is added as the last line, picked, with Arrange on. On clear sand, or when the only line is a figure that isn't arranged, it takes that one's place and is driven from the start.
 - **The ground.** The dark, deeply rippled drifts are soft, and the rest is firm. There are four sites.
 - **The sun.** Drag it round its dial, or use the arrow keys there, with Shift for a degree at a time. The rim is the horizon.
 - **A closer look.** Zoom with the wheel, a pinch or the buttons. Pan with the hand, two fingers, Shift or the right button.
@@ -72,6 +75,14 @@ Between those, the rover may stop for a bend that it could have steered. A stead
 - Only tested: that the wheels and their footprints are within those 2.25 m, that steps are at most 5 cm apart, that the rocks which are drawn are those which are avoided, and that a line is bent round a rock and not refused.
 - Only tested: that the sky crane lifts the rover clear of a rock from 2.3 m away. The claims let a flight be at any height.
 
+**Arranging never wears a line out.** Put back at its place, size, angle and order, it gives exactly the same tracks. No other line moves, and a line leaves nothing where it used to be.
+
+**Lines stay in the field, and add up to at most 1 km at their present sizes.** One that would stick out slides back in, by as little as it can. A change, a figure or a link that can't keep to these limits is refused.
+
+**A line that can't be driven where it lies stays in the drawing, and prints nothing.** Arrange marks it, and says why.
+
+**The pick never passes to a different line.**
+
 **Nothing that you do to a link's drawing changes your saved one, until you press "Keep as mine".**
 - Proved (desk.stet): opening or leaving a link leaves your own drawing, its sun and its steps to undo as they were. So do changing the drawing, moving the sun, Undo and Redo while a link shows. Keeping a link makes exactly what shows your own.
 - Only tested: that your own drawing is the one that's saved, that the address chooses the link, and that only the button keeps a link if you have a saved drawing.
@@ -83,7 +94,7 @@ The light, the camera, the rest of Undo, saving and the controls are only tested
 - In soft ground a wheel skids, by up to 60%, since that's what stretches a print. A wheel that spun would squeeze it.
 - The corner wheels swivel where they stand before and after a turn on the spot, and wherever the steering changes by more than 5° at once. That scuffs the sand under them, even on firm ground, and isn't a revolution.
 - A line of less than about a meter isn't driven, whether that's as it was drawn or what's left of it at a rock.
-- A drawing's lines may add up to 1 km, as they were drawn. A drive round rocks can be longer: about 6 times as long for circles that hug the smallest stone, and nearly 10 times for a line that goes to and fro across it.
+- A drawing's lines may add up to 1 km, at their present sizes. A drive round rocks can be longer: about 6 times as long for circles that hug the smallest stone, and nearly 10 times for a line that goes to and fro across it.
 - Printing 1 km again with a new tread takes a few seconds, or tens of seconds if it's mostly turns on the spot. A drive of 9 km took 30 to 50 seconds, while the page went on responding.
 - A name may have about ten letters, from A to Z, digits, a little punctuation and ♥. Accents are dropped, and the page says what else it left out.
 - The browser keeps one drawing. Someone who has none saved gets no notice on a link, and their first change keeps its drawing. A saved drawing that can't be read still counts as one.
