@@ -1,12 +1,13 @@
 // All that a person has chosen: a site, a tread and some lines. The rest is worked out from these.
 import ./geometry { Point, distance, point }
 import ./pilot
+import ./placing { Bounds, Peg, Placing, shaped }
 import ./route { Route }
 import ./sites { Site, parking }
 import ./tread { Tread }
 
 // A drawing's lines may add up to this many centimeters, which covers the field three times over.
-// They count as they were drawn, though going round rocks can make the drive much longer.
+// They count at their present sizes, though going round rocks can make the drive much longer.
 const range = 100_000
 
 const far_x = 4800
@@ -31,12 +32,31 @@ pub fn Spot.centimeters_to(self, other: Spot) -> Int {
   (distance(@place(), other.place()) * 100.0).round().to_int_clamped()
 }
 
-pub data Line { spots: List<Spot> }
+// `spots` stay as they were drawn, and only `placing` is ever changed, so a line can't wear out.
+pub data Line { spots: List<Spot>, placing: Placing = Placing {} }
 
 pub fn Line.through(places: [Point]) -> Line { Line { spots: places.map(Spot.near) } }
 
-pub fn Line.places(self) -> List<Point> { @spots.map(Spot.place) }
+// The line at its size and angle, before it's moved.
+fn Line.shape(self) -> List<Peg> {
+  shaped(@spots.map(spot => Peg { x: spot.x, y: spot.y }), @placing.percent, @placing.degrees)
+}
 
+// Where the line now lies.
+pub fn Line.places(self) -> List<Point> {
+  @shape().map(peg => point(F64(peg.x + @placing.east), F64(peg.y + @placing.south)) / 100.0)
+}
+
+// The line slides in from where it's wanted, if it would stick out. It's none if it can't fit.
+pub fn Line.placed(self, wanted: Placing) -> Line? {
+  box = Bounds.round(Line { ..self, placing: wanted }.shape())
+  if box.right - box.left > far_x or box.bottom - box.top > far_y { return none }
+  east = wanted.east.clamp(-box.left, far_x - box.right)
+  south = wanted.south.clamp(-box.top, far_y - box.bottom)
+  Line { ..self, placing: Placing { ..wanted, east, south } }
+}
+
+// Its length as it was drawn.
 pub fn Line.centimeters(self) -> Int {
   var length = 0
   for i in 1..@spots.size { length += @spots[i - 1].centimeters_to(@spots[i]) }
@@ -45,7 +65,9 @@ pub fn Line.centimeters(self) -> Int {
 
 pub data Drawing { site: Site, tread: Tread, lines: List<Line> }
 
-pub fn Drawing.range_left(self) -> Int { range - @lines.sum(Line.centimeters) }
+pub fn Drawing.range_left(self) -> Int {
+  range - @lines.sum(line => line.centimeters() * line.placing.percent).ceil_div(100)
+}
 
 // Whether this makes the same tracks as the earlier drawing, and perhaps more after them.
 pub fn Drawing.continues(self, earlier: Drawing) -> Bool {

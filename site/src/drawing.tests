@@ -1,4 +1,5 @@
 import ./detour { line_through }
+import ./geometry { direction }
 
 expect Spot.near(point(1.234, 5.678)) == Spot { x: 123, y: 568 }
 expect Spot.near(point(-3.0, 99.0)).place() == point(0.0, sites.field_height)
@@ -24,4 +25,72 @@ test "only adding lines continues a drawing" {
   expect not Drawing { ..earlier, lines: [] }.continues(earlier)
   expect not Drawing { ..earlier, site: :ares }.continues(earlier)
   expect not Drawing { ..earlier, tread: Tread.blank().inverted() }.continues(earlier)
+}
+
+test "a line that isn't arranged lies exactly on its spots" (spots: List<Spot>) {
+  expect Line { spots }.places() == spots.map(Spot.place)
+}
+
+// The least and the greatest of both coordinates.
+fn corners(places: [Point]) -> (Point, Point) {
+  var low = places[0], high = places[0]
+  for place in places { (low, high) = (low.min(place), high.max(place)) }
+  (low, high)
+}
+
+// A slow model in meters, from the ticket's words, of where a line would lie if it didn't slide.
+fn model_places(drawn: [Point], wanted: Placing) -> List<Point> {
+  (low, high) = corners(drawn)
+  middle = low.mix(high, 0.5)
+  shift = point(F64(wanted.east), F64(wanted.south)) / 100.0
+  turn = direction(F64(wanted.degrees).to_radians())
+  drawn.map(place => middle + shift + (place - middle).rotate(turn) * (F64(wanted.percent) / 100.0))
+}
+
+test "a line is resized and turned about its middle, and slides in by as little as it can" (
+  places: List<(u8, u8)>,
+  east: i8,
+  south: i8,
+  size: u8,
+) {
+  line = Line.through(line_through(places + [(9, 9)]).map(place => place * 0.37 + 5.0))
+  for turns in 0..24 {
+    wanted = Placing {
+      east: Int(east) * 23,
+      south: Int(south) * 11,
+      percent: 20 + Int(size) % 39 * 10,
+      degrees: turns * 15,
+    }
+
+    model = model_places(line.spots.map(Spot.place), wanted)
+    (low, high) = corners(model)
+    spare = point(48.0, 24.0) - (high - low)
+
+    // Each place is rounded to a centimeter.
+    placed = line.placed(wanted) else {
+      expect min(spare.x, spare.y) < 0.0
+      continue
+    }
+
+    slide = (low * -1.0).max(point(0.0, 0.0)) + (point(48.0, 24.0) - high).min(point(0.0, 0.0))
+    expect placed.places().size == model.size
+    for i, place in placed.places() {
+      off = place - (model[i] + slide)
+      expect max(off.x.abs(), off.y.abs()) < 0.0101
+      expect 0.0 <= place.x <= 48.0 and 0.0 <= place.y <= 24.0
+    }
+  }
+}
+
+test "a line as deep as the field fits when it's turned, and a centimeter more doesn't" {
+  upright = Placing { degrees: each(90, 270) }
+  fitted = Line.through([point(1.01, 4.0), point(25.01, 4.0)]).placed(upright) else panic("it fits")
+  expect corners(fitted.places()) == (point(13.01, 0.0), point(13.01, 24.0))
+  expect Line.through([point(1.0, 4.0), point(25.01, 4.0)]).placed(upright) is none
+}
+
+test "lines count toward the range at their present sizes, at any angle" {
+  line = Line.through([point(14.0, 12.0), point(34.01, 12.0)])
+  lines = [line, Line { ..line, placing: Placing { percent: 50, degrees: each(0, 45) } }]
+  expect Drawing { site: :gale, tread: Tread.blank(), lines }.range_left() == 100_000 - 3002
 }
