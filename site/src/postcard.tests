@@ -1,6 +1,7 @@
 import ./detour { line_through }
 import ./geometry { point }
 import ./patterns { Pattern }
+import ./visitor { old_link }
 
 fn card_of(take lines: List<Line>) -> Postcard {
   Postcard { drawing: Drawing { site: :gale, tread: Tread.blank(), lines }, sun: Sun {} }
@@ -39,4 +40,75 @@ test "a drawing of 1 km is read, and a longer one isn't" {
   line = Line.through([point(0.0, 1.0), point(40.0, 1.0)])
   expect decode(encode(card_of(List.filled(25, line)))) is not none
   expect decode(encode(card_of(List.filled(26, line)))) is none
+}
+
+test "a link from before lines could be arranged has the tracks that it had then" {
+  card = decode(old_link) else panic("it's read")
+  expect card.drawing.lines.map(line => line.placing) == List.filled(3, Placing {})
+  steps = drawing.route_of(card.drawing.site, card.drawing.lines).steps
+  expect steps.size == 1875
+  expect steps
+    .sum(step => step.pose.position.x + 2.0 * step.pose.position.y)
+    .is_near(90949.68394, 1e-5)
+}
+
+test "places, sizes, angles and order read back as they were written" (
+  drawn: List<(List<(u8, u8)>, i16, i16, u8, u8)>,
+) {
+  lines = drawn[..min(drawn.size, 3)].map(((places, east, south, size, turns)) => {
+    line = Line.through(line_through(places).map(place => place * 0.2))
+    (percent, degrees) = (20 + Int(size) % 39 * 10, Int(turns) % 24 * 15)
+    line.placed(Placing { east, south, percent, degrees }) else line
+  })
+
+  expect decode(encode(card_of(lines))) == card_of(lines)
+}
+
+test "the format of an arranged drawing stays the same too" {
+  placing = Placing { east: 258, south: -2, percent: 50, degrees: 345 }
+  card = card_of([Line { ..Line.through([point(2.57, 0.03)]), placing }])
+  line: List<u8> = [0, 1, 1, 1, 0, 3, 129, 2, 127, 254, 0, 50, 1, 89]
+  expect encode(card)
+    == codec.base64_url(concat([[2, 2, 14, 1, 49], List.filled(128, u8(0)), line]))
+}
+
+fn is_read(placing: Placing, copies: Int = 1) -> Bool {
+  line = Line { ..Line.through([point(14.0, 4.0), point(34.0, 4.0)]), placing }
+  decode(encode(card_of(List.filled(copies, line)))) is not none
+}
+
+test "a link whose line sticks out of the field is refused, and doesn't slide in" {
+  expect is_read(Placing { east: -1400, south: -400 })
+    and is_read(Placing { east: 1400, south: 2000 })
+  expect not is_read(Placing { east: each(-1401, 1401) })
+  expect not is_read(Placing { south: each(-401, 2001) })
+  expect is_read(Placing { percent: 240 }) and not is_read(Placing { percent: 250 })
+  expect is_read(Placing { south: 600, degrees: 90 }) and not is_read(Placing { degrees: 90 })
+}
+
+test "a link's 1 km is measured at its lines' present sizes" {
+  (percent, most) = each((200, 25), (20, 250))
+  expect is_read(Placing { percent }, copies: most)
+  expect not is_read(Placing { percent }, copies: most + 1)
+}
+
+test "a link with a size or an angle that isn't one of the steps, or cut short, is refused" {
+  line = Line {
+    ..Line.through([point(20.0, 12.0), point(22.0, 12.0)]),
+    placing: Placing { east: 1 },
+  }
+
+  bytes = codec.from_base64(encode(card_of([line]))) else panic("it's base64")
+  for (percent, degrees) in [
+    (20, 345), (400, 0), (10, 0), (410, 0), (105, 0), (100, 20), (100, 360),
+  ] {
+    var changed: List<u8> = copy bytes[..bytes.size - 4]
+    changed.put_be16(u16(percent))
+    changed.put_be16(u16(degrees))
+    expect (decode(codec.base64_url(changed)) is not none) == (percent is 20 | 400)
+  }
+
+  for cut in 1..=8 {
+    expect decode(codec.base64_url(bytes[..bytes.size - cut])) is none
+  }
 }

@@ -6,6 +6,11 @@ import ./postcard { Postcard }
 // Everything that can be dragged, and a distance that's well inside it.
 pub const surfaces = [("#field", 300.0), ("#tread", 50.0), ("#sky", 30.0)]
 
+// Three lines at Jezero, as the page wrote them before lines could be arranged.
+pub const old_link = "AQAOATEBOQE5AZMBkwDGAMYAbABsATkBOQGTAZMAxgDGAGwAbAE5ATkBkwGTAMYAxgBsAG"
+  + "wBOQE5AZMBkwDGAMYAbABsATkBOQGTAZMAxgDGAGwAbAE5ATkBkwGTAMYAxgBsAGwBOQE5AZMBkwDGAMYAbABsATkB"
+  + "OQGTAZMAxgDGAGwAbAACA-gDIAu4AyAAAwvqAzQQBQTRDawHDwADAyAFeAfQBXgH0AfQ"
+
 pub fn field() -> Text { css("#field") }
 
 pub fn arrive(address: Str = "/", browser: Str = "tab") -> BrowserTab {
