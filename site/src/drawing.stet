@@ -1,6 +1,6 @@
 // All that a person has chosen: a site, a tread and some lines. The rest is worked out from these.
-import ./geometry { Point, distance, point }
-import ./pilot
+import ./geometry { Point, Pose, distance, point }
+import ./pilot { Outcome }
 import ./placing { Bounds, Peg, Placing, shaped }
 import ./route { Route }
 import ./sites { Site, parking }
@@ -77,11 +77,22 @@ pub fn Drawing.continues(self, earlier: Drawing) -> Bool {
     and @lines[..earlier.lines.size] == earlier.lines
 }
 
-// A line that was drawn at another site may lie wholly on a rock here, and is then left out.
-pub fn route_of(site: Site, lines: [Line]) -> Route {
-  claim identical(result.rocks, site.rocks())
+// Where the rover is when it comes to a line, and what it makes of it.
+pub data Attempt { start: Pose, outcome: Outcome }
 
-  var route = Route(site.rocks(), parking)
-  for line in lines { _ = pilot.follow(edit route, line.places()) }
-  route
+// There's an attempt for each line.
+pub data Drive { route: Route, attempts: List<Attempt> }
+
+// A line that can't be driven where it lies is left out of the route.
+pub fn drive_of(site: Site, lines: [Line]) -> Drive {
+  claim identical(result.route.rocks, site.rocks())
+  claim result.attempts.size == lines.size
+
+  var route = Route(site.rocks(), parking), attempts = List<Attempt>()
+  for line in lines {
+    start = route.end().pose
+    attempts.push(Attempt { start, outcome: pilot.follow(edit route, line.places()) })
+  }
+
+  Drive { route, attempts }
 }

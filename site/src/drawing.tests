@@ -12,8 +12,8 @@ test "another line leaves the steps before it as they were" (
   b: List<(u8, u8)>,
 ) {
   lines = [Line.through(line_through(a)), Line.through(line_through(b))]
-  earlier = route_of(site, lines[..1]).steps
-  expect route_of(site, lines).steps[..earlier.size] == earlier
+  earlier = drive_of(site, lines[..1]).route.steps
+  expect drive_of(site, lines).route.steps[..earlier.size] == earlier
 }
 
 test "only adding lines continues a drawing" {
@@ -93,4 +93,24 @@ test "lines count toward the range at their present sizes, at any angle" {
   line = Line.through([point(14.0, 12.0), point(34.01, 12.0)])
   lines = [line, Line { ..line, placing: Placing { percent: 50, degrees: each(0, 45) } }]
   expect Drawing { site: :gale, tread: Tread.blank(), lines }.range_left() == 100_000 - 3002
+}
+
+test "a line that's too short or on a stone is reported, and adds nothing to the drive" {
+  first = Line.through([point(10.0, 8.0), point(20.0, 8.0)])
+  short = Line {
+    ..Line.through([point(5.0, 20.0), point(8.0, 20.0)]),
+    placing: Placing { percent: 20 },
+  }
+
+  on_stone = Line {
+    ..Line.through([point(20.0, 9.2), point(21.2, 9.2)]),
+    placing: Placing { east: 1700 },
+  }
+
+  last = Line.through([point(20.0, 8.0), point(20.0, 18.0)])
+  drive = drive_of(:jezero, [first, short, on_stone, last])
+  expect drive.attempts.map(it => it.outcome) == [:driven, :too_short, :blocked, :driven]
+  expect drive.route == drive_of(:jezero, [first, last]).route
+  expect drive.attempts[0].start == parking
+  expect distance(drive.attempts[3].start.position, point(20.0, 8.0)) < 0.01
 }

@@ -19,7 +19,18 @@ const stride = 0.16
 
 pub type Outcome = driven | too_short | blocked
 
+// A line is driven to its end or not at all, so one that's refused prints nothing.
 pub fn follow(edit route: Route, line: [Point]) -> Outcome {
+  claim route.extends(old route)
+  claim if result != :driven { identical(route, old route) }
+
+  count = route.steps.size
+  outcome = drive_along(edit route, line)
+  if outcome != :driven { route.cut_back(count) }
+  outcome
+}
+
+fn drive_along(edit route: Route, line: [Point]) -> Outcome {
   claim route.extends(old route)
 
   if detour.evenly_spaced(line).size < shortest_path { return :too_short }

@@ -261,3 +261,12 @@ test "no bend of a scribble is cut or overshot by as much as a meter" (seed: u32
   expect line.all(drawn => passed.any(place => distance(place, drawn) < 1.0))
   expect passed.all(place => line.any(drawn => distance(place, drawn) < 1.0))
 }
+
+// No site has rocks this close together.
+test "a line that's blocked partway leaves no steps" {
+  start = Route([geometry.disc(20.0, 9.5, 1.0), geometry.disc(20.0, 14.5, 1.0)], sites.parking)
+  line = [point(5.0, 12.0), point(35.0, 12.0)]
+  var partway = copy start, route = copy start
+  expect drive_along(edit partway, line) == :blocked and partway.end().meters > 5.0
+  expect follow(edit route, line) == :blocked and route == start
+}

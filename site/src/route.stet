@@ -81,6 +81,13 @@ pub fn Route.fly_to(edit self, landing: Pose) -> Bool {
   @add_if_clear(flying_steps(@end(), landing))
 }
 
+// Forgets all but the first `count` steps.
+pub fn Route.cut_back(edit self, count: Int) {
+  proved require 0 < count <= @steps.size and @steps[count - 1].action is not :fly(_)
+
+  @steps.truncate(count)
+}
+
 fn Route.add_if_clear(edit self, steps: [Step]) -> Bool {
   proved require steps.is_empty() or steps[steps.size - 1].action is not :fly(_)
 

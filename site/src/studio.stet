@@ -1,6 +1,6 @@
 // The drawing that's open, and the ways to change it.
 import ./desk { Desk }
-import ./drawing { Drawing, Line, route_of }
+import ./drawing { Drawing, Line, drive_of }
 import ./figures { Figure }
 import ./keeping { saved_card }
 import ./lettering { spell }
@@ -36,7 +36,8 @@ pub live lines = @drawing.lines
 
 pub live shows_example = @lines == example.lines
 
-pub live route = route_of(@site, @lines)
+pub live drive = drive_of(@site, @lines)
+pub live route = @drive.route
 pub live frames = frames_of(@route.steps, @site.drifts())
 
 // What the rover would make of one more line, from where it ends up now.
