@@ -1,0 +1,89 @@
+// Which line a click picks, and what each change to it does to the drawing.
+import ./drawing { Drawing, Line }
+import ./geometry { Point, distance }
+import ./placing { Percent, Placing, degree_step, percent_step }
+
+// A click picks a line from this many millimeters away.
+const reach = 2000
+
+// A move is in centimeters.
+pub type Change =
+  | move(east: Int, south: Int)
+  | smaller
+  | larger
+  | turn_left
+  | turn_right
+  | earlier
+  | later
+  | remove
+
+pub table Refusal | message: Str {
+  too_big         | "The line wouldn't fit in the field, which is 48 m by 24 m."
+  too_long        | "The lines would add up to more than the rover's range of 1 km."
+}
+
+// `picked` is where the changed line now comes in the drive. It's none if it was removed.
+pub data Arranged { drawing: Drawing, picked: Int? }
+
+// A change past the end of the sizes, or of the drive, leaves the drawing as it is.
+pub fn arranged(drawing: Drawing, index: Int, change: Change) -> Arranged {
+  require 0 <= index < drawing.lines.size
+
+  var lines = copy drawing.lines, picked: Int? = index
+  match change {
+    :remove => {
+      _ = lines.remove(index)
+      picked = none
+    }
+    :earlier | :later => {
+      other = if change == :earlier { max(index - 1, 0) } else { min(index + 1, lines.size - 1) }
+      lines.swap(index, other)
+      picked = other
+    }
+    else => lines[index] =
+      lines[index].placed(wanted_by(change, lines[index].placing)) else fail Refusal.too_big
+  }
+
+  Arranged { drawing: with_lines(drawing, lines), picked }
+}
+
+fn wanted_by(change: Change, now: Placing) -> Placing {
+  match change {
+    :move(east, south) => Placing { ..now, east: now.east + east, south: now.south + south }
+    :smaller => Placing { ..now, percent: Percent.of(now.percent - percent_step) else now.percent }
+    :larger => Placing { ..now, percent: Percent.of(now.percent + percent_step) else now.percent }
+    :turn_left => Placing { ..now, degrees: (now.degrees + 360 - degree_step) % 360 }
+    :turn_right => Placing { ..now, degrees: (now.degrees + degree_step) % 360 }
+    :earlier | :later | :remove => now
+  }
+}
+
+pub fn with_lines(drawing: Drawing, take lines: List<Line>) -> Drawing {
+  changed = Drawing { ..drawing, lines }
+  if changed.range_left() < 0 { fail Refusal.too_long }
+  changed
+}
+
+// The nearest line that's within reach of a place, or the later of two that are equally near.
+pub fn nearest(lines: [List<Point>], place: Point) -> Int? {
+  var found: Int? = none, least = reach
+  for i, line in lines {
+    gap = millimeters_to(line, place)
+    if gap <= least { (found, least) = (i, gap) }
+  }
+
+  found
+}
+
+// It's rounded, so that lines which look equally near are.
+fn millimeters_to(line: [Point], place: Point) -> Int {
+  var least = F64.infinity()
+  for i, to in line {
+    from = line[max(i - 1, 0)]
+    along = to - from
+    share = if from == to { 0.0 } else { (place - from).dot(along) / along.length_squared() }
+    least = min(least, distance(place, from.mix(to, share.clamp(0.0, 1.0))))
+  }
+
+  (least * 1000.0).round().to_int_clamped()
+}
