@@ -2,8 +2,10 @@ import site
 import widgets/shortcuts
 import widgets/toasts
 import widgets/tooltips
+import ./arrange_bar { ArrangeBar }
 import ./commands
 import ./link_notice { LinkNotice }
+import ./pointing
 import ./sun_panel { SunPanel }
 import ./toolbar { Toolbar }
 import ./tread_panel { TreadPanel }
@@ -25,6 +27,7 @@ view Page() {
       <Toolbar/>
     </header>
     <Stage/>
+    if pointing.tool == :arrange { <ArrangeBar/> }
     <LinkNotice/>
     <div class="dock">
       <TreadPanel/>

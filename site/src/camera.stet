@@ -69,4 +69,9 @@ pub fn Camera.drift_toward(edit self, place: Point, most: F64) {
   @follow(Motion { x: pixel.x + shift.x, y: pixel.y + shift.y, dx: shift.x, dy: shift.y })
 }
 
+pub fn Camera.shows(self, place: Point) -> Bool {
+  pixel = @to_screen(place)
+  0.0 <= pixel.x <= @frame.x and 0.0 <= pixel.y <= @frame.y
+}
+
 pub fn Camera.shows_most_of_field(self) -> Bool { @zoom.scale < 1.4 }

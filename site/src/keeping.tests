@@ -5,7 +5,10 @@ import ./drawing { Drawing, Line }
 import ./geometry { point }
 import ./sun { Sun }
 import ./tread { Tread }
-import ./visitor { arrive, finish_drive, stored_card, surfaces, sweep, tally }
+import ./visitor {
+  arrive, copied_card, finish_drive, link_to, picture_from, store_from_other_tab, stored_card,
+  surfaces, sweep, tally,
+}
 
 with test_tabs
 
@@ -61,12 +64,6 @@ fn card_with(cleats: Int) -> Postcard {
   Postcard { drawing: Drawing { site: :jezero, tread, lines }, sun: Sun { bearing: cleats } }
 }
 
-fn link_to(shared: Postcard) -> Text { "/#{postcard.encode(shared)}" }
-
-fn store_from_other_tab(tab: BrowserTab, theirs: Postcard, is_heard: Bool = true) {
-  tab.store(:local, "postcard", json.encode(postcard.encode(theirs)), is_heard: is_heard)
-}
-
 fn shows(tab: BrowserTab, expected: Postcard) -> Bool {
   tab.name_of(css("#tread")) == "A tread with {expected.drawing.tread.cleat_count()} cleats"
 }
@@ -114,11 +111,6 @@ fn has_notice(tab: BrowserTab) -> Bool {
   tab.is_visible(
     "This is a shared drawing. Changes to it aren't saved, and keeping it replaces yours."
   )
-}
-
-fn copied_card(tab: BrowserTab) -> Postcard? {
-  tab.click("Copy link")
-  postcard.decode(try (try tab.copied()).cut('#').1)
 }
 
 test "a link's drawing can be changed and copied, and a reload shows it as it was sent" {
@@ -405,19 +397,6 @@ test "a damaged link is explained, and the page still opens" {
   tab = arrive("/#AQIO")
   expect tab.is_visible("That link is damaged, so its drawing can't be shown.")
   expect tab.is_visible("Start on fresh sand")
-}
-
-fn picture_from(tab: BrowserTab) -> List<u8> {
-  count = tab.downloads().size
-  tab.click("Save picture")
-
-  // The browser encodes a PNG in real time, and not on the test's clock, so this keeps asking.
-  for _ in 0..20_000 {
-    wait(100ms)
-    if tab.downloads().get(count) is some(file) { return file.body }
-  }
-
-  panic("no picture was saved")
 }
 
 test "a saved picture has the whole field and the whole drive, whatever the screen shows" {

@@ -6,7 +6,7 @@ import ./geometry { Disc, Point }
 import ./pilot { joining_distance }
 import ./route { Route }
 
-type Pen = CanvasRenderingContext2D
+pub type Pen = CanvasRenderingContext2D
 
 // `plan` starts where the rover will be when it comes to the line. `pixel` is a pixel's width.
 pub fn draw_plan(pen: Pen, line: [Point], plan: Route, pixel: F64) {
@@ -37,7 +37,7 @@ pub fn draw_cursor(pen: Pen, place: Point, pixel: F64) {
   draw_ring(pen, Disc { center: place, radius: 6.0 * pixel }, "#1a100e", pixel)
 }
 
-fn draw_line(pen: Pen, places: [Point], color: Str, width: F64) {
+pub fn draw_line(pen: Pen, places: [Point], color: Str, width: F64) {
   pen.begin_path()
   for place in places { pen.line_to(place.x, place.y) }
   pen.stroke_style = color

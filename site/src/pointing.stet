@@ -2,8 +2,10 @@
 import browser
 import extra/gestures
 import widgets/toasts
+import ./arrangement { nearest }
 import ./arrows { arrow_of }
 import ./camera { Camera }
+import ./detour { evenly_spaced }
 import ./drawing { Spot }
 import ./geometry { Point, point }
 import ./playback
@@ -13,7 +15,7 @@ import ./sweep { Sweep }
 // An arrow moves the cursor by this many meters.
 const cursor_step = 0.5
 
-pub type Tool = draw | pan
+pub type Tool = draw | pan | arrange
 
 pub var tool = Tool.draw
 pub var camera = Camera(point(0.0, 0.0))
@@ -29,7 +31,10 @@ pub var cursor: Point? = none
 // After a replay or a zoom button, the camera keeps up with the rover until the sand is touched.
 var rides_along = true
 
-pub fn choose(tool: Tool) { @tool = tool }
+pub fn choose(tool: Tool) {
+  if tool == :arrange { abandon_sweep() } else { studio.pick(none) }
+  @tool = tool
+}
 
 pub fn resize(size: Point) { @camera.resize(size) }
 
@@ -80,17 +85,30 @@ fn pixels_passed(event: PointerEvent) -> List<Point> {
 }
 
 pub fn lift(event: PointerEvent) {
-  @pointers.lift(event)
+  is_tap = @pointers.lift(event)
   if event.id == @drawing_pointer { finish_sweep() }
+  if is_tap and @tool == :arrange and event.button == 0 {
+    studio.pick(nearest(studio.outlines, @camera.to_ground(point(event.x, event.y))))
+  }
 }
 
-// Enter puts a cursor on the rover. At other times, the keys pan and zoom.
+// Goes forward or back through the lines, and round from one end to the other.
+pub fn pick_next(by: Int) {
+  if studio.lines.is_empty() { return }
+  from = studio.picked else if by > 0 { -1 } else { 0 }
+  studio.pick((from + by).floor_mod(studio.lines.size))
+}
+
+// Enter puts a cursor on the rover, or in Arrange picks a line. At other times, the keys pan and
+// zoom.
 pub fn press_key(event: KeyEvent) {
   if @cursor is some(place) and arrow_of(event) is some((across, down)) {
     put_cursor(place + point(F64(across), F64(down)) * cursor_step)
   } else if @cursor is some(place) and event.key is " " | "Enter" {
     add_point(place)
     if event.key == "Enter" { finish_sweep() }
+  } else if @tool == :arrange and event.key == "Enter" {
+    pick_next(if event.shift { -1 } else { 1 })
   } else if @sweep is none and event.key == "Enter" {
     @drawing_pointer = none
     put_cursor(studio.route.end().pose.position)
@@ -134,6 +152,11 @@ pub fn cancel(event: PointerEvent) {
   if event.id == @drawing_pointer { abandon_sweep() }
 }
 
+pub fn let_go() {
+  abandon_sweep()
+  studio.pick(none)
+}
+
 // The pointer is forgotten too, or the rest of its drag would pan.
 pub fn abandon_sweep() {
   @cursor = none
@@ -146,6 +169,18 @@ task abandon_stale_sweep {
   restart on studio.lines, studio.shows_link
 
   abandon_sweep()
+}
+
+// From close up, the camera goes to a picked line that's out of sight, and stops following the
+// rover.
+task show_picked_line {
+  restart on studio.picked, studio.lines
+
+  places = evenly_spaced(studio.outlines[studio.picked else return])
+  @rides_along = false
+  if not places.any(place => @camera.shows(place)) {
+    @camera.drift_toward(places.first() else return, F64.infinity())
+  }
 }
 
 task ride_along {

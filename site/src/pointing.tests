@@ -1,6 +1,6 @@
 import test_tabs { BrowserTab, wait }
 import ./visitor {
-  arrive, brightness, field, finish_drive, hold_sweep, pixel_of, sweep, tally, transect,
+  arrive, brightness, field, finish_drive, hold_sweep, shows_plan_at, sweep, tally, transect,
 }
 
 with test_tabs
@@ -11,13 +11,6 @@ fn arrive_after_the_example() -> BrowserTab {
   tab = arrive()
   finish_drive(tab)
   tab
-}
-
-// Nothing on Mars is blue, apart from the plan.
-fn shows_plan_at(tab: BrowserTab, x: F64, y: F64) -> Bool {
-  (across, down) = pixel_of(tab, x, y)
-  color = tab.color_at(field(), across, down)
-  color.b > color.r
 }
 
 test "a swept corner is planned while it's drawn, and driven when it's let go" {

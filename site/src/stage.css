@@ -43,6 +43,7 @@ canvas {
 }
 
 canvas.pans { cursor: grab; }
+canvas.arranges { cursor: default; }
 canvas:focus-visible { outline-offset: -2px; }
 .hint.for-keys { inset: 6rem 0 auto; }
 canvas:not(:focus-visible) + .for-keys { display: none; }

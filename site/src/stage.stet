@@ -3,6 +3,7 @@ import browser
 import icons { Icon }
 import extra/gestures
 import extra/zoomable/buttons { Buttons }
+import ./arrange_picture { draw_outlines }
 import ./darkroom
 import ./geometry { point }
 import ./plan_picture { draw_cursor, draw_plan }
@@ -14,6 +15,7 @@ pub view Stage() {
     <canvas
       id="field"
       class.pans={pointing.tool == :pan}
+      class.arranges={pointing.tool == :arrange}
       role="img"
       tabindex="0"
       aria-label="The sand of {studio.site.label}"
@@ -28,7 +30,9 @@ pub view Stage() {
       on.keydown={pointing.press_key(event)}
     ></canvas>
     <p class="hint for-keys">
-      if pointing.cursor is none {
+      if pointing.tool == :arrange {
+        "Enter picks the next line."
+      } else if pointing.cursor is none {
         "Press Enter to draw a line with the keys."
       } else {
         "Arrows move the cursor, Space adds a point, and Enter drives the line."
@@ -37,6 +41,7 @@ pub view Stage() {
     <div class="tools segmented" role="group" aria-label="What dragging does">
       <ToolButton tool={:draw} label="Draw"><Icon name={icons.pencil}/></ToolButton>
       <ToolButton tool={:pan} label="Pan"><Icon name={icons.hand}/></ToolButton>
+      <ToolButton tool={:arrange} label="Arrange"><Icon name={icons.shapes}/></ToolButton>
     </div>
     <Buttons
       can_zoom_in={pointing.camera.can_zoom_in()}
@@ -49,7 +54,7 @@ pub view Stage() {
       </p>
     } else if not darkroom.has_ground {
       <p class="notice" role="status">"Landing at {studio.site.label}…"</p>
-    } else if pointing.sweep is none {
+    } else if pointing.sweep is none and pointing.tool != :arrange {
       <Hint/>
     }
   </section>
@@ -85,13 +90,20 @@ fn watch_size(canvas: HTMLCanvasElement) {
 }
 
 task repaint {
-  restart on pointing.camera, pointing.sweep, pointing.cursor, darkroom.shown
+  restart on pointing.camera,
+    pointing.sweep,
+    pointing.cursor,
+    darkroom.shown,
+    pointing.tool,
+    studio.picked,
+    studio.lines
 
   await next_draw()
   canvas = document.element("canvas#field")
   pen = pen_in_meters(canvas) else return
   darkroom.draw_scene(pen)
   pixel = 1.0 / pointing.camera.pixels_per_meter()
+  if pointing.tool == :arrange { draw_outlines(pen, studio.outlines, studio.picked, pixel) }
   if pointing.sweep is some(sweep) {
     var planned = copy sweep
     if pointing.cursor is some(place) { planned.extend(place) }

@@ -24,6 +24,9 @@ pub var desk = Desk(saved_card() else Postcard { drawing: example, sun: Sun {} }
 // Whether the last change was a key of a name that's still being typed.
 var is_typing = false
 
+// Which of the lines is picked. It's let go whenever they change in any way but by arranging it.
+pub var picked: Int? = none
+
 pub live drawing = @desk.shown().drawing
 pub live sun = @desk.shown().sun
 pub live shows_link = @desk.linked is not none
@@ -34,6 +37,7 @@ pub live can_redo = @desk.can_redo()
 pub live site = @drawing.site
 pub live lines = @drawing.lines
 
+pub live outlines = @lines.map(Line.places)
 pub live shows_example = @lines == example.lines
 
 pub live drive = drive_of(@site, @lines)
@@ -57,6 +61,8 @@ pub fn add_line(line: Line) -> Outcome {
 
   outcome
 }
+
+pub fn pick(index: Int?) { @picked = index }
 
 pub fn set_sun(sun: Sun) { @desk.set_sun(sun) }
 
@@ -103,11 +109,13 @@ fn jump(go: fn()) {
   (before, showed_link) = (copy @drawing, @shows_link)
   go()
   if @drawing != before or @shows_link != showed_link { finish_typing() }
+  if @lines != before.lines or @shows_link != showed_link { @picked = none }
   if @site != before.site or @lines != before.lines { playback.skip_to_end() }
 }
 
 fn change_to(changed: Drawing, joins_last_step: Bool = false) {
   if changed == @drawing { return }
+  if changed.lines != @lines { @picked = none }
   if @shows_link {
     keeping.catch_up()
 

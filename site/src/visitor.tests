@@ -75,3 +75,34 @@ pub fn sweep(tab: BrowserTab, places: [(F64, F64)]) {
   hold_sweep(tab, places)
   tab.pointer_up()
 }
+
+// Nothing on Mars is blue, apart from the plan.
+pub fn shows_plan_at(tab: BrowserTab, x: F64, y: F64) -> Bool {
+  (across, down) = pixel_of(tab, x, y)
+  color = tab.color_at(field(), across, down)
+  color.b > color.r
+}
+
+pub fn link_to(shared: Postcard) -> Text { "/#{postcard.encode(shared)}" }
+
+pub fn store_from_other_tab(tab: BrowserTab, theirs: Postcard, is_heard: Bool = true) {
+  tab.store(:local, "postcard", json.encode(postcard.encode(theirs)), is_heard: is_heard)
+}
+
+pub fn copied_card(tab: BrowserTab) -> Postcard? {
+  tab.click("Copy link")
+  postcard.decode(try (try tab.copied()).cut('#').1)
+}
+
+pub fn picture_from(tab: BrowserTab) -> List<u8> {
+  count = tab.downloads().size
+  tab.click("Save picture")
+
+  // The browser encodes a PNG in real time, and not on the test's clock, so this keeps asking.
+  for _ in 0..20_000 {
+    wait(100ms)
+    if tab.downloads().get(count) is some(file) { return file.body }
+  }
+
+  panic("no picture was saved")
+}
