@@ -102,7 +102,10 @@ h1 {
 }
 
 main button:not(.primary, [aria-pressed="true"]) { background: var(--rust); color: var(--cream); }
-main button:not(.primary, [aria-pressed="true"], :disabled):hover { background: #5a382b; }
+main button:not(.primary, [aria-pressed="true"], :disabled, [aria-disabled="true"]):hover {
+  background: #5a382b;
+}
+
 main button[aria-pressed="true"] { background: var(--amber); color: var(--night); }
 
 /* On a tablet the tread gets a row to itself. */

@@ -20,7 +20,10 @@ view Page() {
 
   <main
     class="dark"
-    on.keydown={if @keys.press(event, commands.all) is some(command) { commands.run(command) }}
+    on.keydown={
+      if @keys.press(event, commands.all) is some(command) { commands.run(command) }
+      pointing.arrange_by_key(event)
+    }
   >
     <header>
       <h1>"Six Wheels in Red Sand"</h1>

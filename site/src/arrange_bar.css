@@ -8,6 +8,9 @@ section {
   background: #2b1712;
 }
 
+/* Quick taps mustn't zoom the page. */
+button { touch-action: manipulation; }
+
 .picker { display: flex; align-items: center; }
 
 p {
@@ -21,3 +24,17 @@ p {
 }
 
 b { color: var(--amber); }
+
+/* On a phone each word goes under its icon, so that the buttons make one row. */
+@media (width < 720px) {
+  .choices { flex: 1 0 100%; flex-wrap: nowrap; gap: 0.2rem; }
+
+  .choices button {
+    flex: auto;
+    flex-direction: column;
+    gap: 0.1rem;
+    height: auto;
+    padding: 0.35rem 0;
+    font-size: 0.7rem;
+  }
+}

@@ -1,5 +1,6 @@
 // Says which line is picked, and has the buttons that pick and change it.
 import icons { Icon }
+import ./arrangement { Change }
 import ./pointing
 import ./studio
 
@@ -19,7 +20,34 @@ pub view ArrangeBar() {
       </p>
       <PickButton by={1} label="Next line"><Icon name={icons.chevron_right}/></PickButton>
     </div>
+    <div class="choices">
+      <ChangeButton change={:smaller} label="Smaller"><Icon name={icons.shrink}/></ChangeButton>
+      <ChangeButton change={:larger} label="Larger"><Icon name={icons.expand}/></ChangeButton>
+      <ChangeButton change={:turn_left} label="Turn left">
+        <Icon name={icons.rotate_ccw}/>
+      </ChangeButton>
+      <ChangeButton change={:turn_right} label="Turn right">
+        <Icon name={icons.rotate_cw}/>
+      </ChangeButton>
+      <ChangeButton change={:earlier} label="Earlier">
+        <Icon name={icons.layers_arrow_down}/>
+      </ChangeButton>
+      <ChangeButton change={:later} label="Later">
+        <Icon name={icons.layers_arrow_up}/>
+      </ChangeButton>
+      <ChangeButton change={:remove} label="Remove"><Icon name={icons.trash_2}/></ChangeButton>
+    </div>
   </section>
+}
+
+// It isn't plainly `disabled`, since it would then lose the focus at its last press.
+view ChangeButton(change: Change, label: Str, children: view()) {
+  live is_open = studio.picked is some(index) and change.is_open(studio.lines, index)
+
+  <button class="small" aria-disabled={not @is_open} on.click={studio.arrange(change)}>
+    children()
+    {label}
+  </button>
 }
 
 view PickButton(by: Int, label: Str, children: view()) {

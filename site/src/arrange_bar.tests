@@ -1,12 +1,14 @@
-import test_tabs { BrowserTab, css }
+import math { tau }
+import test_tabs { BrowserTab, css, role }
 import ./drawing { Drawing, Line }
-import ./geometry { point }
+import ./geometry { Point, direction, point }
 import ./patterns { Pattern }
 import ./postcard { Postcard }
 import ./sites { Site }
 import ./sun { Sun }
 import ./visitor {
-  arrive, field, link_to, picture_from, pixel_of, settle, store_from_other_tab, stored_card, sweep,
+  arrive, brightness, copied_card, finish_drive, old_link, tally, field, link_to, picture_from,
+  pixel_of, settle, store_from_other_tab, stored_card, sweep,
 }
 
 with test_tabs
@@ -126,4 +128,206 @@ test "on a phone, the camera goes to a picked line that's out of sight" {
   settle(tab)
   scale = tab.bounding_box(field()).height / 24.0
   expect tab.color_at(field(), 2.0 * scale, 10.0 * scale).b > 220
+}
+
+fn click_times(tab: BrowserTab, label: Str, times: Int) {
+  for _ in 0..times { tab.click(label) }
+}
+
+fn press_times(tab: BrowserTab, key: Str, times: Int) {
+  for _ in 0..times { tab.press(key) }
+}
+
+fn stored_lines(tab: BrowserTab) -> List<Line> { stored_card(tab)?.drawing.lines else [] }
+
+fn arrive_on_clear_sand(site: Str = "Meridiani Planum") -> BrowserTab {
+  tab = arrive()
+  tab.type("Landing site", site)
+  tab.click("Clear sand")
+  tab
+}
+
+test "a removed line leaves the picture of the other two, and one Undo brings it back" {
+  set_time_limit(180s)
+  tab = arrive_on_clear_sand()
+  for i in [0, 2] { sweep(tab, crossing[i]) }
+  two_lines = picture_from(tab)
+
+  tab.click("Clear sand")
+  for line in crossing { sweep(tab, line) }
+  finish_drive(tab)
+  expect tally(tab) == "46 m driven, 0 turns on the spot"
+  tab.click("Arrange")
+  click_at(tab, 21.0, 15.0)
+  tab.click("Remove")
+  expect tally(tab) == "30 m driven, 0 turns on the spot" and picked(tab) == "Pick a line."
+  is_same = picture_from(tab) == two_lines
+  expect is_same
+
+  tab.click("Undo")
+  click_at(tab, 21.0, 15.0)
+  expect picked(tab) == "Line 2 of 3, 100%, 0°"
+  tab.press("delete")
+  expect stored_lines(tab) == card_of([crossing[0], crossing[2]]).drawing.lines
+}
+
+// A square of 24 cm, where the left middle wheel's tracks cross on the first two lines.
+fn where_tracks_cross(tab: BrowserTab) -> List<Int> {
+  settle(tab)
+  List.filled_by(16, i => brightness(tab, 21.46 + 0.08 * F64(i % 4), 6.3 + 0.08 * F64(i / 4)))
+}
+
+// Presses Tab until the focus is on a button.
+fn tab_to(tab: BrowserTab, label: Str) {
+  target = role(:button, label)
+  for _ in 0..20 {
+    if not tab.is_focused(target) { tab.press("tab") }
+  }
+
+  expect tab.is_focused(target)
+}
+
+test "a line is put later with the keys alone, and its tracks then lie on top" {
+  set_time_limit(180s)
+
+  // The north-south line is a whole number of chevrons long, so it doesn't shift the other's.
+  tab = arrange(card_of(crossing[..1]))
+  east_west = where_tracks_cross(tab)
+  store_from_other_tab(tab, card_of(crossing[1..2]))
+  north_south = where_tracks_cross(tab)
+  store_from_other_tab(tab, card_of(crossing))
+  expect where_tracks_cross(tab) == north_south and north_south != east_west
+
+  tab.reload()
+  tab_to(tab, "Arrange")
+  tab.press("enter")
+  tab_to(tab, "Next line")
+  tab.press("enter")
+  expect tab.is_disabled("Earlier")
+  tab_to(tab, "Later")
+  tab.press("enter")
+  expect picked(tab) == "Line 2 of 3, 100%, 0°" and tally(tab) == "46 m driven, 0 turns on the spot"
+  expect where_tracks_cross(tab) == east_west
+
+  tab.press("space")
+  expect tab.is_disabled("Later") and tab.is_focused("Later")
+  expect stored_card(tab) == card_of([crossing[1], crossing[2], crossing[0]])
+}
+
+const too_big = "The line wouldn't fit in the field, which is 48 m by 24 m."
+
+test "a circle is driven by the old rules at each size, and is none the worse for it" {
+  set_time_limit(240s)
+  tab = arrive_on_clear_sand()
+  circle = List.filled_by(65, i => point(24.0, 12.0) + direction(F64(i) * tau / 64.0) * 4.0)
+  sweep(tab, circle.map(place => (place.x, place.y)))
+  first = picture_from(tab)
+  expect tally(tab) == "25 m driven, 0 turns on the spot"
+
+  tab.click("Arrange")
+  tab.click("Next line")
+  click_times(tab, "Smaller", 5)
+  expect (tally(tab).words().list()[3].to_int() else 0) >= 2
+  click_times(tab, "Larger", 15)
+  expect tally(tab) == "50 m driven, 0 turns on the spot"
+  click_times(tab, "Larger", 10)
+  expect picked(tab) == "Line 1 of 1, 300%, 0°" and not tab.is_visible(too_big)
+  tab.click("Larger")
+  expect picked(tab) == "Line 1 of 1, 300%, 0°" and tab.is_visible(too_big)
+
+  click_times(tab, "Smaller", 28)
+  expect tab.is_disabled("Smaller")
+  click_times(tab, "Turn right", 3)
+  press_times(tab, "right", 6)
+  tab.reload()
+  tab.click("Arrange")
+  settle(tab)
+  click_at(tab, 29.5, 12.0)
+  expect picked(tab) == "Line 1 of 1, 20%, 45°"
+  press_times(tab, "left", 6)
+  click_times(tab, "Larger", 8)
+  click_times(tab, "Turn left", 3)
+  is_same = picture_from(tab) == first
+  expect is_same
+}
+
+test "a line that went on from another stays put, and gets the sky crane, when that one moves" {
+  tab = arrive_on_clear_sand()
+  sweep(tab, [(10.0, 8.0), (20.0, 8.0)])
+  sweep(tab, [(20.0, 8.0), (20.0, 18.0)])
+  finish_drive(tab)
+  expect tally(tab) == "20 m driven, 1 turn on the spot"
+  second = stored_lines(tab)[1]
+  tab.click("Arrange")
+  click_at(tab, 12.0, 8.0)
+  press_times(tab, "up", 8)
+  expect tally(tab) == "20 m driven, 0 turns on the spot" and tab.is_visible("Replay")
+  expect stored_lines(tab)[0].places() == [point(10.0, 4.0), point(20.0, 4.0)]
+  expect stored_lines(tab)[1] == second
+
+  // The arrows haven't panned as well.
+  expect blue_at(tab, 12.0, 4.0) > 220
+}
+
+test "each press is a step to undo, even if the key is held down" {
+  tab = arrange(card_of(crossing))
+  tab.click("Next line")
+  tab.click("Larger")
+  tab.press("down")
+  tab.key_down("down")
+  for _ in 0..2 { tab.key_repeat("down") }
+  tab.key_up("down")
+  for (south, percent) in [(200, 110), (50, 110), (0, 110), (0, 100)] {
+    placing = stored_lines(tab)[0].placing
+    expect (placing.south, placing.percent) == (south, percent)
+    tab.press("ctrl+z")
+  }
+}
+
+test "the sun, the tread and the name keep their keys while a line is picked" {
+  tab = arrange(card_of(crossing))
+  tab.click("Next line")
+  tab.press_in(css("#sky"), "down")
+  tab.press_in(css("#tread"), "down")
+  for key in ["left", "backspace", "delete"] { tab.press_in("Name on the tread", key) }
+  expect stored_lines(tab) == card_of(crossing).drawing.lines and tab.is_visible("12° high, NW")
+}
+
+test "an old link is arranged and passed on, and your own drawing stays as it was" {
+  set_time_limit(180s)
+  tab = arrange(card_of(crossing))
+  tab.visit("/#{old_link}")
+  finish_drive(tab)
+  expect tally(tab) == "57 m driven, 3 turns on the spot"
+  click_at(tab, 12.0, 8.0)
+  tab.click("Remove")
+  click_at(tab, 12.0, 14.0)
+  click_times(tab, "Smaller", 5)
+  click_times(tab, "Turn right", 2)
+  expect stored_card(tab) == card_of(crossing) and tab.is_visible("Keep as mine")
+
+  friend = arrive(link_to(copied_card(tab) else panic("it's copied")), browser: "friend")
+  is_same = picture_from(friend) == picture_from(tab)
+  expect is_same
+  friend.click("Arrange")
+  friend.click("Previous line")
+  expect picked(friend) == "Line 2 of 2, 50%, 30°"
+
+  // The friend has no drawing, so their first change keeps this one.
+  friend.click("Larger")
+  expect picked(friend) == "Line 2 of 2, 60%, 30°" and stored_lines(friend)[1].placing.percent == 60
+}
+
+test "the bar fits on any first screen, and picking a line doesn't resize the sand" {
+  tab = arrange(card_of(crossing))
+  for (width, height) in [(340, 640), (800, 390), (768, 1024), (1100, 700)] {
+    tab.resize(width, height)
+    tab.press("escape")
+    (sand, bar) = (tab.bounding_box(field()), tab.bounding_box(css("#arrange-bar")))
+    expect sand.height >= 270.0 and sand.y + sand.height <= bar.y
+    expect bar.y + bar.height <= F64(height)
+    expect not tab.overflows_horizontally(css("html"))
+    tab.click(role(:button, "Next line"))
+    expect tab.bounding_box(field()) == sand
+  }
 }

@@ -22,6 +22,16 @@ pub table Refusal | message: Str {
   too_long        | "The lines would add up to more than the rover's range of 1 km."
 }
 
+// Whether the line isn't already at the end of the sizes, or of the drive.
+pub fn Change.is_open(self, lines: [Line], index: Int) -> Bool {
+  match self {
+    :smaller | :larger => wanted_by(self, lines[index].placing) != lines[index].placing
+    :earlier => index > 0
+    :later => index < lines.size - 1
+    else => true
+  }
+}
+
 // `picked` is where the changed line now comes in the drive. It's none if it was removed.
 pub data Arranged { drawing: Drawing, picked: Int? }
 

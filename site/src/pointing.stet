@@ -7,13 +7,14 @@ import ./arrows { arrow_of }
 import ./camera { Camera }
 import ./detour { evenly_spaced }
 import ./drawing { Spot }
-import ./geometry { Point, point }
+import ./geometry { Point, distance, point }
 import ./playback
 import ./studio
 import ./sweep { Sweep }
 
-// An arrow moves the cursor by this many meters.
+// An arrow moves the cursor by this many meters, and the picked line by this many centimeters.
 const cursor_step = 0.5
+const line_step = 50
 
 pub type Tool = draw | pan | arrange
 
@@ -109,11 +110,27 @@ pub fn press_key(event: KeyEvent) {
     if event.key == "Enter" { finish_sweep() }
   } else if @tool == :arrange and event.key == "Enter" {
     pick_next(if event.shift { -1 } else { 1 })
+  } else if studio.picked is not none and arrow_of(event) is not none {
+    return
   } else if @sweep is none and event.key == "Enter" {
     @drawing_pointer = none
     put_cursor(studio.route.end().pose.position)
   } else {
     move_camera(gestures.key(event, @camera.frame.x, @camera.frame.y) else return)
+  }
+
+  event.prevent_default()
+}
+
+// These keys work wherever the focus is, unless it's on a control that has a use for them.
+pub fn arrange_by_key(event: KeyEvent) {
+  if studio.picked is none or event.in_text_field { return }
+  if arrow_of(event) is some((across, down)) {
+    studio.arrange(:move(across * line_step, down * line_step), repeats: event.repeat)
+  } else if event.key is "Delete" | "Backspace" {
+    studio.arrange(:remove)
+  } else {
+    return
   }
 
   event.prevent_default()
@@ -178,9 +195,9 @@ task show_picked_line {
 
   places = evenly_spaced(studio.outlines[studio.picked else return])
   @rides_along = false
-  if not places.any(place => @camera.shows(place)) {
-    @camera.drift_toward(places.first() else return, F64.infinity())
-  }
+  if places.any(place => @camera.shows(place)) { return }
+  middle = @camera.to_ground(@camera.frame * 0.5)
+  @camera.drift_toward(places.min_by(it => distance(it, middle)) else return, F64.infinity())
 }
 
 task ride_along {

@@ -31,7 +31,7 @@ pub view Stage() {
     ></canvas>
     <p class="hint for-keys">
       if pointing.tool == :arrange {
-        "Enter picks the next line."
+        "Enter picks the next line, the arrows move it, and Delete removes it."
       } else if pointing.cursor is none {
         "Press Enter to draw a line with the keys."
       } else {

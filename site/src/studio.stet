@@ -1,4 +1,6 @@
 // The drawing that's open, and the ways to change it.
+import widgets/toasts
+import ./arrangement { Change, arranged }
 import ./desk { Desk }
 import ./drawing { Drawing, Line, drive_of }
 import ./figures { Figure }
@@ -21,8 +23,11 @@ const example = Drawing {
 
 pub var desk = Desk(saved_card() else Postcard { drawing: example, sun: Sun {} })
 
-// Whether the last change was a key of a name that's still being typed.
-var is_typing = false
+// Changes that are one step to undo: the keys of a name, or the moves of an arrow that's held down.
+type Burst = typing | holding
+
+// The burst that the last change was part of, if it may still go on.
+var burst: Burst? = none
 
 // Which of the lines is picked. It's let go whenever they change in any way but by arranging it.
 pub var picked: Int? = none
@@ -62,7 +67,26 @@ pub fn add_line(line: Line) -> Outcome {
   outcome
 }
 
-pub fn pick(index: Int?) { @picked = index }
+pub fn pick(index: Int?) {
+  @picked = index
+  end_burst()
+}
+
+// Changes the picked line, or says why it can't. `repeats` is true while a key is held down.
+pub fn arrange(change: Change, repeats: Bool = false) {
+  done = arranged(@drawing, @picked else return, change) catch refusal {
+    toasts.show(refusal.message, kind: :warning)
+    return
+  }
+
+  if done.drawing != @drawing {
+    change_to(done.drawing, joins_last_step: repeats and @burst == :holding)
+    @burst = :holding
+    playback.skip_to_end()
+  }
+
+  @picked = done.picked
+}
 
 pub fn set_sun(sun: Sun) { @desk.set_sun(sun) }
 
@@ -71,11 +95,11 @@ pub fn set_tread(take tread: Tread) { change_to(Drawing { ..@drawing, tread }) }
 // A whole name is one step to undo.
 pub fn type_tread(take tread: Tread) {
   if tread == @drawing.tread { return }
-  change_to(Drawing { ..@drawing, tread }, joins_last_step: @is_typing)
-  @is_typing = true
+  change_to(Drawing { ..@drawing, tread }, joins_last_step: @burst == :typing)
+  @burst = :typing
 }
 
-pub fn finish_typing() { @is_typing = false }
+pub fn end_burst() { @burst = none }
 
 pub fn start_from(figure: Figure) { start_over(@site, [Line.through(figure.line())]) }
 
@@ -90,7 +114,7 @@ fn start_over(site: Site, take lines: List<Line>) {
 
 pub fn open_link(card: Postcard) {
   jump(() => @desk.show_link(card))
-  finish_typing()
+  end_burst()
   playback.replay()
 }
 
@@ -108,7 +132,7 @@ pub fn redo() { jump(() => @desk.redo()) }
 fn jump(go: fn()) {
   (before, showed_link) = (copy @drawing, @shows_link)
   go()
-  if @drawing != before or @shows_link != showed_link { finish_typing() }
+  if @drawing != before or @shows_link != showed_link { end_burst() }
   if @lines != before.lines or @shows_link != showed_link { @picked = none }
   if @site != before.site or @lines != before.lines { playback.skip_to_end() }
 }
@@ -124,5 +148,5 @@ fn change_to(changed: Drawing, joins_last_step: Bool = false) {
   }
 
   @desk.change_to(changed, joins_last_step: joins_last_step)
-  finish_typing()
+  end_burst()
 }

@@ -68,5 +68,6 @@ fn nudge(event: KeyEvent) {
   (across, down) = arrow_of(event) else return
   (turn, rise) = if event.shift { (1, 1) } else { (15, 2) }
   event.prevent_default()
+  event.stop_propagation()
   studio.set_sun(studio.sun.moved_by(across * turn, -down * rise))
 }

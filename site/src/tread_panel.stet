@@ -31,7 +31,7 @@ pub view TreadPanel() {
           @typed = value
           studio.type_tread(spell(value).tread)
         }
-        on.blur={studio.finish_typing()}
+        on.blur={studio.end_burst()}
       />
       for pattern in Pattern.all {
         <button class="small" on.click={studio.set_tread(pattern.tread())}>{pattern.label}</button>
@@ -114,6 +114,7 @@ view Squares() {
     }
 
     event.prevent_default()
+    event.stop_propagation()
   }
 
   <svg
