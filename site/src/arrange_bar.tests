@@ -7,8 +7,8 @@ import ./postcard { Postcard }
 import ./sites { Site }
 import ./sun { Sun }
 import ./visitor {
-  arrive, brightness, copied_card, finish_drive, old_link, tally, field, link_to, picture_from,
-  pixel_of, settle, store_from_other_tab, stored_card, sweep,
+  arrive, hold_sweep, point_at, shows_plan_at, brightness, copied_card, finish_drive, old_link,
+  tally, field, link_to, picture_from, pixel_of, settle, store_from_other_tab, stored_card, sweep,
 }
 
 with test_tabs
@@ -330,4 +330,109 @@ test "the bar fits on any first screen, and picking a line doesn't resize the sa
     tab.click(role(:button, "Next line"))
     expect tab.bounding_box(field()) == sand
   }
+}
+
+test "a turned line slides in, and is dragged no farther than the edge" {
+  set_time_limit(120s)
+  tab = arrange(card_of([[(10.0, 4.0), (30.0, 4.0)]]))
+  click_at(tab, 12.0, 4.0)
+  click_times(tab, "Turn right", 6)
+  expect stored_lines(tab)[0].places() == [point(20.0, 0.0), point(20.0, 20.0)]
+
+  hold_sweep(tab, [(21.5, 10.0), (0.2, 10.0)])
+  expect shows_plan_at(tab, 0.03, 15.0)
+  tab.pointer_up()
+  tab.press("left")
+  expect stored_lines(tab)[0].places() == [point(0.0, 0.0), point(0.0, 20.0)]
+  expect tally(tab) == "20 m driven, 0 turns on the spot"
+  tab.click("Undo")
+  expect stored_lines(tab)[0].places() == [point(20.0, 0.0), point(20.0, 20.0)]
+}
+
+test "a dragged line is planned round a rock, on the side where it lies" {
+  set_time_limit(120s)
+  start = card_of([[(28.0, 16.7), (47.0, 16.7)]], site: :jezero)
+  tab = arrange(start)
+  hold_sweep(tab, [(30.0, 17.0), (30.0, 10.0)])
+  expect picked(tab) == "Line 1 of 1, 100%, 0°" and stored_card(tab) == start
+  expect shows_plan_at(tab, 37.6, 12.65) and not shows_plan_at(tab, 37.6, 5.75)
+  point_at(tab, (30.0, 9.0))
+  expect shows_plan_at(tab, 37.6, 5.75) and not shows_plan_at(tab, 37.6, 12.65)
+  tab.pointer_up()
+  expect stored_lines(tab)[0].placing.south == -800 and not shows_plan_at(tab, 37.6, 5.75)
+}
+
+test "a dragged line is planned from where the line before it ends, and not from the last" {
+  tab = arrange(card_of([crossing[0], [(10.0, 14.0), (10.0, 20.0)], crossing[2]]))
+
+  // It now starts a meter from the first line's end, so the rover goes straight on from there.
+  hold_sweep(tab, [(10.0, 17.0), (31.0, 11.0)])
+  expect shows_plan_at(tab, 30.5, 11.0) and not shows_plan_at(tab, 31.0, 9.0)
+}
+
+type Interruption = escape | second_finger | lost_touch | undo | other_tab | next_line
+
+test "a drag that's interrupted moves no line" {
+  set_time_limit(180s)
+  tab = arrange(card_of(crossing[1..]))
+  for interruption in Interruption.all {
+    store_from_other_tab(tab, card_of(crossing[1..]))
+    store_from_other_tab(tab, card_of(crossing))
+    (x, y) = pixel_of(tab, 12.0, 8.0)
+    tab.finger_down(field(), x, y)
+    tab.finger_move(field(), x, y + 100.0)
+    expect shows_plan_at(tab, 12.0, 12.0)
+    match interruption {
+      :escape => tab.press("escape")
+      :second_finger => {
+        tab.finger_down(field(), 800.0, 200.0, finger: 2)
+        tab.finger_up(finger: 2)
+      }
+      :lost_touch => tab.cancel_touch()
+      :undo => tab.press("ctrl+z")
+      :other_tab => store_from_other_tab(tab, card_of(crossing[1..]))
+      :next_line => tab.press_in(field(), "enter")
+    }
+
+    expect not shows_plan_at(tab, 12.0, 12.0)
+    if interruption != :lost_touch {
+      tab.finger_move(field(), x + 50.0, y + 100.0)
+      tab.finger_up()
+    }
+
+    (lines, pick) = match interruption {
+      :escape | :second_finger | :lost_touch => (crossing[..], "Line 1 of 3, 100%, 0°")
+      :undo | :other_tab => (crossing[1..], "Pick a line.")
+      :next_line => (crossing[..], "Line 2 of 3, 100%, 0°")
+    }
+
+    expect stored_card(tab) == card_of(lines) and picked(tab) == pick
+  }
+}
+
+test "on a phone a tap picks a line and doesn't move it, and a finger drags the picked one" {
+  tab = arrange(card_of(crossing))
+  tab.resize(390, 800)
+  settle(tab)
+  (x, y) = pixel_of(tab, 24.0, 9.0)
+  tab.finger_down(field(), x, y)
+  tab.finger_move(field(), x + 2.0, y)
+  tab.finger_up()
+  expect picked(tab) == "Line 1 of 3, 100%, 0°" and stored_card(tab) == card_of(crossing)
+
+  // This is on line 2, and a meter from the picked line. The mouse has no say in it.
+  (from, to) = (pixel_of(tab, 20.0, 9.0), pixel_of(tab, 22.0, 12.0))
+  tab.finger_down(field(), from.0, from.1)
+  tab.finger_move(field(), to.0, to.1)
+  point_at(tab, (28.0, 18.0))
+  tab.finger_up()
+  expect stored_lines(tab).map(line => (line.placing.east, line.placing.south))
+    == [(200, 300), (0, 0), (0, 0)]
+}
+
+test "in Arrange, a drag on bare sand pans, and keeps the pick" {
+  tab = arrange(card_of(crossing))
+  click_at(tab, 12.0, 8.0)
+  sweep(tab, [(40.0, 10.0), (40.0, 12.0)])
+  expect blue_at(tab, 12.0, 10.0) > 220 and stored_card(tab) == card_of(crossing)
 }

@@ -2,11 +2,11 @@
 import browser
 import extra/gestures
 import widgets/toasts
-import ./arrangement { nearest }
+import ./arrangement { Change, nearest }
 import ./arrows { arrow_of }
 import ./camera { Camera }
 import ./detour { evenly_spaced }
-import ./drawing { Spot }
+import ./drawing { Line, Spot }
 import ./geometry { Point, distance, point }
 import ./playback
 import ./studio
@@ -23,7 +23,19 @@ pub var camera = Camera(point(0.0, 0.0))
 pub var sweep: Sweep? = none
 var pointers = gestures.Pointers()
 
-// The sweep follows just the pointer that began it. It's none for a sweep that the keys began.
+// A press in Arrange that has hold of a line. `move` is none while it may still be a tap.
+data Drag { index: Int, start: Point, move: Change? = none }
+
+var drag: Drag? = none
+
+// The line that's being dragged, as it would lie if it were dropped now.
+pub live dragged: Line? = if @drag is some(held) and held.move is some(move) {
+  studio.preview(move)
+} else {
+  none
+}
+
+// A sweep or a drag follows just the pointer that began it. It's none if the keys began the sweep.
 var drawing_pointer: Int? = none
 
 // Where the keys would add a point to a line, while they're drawing one.
@@ -33,14 +45,18 @@ pub var cursor: Point? = none
 var rides_along = true
 
 pub fn choose(tool: Tool) {
-  if tool == :arrange { abandon_sweep() } else { studio.pick(none) }
+  if (tool == :arrange) != (@tool == :arrange) {
+    abandon_gesture()
+    studio.pick(none)
+  }
+
   @tool = tool
 }
 
 pub fn resize(size: Point) { @camera.resize(size) }
 
 pub fn zoom_by(scale: F64) {
-  @rides_along = @sweep is none
+  @rides_along = @sweep is none and @drag is none
   @camera.zoom_by(scale)
 }
 
@@ -49,18 +65,42 @@ pub fn move_camera(motion: gestures.Motion) {
   @camera.follow(motion)
 }
 
-// One pointer draws. A second turns the gesture into a pinch, and its line is forgotten.
+// One pointer draws or drags. A second turns the gesture into a pinch, and that's forgotten.
 pub fn press(event: PointerEvent) {
   @rides_along = false
   @pointers.press(event)
-  draws = @tool == :draw and @pointers.count() == 1 and event.button == 0 and not event.shift
+  uses_tool = @pointers.count() == 1 and event.button == 0 and not event.shift
   start = @camera.to_ground(point(event.x, event.y))
-  @sweep = if draws { Sweep(start, studio.drawing.range_left()) } else { none }
+  @sweep = if uses_tool and @tool == :draw {
+    Sweep(start, studio.drawing.range_left())
+  } else {
+    none
+  }
+
+  @drag = if uses_tool and @tool == :arrange { take_hold(start) } else { none }
   (@drawing_pointer, @cursor) = (event.id, none)
+}
+
+// The picked line comes first, so that it can be dragged out from among others.
+fn take_hold(start: Point) -> Drag? {
+  if studio.picked is some(index)
+      and nearest(studio.outlines[index..index + 1], start) is not none {
+    return Drag { index, start }
+  }
+
+  Drag { index: try nearest(studio.outlines, start), start }
 }
 
 pub fn move(event: PointerEvent) {
   motion = @pointers.move(event)
+  if @drag is some(held) {
+    if event.id != @drawing_pointer or motion is none { return }
+    shift = ((@camera.to_ground(point(event.x, event.y)) - held.start) * 100.0).map(F64.round)
+    studio.pick(held.index)
+    @drag = Drag { ..held, move: :move(shift.x.to_int_clamped(), shift.y.to_int_clamped()) }
+    return
+  }
+
   if @sweep is none {
     move_camera(motion else return)
     return
@@ -87,7 +127,11 @@ fn pixels_passed(event: PointerEvent) -> List<Point> {
 
 pub fn lift(event: PointerEvent) {
   is_tap = @pointers.lift(event)
-  if event.id == @drawing_pointer { finish_sweep() }
+  if event.id == @drawing_pointer {
+    finish_sweep()
+    if @drag.take()?.move is some(change) { studio.arrange(change) }
+  }
+
   if is_tap and @tool == :arrange and event.button == 0 {
     studio.pick(nearest(studio.outlines, @camera.to_ground(point(event.x, event.y))))
   }
@@ -96,6 +140,7 @@ pub fn lift(event: PointerEvent) {
 // Goes forward or back through the lines, and round from one end to the other.
 pub fn pick_next(by: Int) {
   if studio.lines.is_empty() { return }
+  abandon_gesture()
   from = studio.picked else if by > 0 { -1 } else { 0 }
   studio.pick((from + by).floor_mod(studio.lines.size))
 }
@@ -166,26 +211,27 @@ fn finish_sweep() {
 
 pub fn cancel(event: PointerEvent) {
   @pointers.cancel(event)
-  if event.id == @drawing_pointer { abandon_sweep() }
+  if event.id == @drawing_pointer { abandon_gesture() }
 }
 
+// In the middle of a drag, this abandons just that, and the line stays picked.
 pub fn let_go() {
-  abandon_sweep()
-  studio.pick(none)
+  if @drag is none { studio.pick(none) }
+  abandon_gesture()
 }
 
-// The pointer is forgotten too, or the rest of its drag would pan.
-pub fn abandon_sweep() {
-  @cursor = none
-  if @sweep.take() is not none { @pointers = gestures.Pointers() }
+// Drops any sweep or drag. Its pointer is forgotten too, or the rest of its moves would pan.
+fn abandon_gesture() {
+  if @sweep is not none or @drag is not none { @pointers = gestures.Pointers() }
+  (@sweep, @drag, @cursor) = (none, none, none)
 }
 
 // A sweep's range was measured against the lines before it, so it can't outlast a change to them.
-// Nor may one that began on a link's drawing end on the person's own.
-task abandon_stale_sweep {
+// Nor can a drag, and neither may begin on a link's drawing and end on the person's own.
+task abandon_stale_gesture {
   restart on studio.lines, studio.shows_link
 
-  abandon_sweep()
+  abandon_gesture()
 }
 
 // From close up, the camera goes to a picked line that's out of sight, and stops following the
@@ -195,7 +241,7 @@ task show_picked_line {
 
   places = evenly_spaced(studio.outlines[studio.picked else return])
   @rides_along = false
-  if places.any(place => @camera.shows(place)) { return }
+  if @drag is not none or places.any(place => @camera.shows(place)) { return }
   middle = @camera.to_ground(@camera.frame * 0.5)
   @camera.drift_toward(places.min_by(it => distance(it, middle)) else return, F64.infinity())
 }

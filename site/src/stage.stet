@@ -95,6 +95,7 @@ task repaint {
     pointing.cursor,
     darkroom.shown,
     pointing.tool,
+    pointing.dragged,
     studio.picked,
     studio.lines
 
@@ -104,6 +105,11 @@ task repaint {
   darkroom.draw_scene(pen)
   pixel = 1.0 / pointing.camera.pixels_per_meter()
   if pointing.tool == :arrange { draw_outlines(pen, studio.outlines, studio.picked, pixel) }
+  if pointing.dragged is some(line) {
+    (plan, _) = studio.rehearse(line, index: studio.picked)
+    draw_plan(pen, line.places(), plan, pixel)
+  }
+
   if pointing.sweep is some(sweep) {
     var planned = copy sweep
     if pointing.cursor is some(place) { planned.extend(place) }

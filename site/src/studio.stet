@@ -49,9 +49,10 @@ pub live drive = drive_of(@site, @lines)
 pub live route = @drive.route
 pub live frames = frames_of(@route.steps, @site.drifts())
 
-// What the rover would make of one more line, from where it ends up now.
-pub fn rehearse(line: Line) -> (Route, Outcome) {
-  var plan = Route(@site.rocks(), @route.end().pose)
+// What the rover would make of a line at this index in the drive, or else after all the others.
+pub fn rehearse(line: Line, index: Int? = none) -> (Route, Outcome) {
+  start = if index is some(i) { @drive.attempts[i].start } else { @route.end().pose }
+  var plan = Route(@site.rocks(), start)
   outcome = pilot.follow(edit plan, line.places())
   (plan, outcome)
 }
@@ -70,6 +71,12 @@ pub fn add_line(line: Line) -> Outcome {
 pub fn pick(index: Int?) {
   @picked = index
   end_burst()
+}
+
+// The picked line as it would be after a change, if that's allowed.
+pub fn preview(change: Change) -> Line? {
+  done = arranged(@drawing, try @picked, change) catch _ { return none }
+  done.drawing.lines[try done.picked]
 }
 
 // Changes the picked line, or says why it can't. `repeats` is true while a key is held down.
