@@ -436,3 +436,59 @@ test "in Arrange, a drag on bare sand pans, and keeps the pick" {
   sweep(tab, [(40.0, 10.0), (40.0, 12.0)])
   expect blue_at(tab, 12.0, 10.0) > 220 and stored_card(tab) == card_of(crossing)
 }
+
+fn undriven(tab: BrowserTab) -> Text { tab.texts(css("#undriven")).join("") }
+
+// Whether there's a dark label above this place.
+fn has_label(tab: BrowserTab, x: F64, y: F64) -> Bool {
+  settle(tab)
+  brightness(tab, x - 1.5, y - 0.8) == 26 and brightness(tab, x + 1.5, y - 0.8) == 26
+}
+
+test "a line on a stone is marked and prints nothing, and is driven again when it's moved off" {
+  set_time_limit(120s)
+  tab = arrange(card_of([[(28.0, 16.7), (47.0, 16.7)], [(20.0, 9.2), (21.2, 9.2)]], site: :jezero))
+  expect tally(tab) == "20 m driven, 0 turns on the spot"
+  expect undriven(tab) == "" and not has_label(tab, 20.0, 9.2)
+  sweep(tab, [(20.0, 9.2), (37.0, 9.2)])
+  expect tally(tab) == "19 m driven, 0 turns on the spot" and has_label(tab, 37.0, 9.2)
+
+  tab.reload()
+  finish_drive(tab)
+  tab.click("Arrange")
+  expect undriven(tab) == "Line 2 prints nothing, since it's on a stone, or too near one."
+  expect has_label(tab, 37.0, 9.2)
+  click_at(tab, 37.0, 9.2)
+  expect picked(tab) == "Line 2 of 2, 100%, 0°"
+  sweep(tab, [(37.0, 9.2), (20.0, 9.2)])
+  expect tally(tab) == "20 m driven, 0 turns on the spot" and undriven(tab) == ""
+}
+
+test "a line that's left out by a change of site is marked, and so is one that's shrunk too far" {
+  tab = arrange(card_of([[(37.0, 9.2), (38.2, 9.2)], [(10.0, 12.0), (13.0, 12.0)]]))
+  tab.type("Landing site", "Jezero Crater")
+  expect has_label(tab, 37.0, 9.2)
+  click_at(tab, 11.0, 12.0)
+  expect undriven(tab) == "Line 1 prints nothing, since it's on a stone, or too near one."
+  click_times(tab, "Smaller", 8)
+  expect undriven(tab) == "Line 2 prints nothing, since it's too short."
+  expect has_label(tab, 11.2, 12.0) and tally(tab) == "0 m driven, 0 turns on the spot"
+  tab.click("Draw")
+  expect not has_label(tab, 11.2, 12.0) and undriven(tab) == ""
+}
+
+test "a link's line that has one spot, or none, can be picked, changed and removed" {
+  var card = card_of(crossing[..1])
+  card.drawing.lines += [Line.through([point(9.0, 15.0)]), Line { spots: [] }]
+  tab = arrange(card)
+  for number in [3, 2] {
+    tab.click(role(:button, "Previous line"))
+    for key in ["left", "down"] { tab.press(key) }
+    tab.click("Larger")
+    expect picked(tab) == "Line {number} of {number}, 110%, 0°"
+    expect stored_lines(tab)[number - 1].placing.percent == 110
+    tab.press("delete")
+  }
+
+  expect stored_card(tab) == card_of(crossing[..1])
+}

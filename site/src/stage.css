@@ -27,7 +27,7 @@ canvas {
   align-items: center;
   gap: 0.75rem;
   width: fit-content;
-  max-width: calc(100% - 8rem);
+  max-width: calc(100% - 16rem);
   margin: 0 auto;
   padding: 0.4rem 0.9rem;
   border-radius: var(--radius);

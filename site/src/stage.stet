@@ -3,7 +3,7 @@ import browser
 import icons { Icon }
 import extra/gestures
 import extra/zoomable/buttons { Buttons }
-import ./arrange_picture { draw_outlines }
+import ./arrange_picture { draw_outlines, mark_undriven }
 import ./darkroom
 import ./geometry { point }
 import ./plan_picture { draw_cursor, draw_plan }
@@ -54,7 +54,9 @@ pub view Stage() {
       </p>
     } else if not darkroom.has_ground {
       <p class="notice" role="status">"Landing at {studio.site.label}…"</p>
-    } else if pointing.sweep is none and pointing.tool != :arrange {
+    } else if pointing.tool == :arrange {
+      <UndrivenHint/>
+    } else if pointing.sweep is none {
       <Hint/>
     }
   </section>
@@ -83,6 +85,29 @@ view Hint() {
   }
 }
 
+// Says why the picked line prints nothing, or else why the first such line does.
+view UndrivenHint() {
+  live attempts = studio.drive.attempts
+  live undriven = if studio.picked is some(i) and @attempts[i].outcome != :driven {
+    studio.picked
+  } else {
+    @attempts.find_where(attempt => attempt.outcome != :driven)
+  }
+
+  <div id="undriven" role="status">
+    if @undriven is some(index) {
+      <p class="hint">
+        "Line {index + 1} prints nothing, since "
+        if @attempts[index].outcome == :too_short {
+          "it's too short."
+        } else {
+          "it's on a stone, or too near one."
+        }
+      </p>
+    }
+  </div>
+}
+
 fn watch_size(canvas: HTMLCanvasElement) {
   ResizeObserver(_ => {
     pointing.resize(point(F64(canvas.client_width), F64(canvas.client_height)))
@@ -104,7 +129,11 @@ task repaint {
   pen = pen_in_meters(canvas) else return
   darkroom.draw_scene(pen)
   pixel = 1.0 / pointing.camera.pixels_per_meter()
-  if pointing.tool == :arrange { draw_outlines(pen, studio.outlines, studio.picked, pixel) }
+  if pointing.tool == :arrange {
+    draw_outlines(pen, studio.outlines, studio.picked, pixel)
+    mark_undriven(pen, studio.outlines, studio.drive.attempts, pixel)
+  }
+
   if pointing.dragged is some(line) {
     (plan, _) = studio.rehearse(line, index: studio.picked)
     draw_plan(pen, line.places(), plan, pixel)
