@@ -45,11 +45,8 @@ pub var cursor: Point? = none
 var rides_along = true
 
 pub fn choose(tool: Tool) {
-  if (tool == :arrange) != (@tool == :arrange) {
-    abandon_gesture()
-    studio.pick(none)
-  }
-
+  if (tool == :arrange) != (@tool == :arrange) { abandon_gesture() }
+  if tool != :arrange { studio.pick(none) }
   @tool = tool
 }
 

@@ -2,6 +2,7 @@
 import icons { Icon }
 import ./figures { Figure }
 import ./playback
+import ./pointing
 import ./studio
 
 pub view RoutePanel() {
@@ -10,9 +11,11 @@ pub view RoutePanel() {
 
   <section class="panel" aria-label="Route">
     <h2>"Route"</h2>
-    <div class="choices" role="group" aria-label="Start from a figure">
+    <div class="choices" role="group" aria-label="Figures">
       for figure in Figure.all {
-        <button class="small" on.click={studio.start_from(figure)}>{figure.label}</button>
+        <button class="small" on.click={if studio.add_figure(figure) { pointing.choose(:arrange) }}>
+          {figure.label}
+        </button>
       }
     </div>
     <div class="choices">

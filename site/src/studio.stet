@@ -1,6 +1,6 @@
 // The drawing that's open, and the ways to change it.
 import widgets/toasts
-import ./arrangement { Change, arranged }
+import ./arrangement { Change, arranged, with_lines }
 import ./desk { Desk }
 import ./drawing { Drawing, Line, drive_of }
 import ./figures { Figure }
@@ -108,7 +108,25 @@ pub fn type_tread(take tread: Tread) {
 
 pub fn end_burst() { @burst = none }
 
-pub fn start_from(figure: Figure) { start_over(@site, [Line.through(figure.line())]) }
+// While there's no line to lose but a figure as it came, one figure replaces another. Otherwise
+// it's added and picked, and this returns true, unless there's no range for it.
+pub fn add_figure(figure: Figure) -> Bool {
+  line = Line.through(figure.line())
+  if @lines.is_empty() or Figure.all.any(other => @lines == [Line.through(other.line())]) {
+    start_over(@site, [line])
+    return false
+  }
+
+  changed = with_lines(@drawing, @lines + [line]) catch refusal {
+    toasts.show(refusal.message, kind: :warning)
+    return false
+  }
+
+  change_to(changed)
+  playback.skip_to_end()
+  pick(@lines.size - 1)
+  true
+}
 
 pub fn clear() { start_over(@site, []) }
 

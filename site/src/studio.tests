@@ -51,7 +51,7 @@ test "Undo in the middle of a line abandons it too" {
   expect tab.is_disabled("Undo") and tab.is_enabled("Redo")
 }
 
-test "a figure replaces the route, and is driven again on another site's ground" {
+test "a figure replaces the example, and is driven again on another site's ground" {
   tab = arrive()
   tab.click("Star")
   expect brightness(tab, 4.7, 5.4) < 90
