@@ -39,6 +39,44 @@ pub data Arranged { drawing: Drawing, picked: Int? }
 pub fn arranged(drawing: Drawing, index: Int, change: Change) -> Arranged {
   require 0 <= index < drawing.lines.size
 
+  claim if succeeds {
+    result.drawing.site == drawing.site and result.drawing.tread == drawing.tread
+  }
+
+  // The changed line keeps its spots and stays picked, unless it's removed. The others stay as they
+  // were, and in their order.
+  claim if succeeds {
+    match result.picked {
+      some(now) => result.drawing.lines[now].spots == drawing.lines[index].spots
+        and without(result.drawing.lines, now) == without(drawing.lines, index)
+      none => result.drawing.lines == without(drawing.lines, index)
+    }
+  }
+
+  claim if succeeds {
+    match change {
+      :remove => result.picked is none
+      :earlier => result.picked == max(index - 1, 0)
+      :later => result.picked == min(index + 1, drawing.lines.size - 1)
+      else => result.picked == index
+    }
+  }
+
+  claim if succeeds and result.picked is some(now) {
+    (before, after) = (drawing.lines[index], result.drawing.lines[now])
+    if change is :earlier | :later {
+      after == before
+    } else {
+      before.placed(wanted_by(change, before.placing)) == after
+    }
+  }
+
+  // No change breaks the limits.
+  claim if succeeds { result.drawing.range_left() >= 0 }
+  claim if succeeds and every line in drawing.lines { line.is_in_field() } {
+    every line in result.drawing.lines { line.is_in_field() }
+  }
+
   var lines = copy drawing.lines, picked: Int? = index
   match change {
     :remove => {
@@ -57,6 +95,8 @@ pub fn arranged(drawing: Drawing, index: Int, change: Change) -> Arranged {
   Arranged { drawing: with_lines(drawing, lines), picked }
 }
 
+spec fn without(lines: [Line], index: Int) -> [Line] { lines[..index] + lines[index + 1..] }
+
 fn wanted_by(change: Change, now: Placing) -> Placing {
   match change {
     :move(east, south) => Placing { ..now, east: now.east + east, south: now.south + south }
@@ -69,6 +109,9 @@ fn wanted_by(change: Change, now: Placing) -> Placing {
 }
 
 pub fn with_lines(drawing: Drawing, take lines: List<Line>) -> Drawing {
+  claim succeeds == (Drawing { ..drawing, lines: old lines }.range_left() >= 0)
+  claim if succeeds { result == Drawing { ..drawing, lines: old lines } }
+
   changed = Drawing { ..drawing, lines }
   if changed.range_left() < 0 { fail Refusal.too_long }
   changed
@@ -76,8 +119,26 @@ pub fn with_lines(drawing: Drawing, take lines: List<Line>) -> Drawing {
 
 // The nearest line that's within reach of a place, or the later of two that are equally near.
 pub fn nearest(lines: [List<Point>], place: Point) -> Int? {
+  claim (result is none) == every line in lines { millimeters_to(line, place) > 2000 }
+  claim if result is some(picked) {
+    every i, line in lines {
+      (its, least) = (millimeters_to(line, place), millimeters_to(lines[picked], place))
+      its > least or (its == least and i <= picked)
+    }
+  }
+
   var found: Int? = none, least = reach
   for i, line in lines {
+    invariant match found {
+      some(at) => 0 <= at < i and least == millimeters_to(lines[at], place) and least <= reach
+      none => least == reach
+    }
+
+    invariant every earlier in 0..i {
+      its = millimeters_to(lines[earlier], place)
+      its > least or (its == least and found is some(at) and earlier <= at)
+    }
+
     gap = millimeters_to(line, place)
     if gap <= least { (found, least) = (i, gap) }
   }

@@ -47,13 +47,46 @@ pub fn Line.places(self) -> List<Point> {
   @shape().map(peg => point(F64(peg.x + @placing.east), F64(peg.y + @placing.south)) / 100.0)
 }
 
+// The field is 48 m by 24 m.
+pub spec fn Line.is_in_field(self) -> Bool {
+  every peg in @shape() {
+    0 <= peg.x + @placing.east <= 4800 and 0 <= peg.y + @placing.south <= 2400
+  }
+}
+
 // The line slides in from where it's wanted, if it would stick out. It's none if it can't fit.
 pub fn Line.placed(self, wanted: Placing) -> Line? {
+  claim if result is some(line) {
+    line.is_in_field()
+      and line.spots == @spots
+      and line.placing.percent == wanted.percent
+      and line.placing.degrees == wanted.degrees
+  }
+
+  // If it would fit anywhere then it's placed, and at least as near to where it's wanted.
+  claim every other: Placing {
+    if other.percent == wanted.percent
+        and other.degrees == wanted.degrees
+        and not @spots.is_empty()
+        and Line { ..self, placing: other }.is_in_field() {
+      result is some(line)
+        and (line.placing.east - wanted.east).abs() <= (other.east - wanted.east).abs()
+        and (line.placing.south - wanted.south).abs() <= (other.south - wanted.south).abs()
+    }
+  }
+
   box = Bounds.round(Line { ..self, placing: wanted }.shape())
   if box.right - box.left > far_x or box.bottom - box.top > far_y { return none }
   east = wanted.east.clamp(-box.left, far_x - box.right)
   south = wanted.south.clamp(-box.top, far_y - box.bottom)
   Line { ..self, placing: Placing { ..wanted, east, south } }
+}
+
+// However a line has been placed since, it can be put back, and is then the very same line.
+pub proof fn never_wears_out(line: Line, since: Placing) {
+  claim if line.is_in_field() and not line.spots.is_empty() {
+    Line { ..line, placing: since }.placed(line.placing) == line
+  }
 }
 
 // Its length as it was drawn.
@@ -66,6 +99,9 @@ pub fn Line.centimeters(self) -> Int {
 pub data Drawing { site: Site, tread: Tread, lines: List<Line> }
 
 pub fn Drawing.range_left(self) -> Int {
+  claim (result >= 0)
+    == (@lines.sum(line => line.centimeters() * line.placing.percent) <= 100_000 * 100)
+
   range - @lines.sum(line => line.centimeters() * line.placing.percent).ceil_div(100)
 }
 

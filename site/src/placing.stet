@@ -19,6 +19,17 @@ pub data Peg { x: Int, y: Int }
 pub data Bounds { left: Int, top: Int, right: Int, bottom: Int }
 
 pub fn Bounds.round(pegs: [Peg]) -> Bounds {
+  claim every peg in pegs {
+    result.left <= peg.x <= result.right and result.top <= peg.y <= result.bottom
+  }
+
+  claim if not pegs.is_empty() {
+    pegs.any(peg => peg.x == result.left)
+      and pegs.any(peg => peg.x == result.right)
+      and pegs.any(peg => peg.y == result.top)
+      and pegs.any(peg => peg.y == result.bottom)
+  }
+
   first = pegs.first() else Peg { x: 0, y: 0 }
   var box = Bounds { left: first.x, top: first.y, right: first.x, bottom: first.y }
   for peg in pegs {
@@ -31,6 +42,9 @@ pub fn Bounds.round(pegs: [Peg]) -> Bounds {
 
 // The pegs, resized and turned about the middle of their box, each to the nearest centimeter.
 pub fn shaped(pegs: [Peg], percent: Percent, degrees: Degrees) -> List<Peg> {
+  claim result.size == pegs.size
+  claim if percent == 100 and degrees == 0 { result == pegs }
+
   box = Bounds.round(pegs)
   (cos, sin) = (cosine(degrees) * percent, cosine((degrees + 270) % 360) * percent)
   unit = 100 * million

@@ -57,6 +57,10 @@ pub fn encode(card: Postcard) -> Text {
 // Anyone can write a link, so this also refuses a drawing that's beyond the rover's range, or that
 // sticks out of the field.
 pub fn decode(text: Str) -> Postcard? {
+  claim if result is some(card) {
+    card.drawing.range_left() >= 0 and every line in card.drawing.lines { line.is_in_field() }
+  }
+
   bytes = try codec.from_base64_exact(text, codec.base64_url_safe)
   if bytes.size < lines_start or (bytes[0] != plain_version and bytes[0] != arranged_version) {
     return none
@@ -75,6 +79,10 @@ pub fn decode(text: Str) -> Postcard? {
 }
 
 fn decode_lines(bytes: [u8], is_arranged: Bool) -> List<Line>? {
+  claim if result is some(lines) {
+    every line in lines { line.is_in_field() }
+  }
+
   var lines = List<Line>(), at = 0
   while at < bytes.size {
     count = Int(try bytes.be16(at))
