@@ -1,4 +1,5 @@
 import math { tau }
+import random
 import test_tabs { BrowserTab, css, role, wait }
 import ./drawing { Drawing, Line }
 import ./figures { Figure }
@@ -553,4 +554,44 @@ test "with 985 m of lines a figure is refused, and a 20 m line goes to 170% but 
   expect tally(tab) == "999 m driven, 23 turns on the spot" and not tab.is_visible(too_long)
   tab.click("Larger")
   expect picked(tab) == "Line 1 of 3, 170%, 0°" and tab.is_visible(too_long)
+}
+
+type Move = next | arrow | larger | later | remove | heart | undo | redo | other_tab | reload
+
+test "through any mix of changes, the pick stays on its line or is let go" {
+  set_time_limit(240s)
+  var rng = random.new(each(1, 2))
+  tab = arrange(card_of(crossing))
+  for i in 0..40 {
+    if picked_line(tab) is none { tab.press_in(field(), "enter") }
+    (before, move) = (picked_line(tab), Move.all[rng.below(Move.all.size)])
+    match move {
+      :next => tab.press_in(field(), "enter")
+      :arrow => tab.press("up")
+      :larger => tab.press_in("Larger", "enter")
+      :later => tab.press_in("Later", "enter")
+      :remove => tab.press("delete")
+      :heart => tab.press_in("Heart", "enter")
+      :undo => tab.press("ctrl+z")
+      :redo => tab.press("ctrl+shift+z")
+      :other_tab =>
+        store_from_other_tab(tab, card_of([[(F64(i), 2.0), (9.0, 9.0)]] + crossing[1..]))
+      :reload => {
+        tab.reload()
+        tab.press_in(role(:button, "Arrange"), "enter")
+      }
+    }
+
+    after = picked_line(tab)
+    match move {
+      :arrow | :larger | :later => expect after?.spots == before?.spots
+      :undo | :redo | :other_tab => expect after is none or after == before
+      :remove | :reload => expect after is none
+      :next | :heart => {}
+    }
+  }
+}
+
+fn picked_line(tab: BrowserTab) -> Line? {
+  stored_lines(tab)[(try picked(tab).words().list()[1].to_int()) - 1]
 }

@@ -287,7 +287,7 @@ test "a tab that was frozen wakes to the newer drawing, and moving the sun keeps
 }
 
 // Every way to change what's saved.
-type Change = sun | name | pattern | square | line | figure | site | clear | undo
+type Change = sun | name | pattern | square | line | figure | arranging | site | clear | undo
 
 fn make(tab: BrowserTab, change: Change) {
   match change {
@@ -297,6 +297,11 @@ fn make(tab: BrowserTab, change: Change) {
     :square => tab.press_in(css("#tread"), "space")
     :line => sweep(tab, [(12.0, 9.0), (15.0, 9.0)])
     :figure => tab.click("Heart")
+    :arranging => {
+      tab.click("Arrange")
+      for key in ["enter", "left"] { tab.press_in(css("#field"), key) }
+      tab.click("Draw")
+    }
     :site => tab.type("Landing site", "Meridiani Planum")
     :clear => tab.click("Clear sand")
     :undo => tab.click("Undo")
