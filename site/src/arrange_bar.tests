@@ -441,10 +441,10 @@ test "in Arrange, a drag on bare sand pans, and keeps the pick" {
 
 fn undriven(tab: BrowserTab) -> Text { tab.texts(css("#undriven")).join("") }
 
-// Whether there's a dark label above this place.
+// Whether there's a dark label above this place, going by its two top corners.
 fn has_label(tab: BrowserTab, x: F64, y: F64) -> Bool {
   settle(tab)
-  brightness(tab, x - 1.5, y - 0.8) == 26 and brightness(tab, x + 1.5, y - 0.8) == 26
+  [-1.7, 1.7].all(across => brightness(tab, x + across, y - 1.1) == 26)
 }
 
 test "a line on a stone is marked and prints nothing, and is driven again when it's moved off" {

@@ -38,7 +38,7 @@ pub fn mark_undriven(pen: Pen, lines: [List<Point>], attempts: [Attempt], pixel:
 
 // It goes above the place, unless that would be off the field. This leaves the pen in pixels.
 fn draw_label(pen: Pen, text: Str, place: Point, pixel: F64) {
-  (width, height) = (80.0, 20.0)
+  (width, height) = (92.0, 20.0)
   margin = width / 2.0 * pixel
   pen.translate(min(max(place.x, margin), field_width - margin), place.y)
   pen.scale(pixel, pixel)
