@@ -75,13 +75,23 @@ Between those, the rover may stop for a bend that it could have steered. A stead
 - Only tested: that the wheels and their footprints are within those 2.25 m, that steps are at most 5 cm apart, that the rocks which are drawn are those which are avoided, and that a line is bent round a rock and not refused.
 - Only tested: that the sky crane lifts the rover clear of a rock from 2.3 m away. The claims let a flight be at any height.
 
-**Arranging never wears a line out.** Put back at its place, size, angle and order, it gives exactly the same tracks. No other line moves, and a line leaves nothing where it used to be.
+**Arranging never wears a line out.** Put back at its place, size, angle and order, it gives exactly the same tracks.
+- Proved (arrangement.stet): no change touches the points that a line was drawn with, the site or the tread. The other lines stay as they were, and in their order. Earlier and Later move the line by one place, and change nothing else about it.
+- Proved (drawing.stet, placing.stet): a line can always be given a place, size and angle that it had before, and is then the very same line. At 100% and 0°, its shape is exactly as it was drawn.
+- Only tested: how far each key and button moves, resizes or turns a line, and that this is about its middle, against a slow model. So is reading it back from a save or a link, and that the sand is printed afresh, with nothing left where a line used to be.
 
-**Lines stay in the field, and add up to at most 1 km at their present sizes.** One that would stick out slides back in, by as little as it can. A change, a figure or a link that can't keep to these limits is refused.
+**Lines stay in the field, and add up to at most 1 km at their present sizes.**
+- Proved (drawing.stet): a line that would fit anywhere at its new size and angle is placed, wholly in the field, and slides by as little as it can. One that wouldn't fit is refused.
+- Proved (arrangement.stet, postcard.stet): no change to a line, and no link or save that's read, breaks either limit. A change or a figure is refused for its length only if the total would be over 1 km. The 1 km holds because the total is checked each time.
+- Only tested: measuring a line's length, that a sweep stops at 1 km, that a good link is read, and the messages.
 
-**A line that can't be driven where it lies stays in the drawing, and prints nothing.** Arrange marks it, and says why.
+**A line that can't be driven where it lies stays in the drawing, and prints nothing.**
+- Proved (pilot.stet): a line that's refused leaves the route exactly as it was.
+- Only tested: which lines are refused, and that Arrange marks them and says why.
 
-**The pick never passes to a different line.**
+**A click picks the nearest line, and the pick never passes to a different one.**
+- Proved (arrangement.stet): of the lines within 2 m, the nearest is picked, or the later of two equally near. After a change to it, the pick is on the same line, or on none if it was removed.
+- Only tested: measuring those distances, to the millimeter, and that any other change to the lines lets the pick go and ends a drag.
 
 **Nothing that you do to a link's drawing changes your saved one, until you press "Keep as mine".**
 - Proved (desk.stet): opening or leaving a link leaves your own drawing, its sun and its steps to undo as they were. So do changing the drawing, moving the sun, Undo and Redo while a link shows. Keeping a link makes exactly what shows your own.
@@ -96,6 +106,13 @@ The light, the camera, the rest of Undo, saving and the controls are only tested
 - A line of less than about a meter isn't driven, whether that's as it was drawn or what's left of it at a rock.
 - A drawing's lines may add up to 1 km, at their present sizes. A drive round rocks can be longer: about 6 times as long for circles that hug the smallest stone, and nearly 10 times for a line that goes to and fro across it.
 - Printing 1 km again with a new tread takes a few seconds, or tens of seconds if it's mostly turns on the spot. A drive of 9 km took 30 to 50 seconds, while the page went on responding.
+- Each change in Arrange plans the whole drive again. On the built page that held it up for under 0.1 s with 150 m of lines, 0.1 to 0.7 s with 1 km, and about 2 s for a drive of 9 km.
+- A line that has slid in stays there, and is then resized and turned about where its middle now is. Undo takes the slide back.
+- A drag takes the picked line if that's within 2 m, and otherwise the nearest, which it picks. A drag on bare sand pans.
+- The arrows and Delete, or Backspace, act on the picked line wherever the focus is, unless that control has a use for them. An arrow that's held down is one step to undo.
+- The pick is let go by any Undo or Redo that changes the lines, and by leaving Arrange. The camera goes to a picked line that's out of sight.
+- Angles run clockwise, from 0° to 345°. A figure that's back just as it came counts as one that isn't arranged.
+- A drawing with no arranged line is saved and linked just as before. One that has any is version 2, which the earlier page can't read.
 - A name may have about ten letters, from A to Z, digits, a little punctuation and ♥. Accents are dropped, and the page says what else it left out.
 - The browser keeps one drawing. Someone who has none saved gets no notice on a link, and their first change keeps its drawing. A saved drawing that can't be read still counts as one.
 - Moving the sun isn't a step to undo, and doesn't count as that first change. So Undo after "Keep as mine" leaves the link's sun.
@@ -109,10 +126,11 @@ It's all in site/src. The rules have no vars or views.
 
 | Job | Files |
 |-|-|
+| Where a line lies, and changing that | placing, drawing, arrangement |
 | From a line to a drive | sweep, detour, pilot, chassis, route |
 | From a drive to marks | tread, wheel, odometry, footprint, sand |
 | From marks to pixels, as Wasm in a worker | terrain, outcrop, light, relief |
 | The page's state | desk, studio, playback, darkroom, pointing, keeping |
-| What it shows | app, stage, toolbar, link_notice, the panels and the pictures |
+| What it shows | app, stage, toolbar, arrange_bar, link_notice, the panels and the pictures |
 
-It uses Stet's look, icons, toasts, tooltips, shortcuts, undo and gestures, and the rules and buttons of extra/zoomable. It leaves the `Zoomable` view, in which a drag pans, since a drag here draws. It leaves extra/panes, since the controls have one useful size. The notice on a link isn't a toast, since a toast would lie over the sand.
+It uses Stet's look, icons, toasts, tooltips, shortcuts, undo and gestures, and the rules and buttons of extra/zoomable. It leaves the `Zoomable` view, in which a drag pans, since a drag here draws. It leaves extra/panes, since the controls have one useful size. It leaves extra/sortable, since the lines are on the sand and not in a list, and move one place at a time. The notice on a link isn't a toast, since a toast would lie over the sand.
