@@ -77,7 +77,7 @@ Between those, the rover may stop for a bend that it could have steered. A stead
 
 **Arranging never wears a line out.** Put back at its place, size, angle and order, it gives exactly the same tracks.
 - Proved (arrangement.stet): no change touches the points that a line was drawn with, the site or the tread. The other lines stay as they were, and in their order. Earlier and Later move the line by one place, and change nothing else about it.
-- Proved (drawing.stet, placing.stet): a line can always be given a place, size and angle that it had before, and is then the very same line. At 100% and 0°, its shape is exactly as it was drawn.
+- Proved (drawing.stet, placing.stet): a line that's given a place, size and angle that it had before doesn't slide, and is the very same line again. That leaves out a link's line with no points. At 100% and 0°, its shape is exactly as it was drawn.
 - Only tested: how far each key and button moves, resizes or turns a line, and that this is about its middle, against a slow model. So is reading it back from a save or a link, and that the sand is printed afresh, with nothing left where a line used to be.
 
 **Lines stay in the field, and add up to at most 1 km at their present sizes.**
