@@ -16,6 +16,7 @@ It's a web page written in Stet. Stet's pages are experimental, and this one has
 - **A route by keyboard.** Tab to the sand and press Enter. The arrows move a cursor by half a meter, Space adds a point there, and Enter adds the last one and drives the line.
 - **Arranging.** Choose Arrange, and click or tap within 2 m of a line to pick it. Drag it, or move it by half a meter with each arrow key. The buttons under the sand resize it from 20% to 400%, turn it by 15°, put it earlier or later in the drive, and remove it, as Delete does. Escape or a second finger abandons a drag. Otherwise Escape, or a click elsewhere, lets the line go.
 - **Picking by keyboard.** In Arrange, Enter on the sand picks the next line, and Shift+Enter the one before. There are buttons for both.
+- **Moving a rock.** In Arrange, click or tap a stone to pick that rock, or press Next rock. Drag it, or move it by half a meter with each arrow key. A drag from a stone takes the rock, unless the picked line is within 2 m. A rock keeps its number, size and shape, and can't be removed. Clear sand and the figures leave the rocks where you put them. Choosing another site forgets your moves, and Undo brings them back.
 - **Figures.** A figure is added as the last line, picked, with Arrange on. On clear sand, or when the only line is a figure that isn't arranged, it takes that one's place and is driven from the start.
 - **The ground.** The dark, deeply rippled drifts are soft, and the rest is firm. There are four sites.
 - **The sun.** Drag it round its dial, or use the arrow keys there, with Shift for a degree at a time. The rim is the horizon.
@@ -93,6 +94,10 @@ Between those, the rover may stop for a bend that it could have steered. A stead
 - Proved (arrangement.stet): of the lines within 2 m, the nearest is picked, or the later of two equally near. After a change to it, the pick is on the same line, or on none if it was removed.
 - Only tested: measuring those distances, to the millimeter, and that any other change to the lines lets the pick go and ends a drag.
 
+**Moving a rock changes no line, and moves no other rock.** Its middle stays in the field.
+
+**A rock that's put back gives exactly the same picture.** Old saves and links open with the same rocks and tracks.
+
 **Nothing that you do to a link's drawing changes your saved one, until you press "Keep as mine".**
 - Proved (desk.stet): opening or leaving a link leaves your own drawing, its sun and its steps to undo as they were. So do changing the drawing, moving the sun, Undo and Redo while a link shows. Keeping a link makes exactly what shows your own.
 - Only tested: that your own drawing is the one that's saved, that the address chooses the link, and that only the button keeps a link if you have a saved drawing.
@@ -113,6 +118,12 @@ The light, the camera, the rest of Undo, saving and the controls are only tested
 - The pick is let go by any Undo or Redo that changes the lines, and by leaving Arrange. The camera goes to a picked line that's out of sight.
 - Angles run clockwise, from 0° to 345°. A figure that's back just as it came counts as one that isn't arranged.
 - A drawing with no arranged line is saved and linked just as before. One that has any is version 2, which the earlier page can't read.
+- A rock may go anywhere in the field: on a line, on another rock, or where the rover waits. The rover then waits at the nearest place, by half meters, that's outside the dotted rings.
+- Where rings overlap, the rover goes round them together. A line that goes between two rocks with no room for the rover prints nothing, and is marked.
+- The rover keeps to the side that you drew even at the field's edge, so a rock there can send it out of the picture for a while.
+- Where stones overlap, a click picks the one whose middle is nearest, and a drag takes the picked one first.
+- A picked rock is let go whenever a picked line would be, and also by a change of site, or an Undo, a Redo or another tab that moves a rock.
+- A drawing with a moved rock is version 3, which the earlier pages can't read. With every rock in its own place, it's saved and linked just as before.
 - A name may have about ten letters, from A to Z, digits, a little punctuation and ♥. Accents are dropped, and the page says what else it left out.
 - The browser keeps one drawing. Someone who has none saved gets no notice on a link, and their first change keeps its drawing. A saved drawing that can't be read still counts as one.
 - Moving the sun isn't a step to undo, and doesn't count as that first change. So Undo after "Keep as mine" leaves the link's sun.
