@@ -4,6 +4,7 @@ import test_tabs { BrowserTab, css, role, wait }
 import ./drawing { Drawing, Line }
 import ./figures { Figure }
 import ./geometry { Point, direction, point }
+import ./layout { Layout }
 import ./patterns { Pattern }
 import ./postcard { Postcard }
 import ./sites { Site }
@@ -23,7 +24,7 @@ const crossing = [
 
 fn card_of(lines: [[(F64, F64); 2]], site: Site = :meridiani) -> Postcard {
   drawing = Drawing {
-    site,
+    layout: Layout(site),
     tread: Pattern.all[0].tread(),
     lines: lines.map(places => Line.through(places.map(((x, y)) => point(x, y)))),
   }

@@ -40,7 +40,7 @@ pub fn arranged(drawing: Drawing, index: Int, change: Change) -> Arranged {
   require 0 <= index < drawing.lines.size
 
   claim if succeeds {
-    result.drawing.site == drawing.site and result.drawing.tread == drawing.tread
+    result.drawing.layout == drawing.layout and result.drawing.tread == drawing.tread
   }
 
   // The changed line keeps its spots and stays picked, unless it's removed. The others stay as they

@@ -1,6 +1,7 @@
 import ./detour { evenly_spaced, line_through }
 import ./drawing { drive_of }
 import ./geometry { point }
+import ./layout { Layout }
 import ./postcard { Postcard }
 import ./sites { Site }
 import ./sun { Sun }
@@ -9,7 +10,7 @@ import ./tread { Tread }
 fn line_of(places: [(F64, F64)]) -> Line { Line.through(places.map(((x, y)) => point(x, y))) }
 
 fn drawing_of(take lines: List<Line>, site: Site = :meridiani) -> Drawing {
-  Drawing { site, tread: Tread.blank(), lines }
+  Drawing { layout: Layout(site), tread: Tread.blank(), lines }
 }
 
 fn after(start: Drawing, index: Int, change: Change, times: Int = 1) -> Drawing {
@@ -129,5 +130,5 @@ test "a line that's put back gives exactly the same drive, whatever came between
   }
 
   expect now == start
-  expect drive_of(site, now.lines) == drive_of(site, start.lines)
+  expect drive_of(Layout(site), now.lines) == drive_of(Layout(site), start.lines)
 }

@@ -5,6 +5,7 @@ import ./chassis { reach }
 import ./detour { keep_out }
 import ./drawing { Line, drive_of }
 import ./geometry { Disc, Point, direction, distance, point }
+import ./layout { Layout }
 import ./pilot { follow }
 import ./route { Route }
 import ./sites { Site, parking }
@@ -107,7 +108,7 @@ test "lines among the rocks, even through their middles, keep the tracks that th
 
   lines = drawn.map(places => Line.through(places.map(((x, y)) => point(x, y))))
 
-  steps = drive_of(:ares, lines).route.steps
+  steps = drive_of(Layout(:ares), lines).route.steps
   expect steps.size == 6711
   expect steps
     .sum(step => step.pose.position.x + 2.0 * step.pose.position.y)
@@ -117,7 +118,7 @@ test "lines among the rocks, even through their middles, keep the tracks that th
 test "round the smallest stone, a drive is about 6 times its line, or nearly 10 times across it" {
   (stride, times) = each((0.66, 5.8), (3.1, 9.3))
   line = Line.through(List.filled_by(30, i => point(3.7, 15.0) + direction(F64(i) * stride) * 0.51))
-  meters = drive_of(:jezero, [line]).route.end().meters
+  meters = drive_of(Layout(:jezero), [line]).route.end().meters
   expect (meters * 100.0 / F64(line.centimeters())).is_near(times, 0.4)
   expect Site.all.all(site => site.rocks().all(rock => rock.radius >= 0.5))
 }

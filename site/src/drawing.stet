@@ -1,9 +1,11 @@
-// All that a person has chosen: a site, a tread and some lines. The rest is worked out from these.
+// All that a person has chosen: a site with its rocks, a tread and some lines. The rest is worked
+// out from these.
 import ./geometry { Point, Pose, distance, point }
+import ./layout { Layout }
 import ./pilot { Outcome }
 import ./placing { Bounds, Peg, Placing, shaped }
 import ./route { Route }
-import ./sites { Site, parking }
+import ./sites { parking_among }
 import ./tread { Tread }
 
 // A drawing's lines may add up to this many centimeters, which covers the field three times over.
@@ -27,6 +29,11 @@ pub fn Spot.near(place: Point) -> Spot {
 }
 
 pub fn Spot.place(self) -> Point { point(F64(@x), F64(@y)) / 100.0 }
+
+// The move is in centimeters, and stops at the field's edge.
+pub fn Spot.moved(self, east: Int, south: Int) -> Spot {
+  Spot { x: u16((east + @x).clamp(0, far_x)), y: u16((south + @y).clamp(0, far_y)) }
+}
 
 pub fn Spot.centimeters_to(self, other: Spot) -> Int {
   (distance(@place(), other.place()) * 100.0).round().to_int_clamped()
@@ -96,7 +103,7 @@ pub fn Line.centimeters(self) -> Int {
   length
 }
 
-pub data Drawing { site: Site, tread: Tread, lines: List<Line> }
+pub data Drawing { layout: Layout, tread: Tread, lines: List<Line> }
 
 pub fn Drawing.range_left(self) -> Int {
   claim (result >= 0)
@@ -107,7 +114,7 @@ pub fn Drawing.range_left(self) -> Int {
 
 // Whether this makes the same tracks as the earlier drawing, and perhaps more after them.
 pub fn Drawing.continues(self, earlier: Drawing) -> Bool {
-  @site == earlier.site
+  @layout == earlier.layout
     and @tread == earlier.tread
     and earlier.lines.size <= @lines.size
     and @lines[..earlier.lines.size] == earlier.lines
@@ -120,11 +127,12 @@ pub data Attempt { start: Pose, outcome: Outcome }
 pub data Drive { route: Route, attempts: List<Attempt> }
 
 // A line that can't be driven where it lies is left out of the route.
-pub fn drive_of(site: Site, lines: [Line]) -> Drive {
-  claim identical(result.route.rocks, site.rocks())
+pub fn drive_of(layout: Layout, lines: [Line]) -> Drive {
+  claim identical(result.route.rocks, layout.rocks())
   claim result.attempts.size == lines.size
 
-  var route = Route(site.rocks(), parking), attempts = List<Attempt>()
+  rocks = layout.rocks()
+  var route = Route(rocks, parking_among(rocks)), attempts = List<Attempt>()
   for line in lines {
     start = route.end().pose
     attempts.push(Attempt { start, outcome: pilot.follow(edit route, line.places()) })

@@ -1,5 +1,6 @@
 import ./detour { line_through }
 import ./geometry { direction }
+import ./sites { Site, parking }
 
 expect Spot.near(point(1.234, 5.678)) == Spot { x: 123, y: 568 }
 expect Spot.near(point(-3.0, 99.0)).place() == point(0.0, sites.field_height)
@@ -12,18 +13,19 @@ test "another line leaves the steps before it as they were" (
   b: List<(u8, u8)>,
 ) {
   lines = [Line.through(line_through(a)), Line.through(line_through(b))]
-  earlier = drive_of(site, lines[..1]).route.steps
-  expect drive_of(site, lines).route.steps[..earlier.size] == earlier
+  earlier = drive_of(Layout(site), lines[..1]).route.steps
+  expect drive_of(Layout(site), lines).route.steps[..earlier.size] == earlier
 }
 
 test "only adding lines continues a drawing" {
   (first, second) = (Line.through([point(1.0, 1.0)]), Line.through([point(2.0, 2.0)]))
-  earlier = Drawing { site: :gale, tread: Tread.blank(), lines: [first] }
+  earlier = Drawing { layout: Layout(:gale), tread: Tread.blank(), lines: [first] }
   expect earlier.continues(earlier)
   expect Drawing { ..earlier, lines: [first, second] }.continues(earlier)
   expect not Drawing { ..earlier, lines: [second, first] }.continues(earlier)
   expect not Drawing { ..earlier, lines: [] }.continues(earlier)
-  expect not Drawing { ..earlier, site: :ares }.continues(earlier)
+  expect not Drawing { ..earlier, layout: Layout(:ares) }.continues(earlier)
+  expect not Drawing { ..earlier, layout: earlier.layout.moved(0, 1, 0) }.continues(earlier)
   expect not Drawing { ..earlier, tread: Tread.blank().inverted() }.continues(earlier)
 }
 
@@ -92,7 +94,8 @@ test "a line as deep as the field fits when it's turned, and a centimeter more d
 test "lines count toward the range at their present sizes, at any angle" {
   line = Line.through([point(14.0, 12.0), point(34.01, 12.0)])
   lines = [line, Line { ..line, placing: Placing { percent: 50, degrees: each(0, 45) } }]
-  expect Drawing { site: :gale, tread: Tread.blank(), lines }.range_left() == 100_000 - 3002
+  expect Drawing { layout: Layout(:gale), tread: Tread.blank(), lines }.range_left()
+    == 100_000 - 3002
 }
 
 test "a line that's too short or on a stone is reported, and adds nothing to the drive" {
@@ -108,9 +111,26 @@ test "a line that's too short or on a stone is reported, and adds nothing to the
   }
 
   last = Line.through([point(20.0, 8.0), point(20.0, 18.0)])
-  drive = drive_of(:jezero, [first, short, on_stone, last])
+  drive = drive_of(Layout(:jezero), [first, short, on_stone, last])
   expect drive.attempts.map(it => it.outcome) == [:driven, :too_short, :blocked, :driven]
-  expect drive.route == drive_of(:jezero, [first, last]).route
+  expect drive.route == drive_of(Layout(:jezero), [first, last]).route
   expect drive.attempts[0].start == parking
   expect distance(drive.attempts[3].start.position, point(20.0, 8.0)) < 0.01
+}
+
+test "a line that bent round a rock is driven as it was drawn, once the rock is moved" {
+  lines = [Line.through([point(36.0, 5.0), point(36.0, 18.0), point(43.0, 18.0)])]
+  bent = drive_of(Layout(:jezero), lines).route
+  expect bent.steps.any(step => step.action is :roll(_) and step.pose.position.x < 34.2)
+
+  straight = drive_of(Layout(:jezero).moved(2, 640, 280), lines).route
+  expect straight.end().meters.is_near(20.0, 1e-6) and straight.end().spins == 1
+  expect straight.steps == drive_of(Layout(:meridiani), lines).route.steps
+}
+
+test "with a rock on its parking place, the rover starts beside it, and is flown to its line" {
+  line = Line.through([point(4.0, 19.5), point(20.0, 19.5)])
+  drive = drive_of(Layout(:meridiani).moved(0, -4050, 1600), [line])
+  expect distance(drive.route.steps[0].pose.position, parking.position).is_near(3.35, 0.01)
+  expect drive.attempts[0].outcome == :driven and drive.route.end().meters.is_near(12.6, 0.2)
 }

@@ -3,6 +3,7 @@ import random
 import test_tabs { BrowserTab, css, wait }
 import ./drawing { Drawing, Line }
 import ./geometry { point }
+import ./layout { Layout }
 import ./sun { Sun }
 import ./tread { Tread }
 import ./visitor {
@@ -61,7 +62,10 @@ test "a link replays a drawing for a friend, and leaves theirs alone until they 
 fn card_with(cleats: Int) -> Postcard {
   tread = Tread.drawn_by((column, row) => row == 0 and column < cleats)
   lines: List<Line> = [Line.through([point(10.0, 10.0), point(12.0, 10.0)])]
-  Postcard { drawing: Drawing { site: :jezero, tread, lines }, sun: Sun { bearing: cleats } }
+  Postcard {
+    drawing: Drawing { layout: Layout(:jezero), tread, lines },
+    sun: Sun { bearing: cleats },
+  }
 }
 
 fn shows(tab: BrowserTab, expected: Postcard) -> Bool {
@@ -124,7 +128,7 @@ test "a link's drawing can be changed and copied, and a reload shows it as it wa
   tab.press_in(css("#sky"), "down")
   lines = shared.drawing.lines + [Line.through([point(14.0, 12.0), point(18.0, 12.0)])]
   expect copied_card(tab) == Postcard {
-    drawing: Drawing { site: :ares, tread: shared.drawing.tread.inverted(), lines },
+    drawing: Drawing { layout: Layout(:ares), tread: shared.drawing.tread.inverted(), lines },
     sun: Sun { bearing: 20, elevation: 12 },
   }
 

@@ -7,6 +7,7 @@
 // version 1.
 import codec
 import ./drawing { Drawing, Line, Spot }
+import ./layout { Layout }
 import ./placing { Degrees, Percent, Placing }
 import ./sites { Site }
 import ./sun { Bearing, Elevation, Sun }
@@ -25,7 +26,7 @@ pub data Postcard { drawing: Drawing, sun: Sun }
 pub fn encode(card: Postcard) -> Text {
   is_arranged = card.drawing.lines.any(line => line.placing != Placing {})
   version: u8 = if is_arranged { arranged_version } else { plain_version }
-  var bytes: List<u8> = [version, u8(Int(card.drawing.site)), u8(card.sun.elevation)]
+  var bytes: List<u8> = [version, u8(Int(card.drawing.layout.site)), u8(card.sun.elevation)]
   bytes.put_be16(u16(card.sun.bearing))
   for column in 0..columns {
     var bits: u16 = 0
@@ -68,7 +69,7 @@ pub fn decode(text: Str) -> Postcard? {
 
   sun = Sun { elevation: try Elevation.of(bytes[2]), bearing: try Bearing.of(bytes.load_be16(3)) }
   drawing = Drawing {
-    site: try Site.all.get(bytes[1]),
+    layout: Layout(try Site.all.get(bytes[1])),
     tread: Tread.drawn_by(
       (column, row) => (bytes.load_be16(tread_start + 2 * column) >> row) & 1 == 1
     ),

@@ -4,7 +4,7 @@ import ./patterns { Pattern }
 import ./visitor { old_link }
 
 fn card_of(take lines: List<Line>) -> Postcard {
-  Postcard { drawing: Drawing { site: :gale, tread: Tread.blank(), lines }, sun: Sun {} }
+  Postcard { drawing: Drawing { layout: Layout(:gale), tread: Tread.blank(), lines }, sun: Sun {} }
 }
 
 test "a postcard reads back as it was written" (
@@ -15,7 +15,7 @@ test "a postcard reads back as it was written" (
   b: List<(u8, u8)>,
 ) {
   lines = [a, b].map(places => Line.through(line_through(places)))
-  card = Postcard { drawing: Drawing { site, tread: pattern.tread(), lines }, sun }
+  card = Postcard { drawing: Drawing { layout: Layout(site), tread: pattern.tread(), lines }, sun }
   expect decode(encode(card)) == card
 }
 
@@ -32,7 +32,7 @@ test "a damaged postcard is refused, or can be driven" (at: u8, byte: u8, cut: u
   bytes[at % bytes.size] = byte
   for damaged in [bytes[..], bytes[..cut % bytes.size]] {
     card = decode(codec.base64_url(damaged)) else continue
-    expect drawing.drive_of(card.drawing.site, card.drawing.lines).route.end().meters < 150.0
+    expect drawing.drive_of(card.drawing.layout, card.drawing.lines).route.end().meters < 150.0
   }
 }
 
@@ -45,7 +45,7 @@ test "a drawing of 1 km is read, and a longer one isn't" {
 test "a link from before lines could be arranged has the tracks that it had then" {
   card = decode(old_link) else panic("it's read")
   expect card.drawing.lines.map(line => line.placing) == List.filled(3, Placing {})
-  steps = drawing.drive_of(card.drawing.site, card.drawing.lines).route.steps
+  steps = drawing.drive_of(card.drawing.layout, card.drawing.lines).route.steps
   expect steps.size == 1875
   expect steps
     .sum(step => step.pose.position.x + 2.0 * step.pose.position.y)

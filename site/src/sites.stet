@@ -1,5 +1,7 @@
 // The landing sites, each with its rocks and its drifts of soft sand. The places are real, and
 // their layouts are made up.
+import ./chassis { reach }
+import ./detour { keep_out }
 import ./geometry { Disc, Point, Pose, disc, distance, point }
 import ./wheel { Slip, most_slip }
 
@@ -7,8 +9,27 @@ import ./wheel { Slip, most_slip }
 pub const field_width = 48.0
 pub const field_height = 24.0
 
-// Where the rover waits for its first line.
+// Where the rover waits for its first line, unless a rock has been put there.
 pub const parking = Pose { position: point(4.0, 19.5), heading: 0.0 }
+
+// The nearest place to `parking`, by half meters, that's outside the rings and has the whole rover
+// in the field. There are too few rocks to cover them all.
+pub fn parking_among(rocks: [Disc]) -> Pose {
+  rings = rocks.map(keep_out)
+  var free = List<Point>()
+  for row in 0..48 {
+    for column in 0..96 {
+      place = point(F64(column), F64(row)) / 2.0
+      is_inside =
+        reach <= place.x <= field_width - reach and reach <= place.y <= field_height - reach
+      if is_inside and not rings.any(ring => ring.covers(place)) { free.push(place) }
+    }
+  }
+
+  position = free.min_by(place => distance(place, parking.position))
+    else panic("the rocks can't cover the field")
+  Pose { ..parking, position }
+}
 
 pub table Site | label: Str {
   jezero       | "Jezero Crater"
@@ -17,6 +38,7 @@ pub table Site | label: Str {
   ares         | "Ares Vallis"
 }
 
+// Where the rocks lie until they're moved.
 pub fn Site.rocks(self) -> List<Disc> {
   match self {
     :jezero => [

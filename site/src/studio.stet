@@ -5,6 +5,7 @@ import ./desk { Desk }
 import ./drawing { Drawing, Line, drive_of }
 import ./figures { Figure }
 import ./keeping { saved_card }
+import ./layout { Layout }
 import ./lettering { spell }
 import ./odometry { frames_of }
 import ./pilot { Outcome }
@@ -16,7 +17,7 @@ import ./sun { Sun }
 import ./tread { Tread }
 
 const example = Drawing {
-  site: :jezero,
+  layout: Layout(:jezero),
   tread: spell("Mars").tread,
   lines: [Line.through(Figure.loops.line())],
 }
@@ -39,20 +40,22 @@ pub live can_undo = @desk.can_undo()
 pub live can_redo = @desk.can_redo()
 
 // These two are apart from `drawing` so that a change of tread doesn't plan the route again.
-pub live site = @drawing.site
+pub live layout = @drawing.layout
 pub live lines = @drawing.lines
 
+pub live site = @layout.site
+pub live rocks = @layout.rocks()
 pub live outlines = @lines.map(Line.places)
 pub live shows_example = @lines == example.lines
 
-pub live drive = drive_of(@site, @lines)
+pub live drive = drive_of(@layout, @lines)
 pub live route = @drive.route
 pub live frames = frames_of(@route.steps, @site.drifts())
 
 // What the rover would make of a line at this index in the drive, or else after all the others.
 pub fn rehearse(line: Line, index: Int? = none) -> (Route, Outcome) {
   start = if index is some(i) { @drive.attempts[i].start } else { @route.end().pose }
-  var plan = Route(@site.rocks(), start)
+  var plan = Route(@rocks, start)
   outcome = pilot.follow(edit plan, line.places())
   (plan, outcome)
 }
@@ -113,7 +116,7 @@ pub fn end_burst() { @burst = none }
 pub fn add_figure(figure: Figure) -> Bool {
   line = Line.through(figure.line())
   if @lines.is_empty() or Figure.all.any(other => @lines == [Line.through(other.line())]) {
-    start_over(@site, [line])
+    start_over(@layout, [line])
     return false
   }
 
@@ -128,12 +131,15 @@ pub fn add_figure(figure: Figure) -> Bool {
   true
 }
 
-pub fn clear() { start_over(@site, []) }
+pub fn clear() { start_over(@layout, []) }
 
-pub fn land_at(site: Site) { start_over(site, @lines) }
+// Another site has its rocks in their own places.
+pub fn land_at(site: Site) {
+  start_over(if site == @site { @layout } else { Layout(site) }, @lines)
+}
 
-fn start_over(site: Site, take lines: List<Line>) {
-  change_to(Drawing { ..@drawing, site, lines })
+fn start_over(take layout: Layout, take lines: List<Line>) {
+  change_to(Drawing { ..@drawing, layout, lines })
   playback.replay()
 }
 
@@ -159,7 +165,7 @@ fn jump(go: fn()) {
   go()
   if @drawing != before or @shows_link != showed_link { end_burst() }
   if @lines != before.lines or @shows_link != showed_link { @picked = none }
-  if @site != before.site or @lines != before.lines { playback.skip_to_end() }
+  if @layout != before.layout or @lines != before.lines { playback.skip_to_end() }
 }
 
 fn change_to(changed: Drawing, joins_last_step: Bool = false) {
