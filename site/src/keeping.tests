@@ -384,8 +384,8 @@ test "while storage is full changes stay on the page, and they're saved once the
 }
 
 test "a saved drawing that can't be read is explained, and set aside at the next save" {
-  // This begins with version 3, as a later build's drawing might.
-  later = json.encode("Aw{postcard.encode(card_with(2))[2..]}")
+  // This begins with version 4, as a later build's drawing might.
+  later = json.encode("BA{postcard.encode(card_with(2))[2..]}")
   tab = arrive()
   tab.store(:local, "postcard", later)
   tab.reload()

@@ -1,7 +1,8 @@
 import ./detour { line_through }
 import ./geometry { point }
+import ./layout { strewn }
 import ./patterns { Pattern }
-import ./visitor { old_link }
+import ./visitor { bulging_link, old_link }
 
 fn card_of(take lines: List<Line>) -> Postcard {
   Postcard { drawing: Drawing { layout: Layout(:gale), tread: Tread.blank(), lines }, sun: Sun {} }
@@ -111,4 +112,60 @@ test "a link with a size or an angle that isn't one of the steps, or cut short, 
   for cut in 1..=8 {
     expect decode(codec.base64_url(bytes[..bytes.size - cut])) is none
   }
+}
+
+test "a link from before rocks could be moved has the rocks and the tracks that it had then" {
+  card = decode(bulging_link) else panic("it's read")
+  route = drawing.drive_of(card.drawing.layout, card.drawing.lines).route
+  expect route.rocks == Site.jezero.rocks() and route.steps.size == 715
+  expect route.steps
+    .sum(step => step.pose.position.x + 2.0 * step.pose.position.y)
+    .is_near(44261.586695, 1e-5)
+
+  // With a rock moved and put back, it's the same link again.
+  var changed = copy card
+  changed.drawing.layout = card.drawing.layout.moved(2, 640, 280).moved(2, -640, -280)
+  expect encode(changed) == bulging_link
+}
+
+test "the rocks' places read back as they were written, with any lines" (
+  site: Site,
+  rocks: List<(u8, u8)>,
+  places: List<(u8, u8)>,
+  south: i8,
+) {
+  line = Line.through(line_through(places))
+  var card = card_of([line, line.placed(Placing { south }) else line])
+  card.drawing.layout = strewn(site, rocks)
+  expect decode(encode(card)) == card
+}
+
+// The bytes of a drawing at Meridiani Planum, up to its lines.
+fn with_rock_at(x: u16, y: u16) -> List<u8> {
+  var bytes = concat([[3, 1, 14, 1, 49], List.filled(128, u8(0))])
+  bytes.put_be16(x)
+  bytes.put_be16(y)
+  bytes
+}
+
+test "the format of a drawing with a moved rock stays the same too" {
+  var card = card_of([Line.through([point(2.57, 0.03)])])
+  card.drawing.layout = Layout(:meridiani).moved(0, -200, 100)
+  line: List<u8> = [0, 1, 1, 1, 0, 3, 128, 0, 128, 0, 0, 100, 0, 0]
+  expect encode(card) == codec.base64_url(with_rock_at(4250, 450) + line)
+}
+
+test "a link whose rock is outside the field, or cut short, is refused" {
+  expect decode(codec.base64_url(with_rock_at(each(0, 4800), each(0, 2400)))) is not none
+  expect decode(codec.base64_url(with_rock_at(4801, 0))) is none
+  expect decode(codec.base64_url(with_rock_at(0, 2401))) is none
+  bytes = with_rock_at(100, 100)
+  for cut in 1..=4 {
+    expect decode(codec.base64_url(bytes[..bytes.size - cut])) is none
+  }
+}
+
+test "a version that's still to come is refused" {
+  bytes = with_rock_at(100, 100)
+  expect decode(codec.base64_url(concat([[each(0, 4)], bytes[1..]]))) is none
 }

@@ -11,6 +11,11 @@ pub const old_link = "AQAOATEBOQE5AZMBkwDGAMYAbABsATkBOQGTAZMAxgDGAGwAbAE5ATkBkw
   + "wBOQE5AZMBkwDGAMYAbABsATkBOQGTAZMAxgDGAGwAbAE5ATkBkwGTAMYAxgBsAGwBOQE5AZMBkwDGAMYAbABsATkB"
   + "OQGTAZMAxgDGAGwAbAACA-gDIAu4AyAAAwvqAzQQBQTRDawHDwADAyAFeAfQBXgH0AfQ"
 
+// An L at Jezero that bulges round a rock, as the page wrote it before rocks could be moved.
+pub const bulging_link = "AQAOATEAAAAAAAAAAAAAAAAAAAAAAAAA_gD-AAQABAAYABgABAAEAP4A_gAAAAAA_AD8ABIA"
+  + "EgASABIAEgASAPwA_AAAAAAA_gD-ABIAEgAyADIAUgBSAIwAjAAAAAAAjACMAJIAkgCSAJIAkgCSAGIAYgAAAAAAAA"
+  + "AAAAAAAAAAAAAAAAADDhAB9A4QBwcQzAcH"
+
 pub fn field() -> Text { css("#field") }
 
 pub fn arrive(address: Str = "/", browser: Str = "tab") -> BrowserTab {
