@@ -59,11 +59,11 @@ task develop {
 // Presses just the new frames if it can, and otherwise starts again from smooth sand.
 fn catch_up(edit ground: Kept<Relief>) {
   exposure = copy @wanted
-  (tread, sun) = (exposure.drawing.tread, exposure.sun)
+  (rocks, tread, sun) = (exposure.drawing.layout.rocks(), exposure.drawing.tread, exposure.sun)
   kept = frames_to_keep(exposure)
   frames: List<Frame> = studio.frames[(kept else 0)..exposure.count]
   changed = await ground.run((edit it) => {
-    if kept is none { it.wipe() }
+    if kept is none { it.wipe(rocks) }
     it.press(frames, tread)
     it.develop(sun)
   })

@@ -3,7 +3,7 @@
 import vectors { vec3 }
 import ./chassis { reach }
 import ./footprint { Depth }
-import ./geometry { point }
+import ./geometry { Disc, point }
 import ./grid { Patch }
 import ./light { Light, Picture }
 import ./odometry { Frame }
@@ -17,7 +17,7 @@ import ./tread { Tread }
 const darkening = vec3(0.72, 0.9, 0.8)
 const half_dark_depth = 36.0
 
-// `cells` is the terrain with the sand's marks in it, apart from new ones in the patch `unshaped`.
+// `cells` is the terrain with its rocks and the sand's marks, apart from new ones in `unshaped`.
 // `lit_by` is the sun of the last picture, or none if the next has to start afresh.
 pub unique type Relief {
   terrain: Terrain,
@@ -30,12 +30,15 @@ pub unique type Relief {
 
 export fn survey(site: Site) -> Relief {
   terrain = Terrain(site)
-  Relief { cells: terrain.cells, terrain, sand: Sand(), light: Light() }
+  var cells = List.filled(grid.size, Cell {})
+  terrain.lay_out(edit cells, site.rocks())
+  Relief { cells, terrain, sand: Sand(), light: Light() }
 }
 
-export fn Relief.wipe(edit self) {
+// Smooths the sand, and puts the site's rocks in these places.
+export fn Relief.wipe(edit self, rocks: [Disc]) {
   @sand = Sand()
-  @cells.copy_from(@terrain.cells)
+  @terrain.lay_out(edit @cells, rocks)
   (@unshaped, @lit_by) = (none, none)
 }
 

@@ -1,5 +1,6 @@
 import math { pi }
 import ./geometry { Disc, Point, Pose, direction, distance }
+import ./layout { Layout }
 import ./lettering { spell }
 import ./odometry { drive, frames_of }
 import ./route { Route }
@@ -37,7 +38,7 @@ test "a picture that's made a little at a time matches one that's made at once" 
   }
 
   expect ground.develop(sun) is none
-  ground.wipe()
+  ground.wipe(Site.jezero.rocks())
   ground.press(frames, tread)
   is_same = developed(edit ground, sun).pixels == pixels
   expect is_same
@@ -49,7 +50,7 @@ test "wiping leaves the ground as it was found" {
   found = developed(edit ground, Sun {})
   ground.press(drive(9.0, 12.0, 0.0, [:arc(9.0, 0.0)]), Tread.blank())
   _ = ground.develop(Sun {})
-  ground.wipe()
+  ground.wipe(Site.gale.rocks())
   is_same = developed(edit ground, Sun {}) == found
   expect is_same
 }
@@ -74,7 +75,7 @@ test "where two tracks cross, the picture shows the later one as if it were alon
   (tread, sun) = (Tread.drawn_by((_, row) => row % 2 == 0), Sun { bearing: 200, elevation: 70 })
   var ground = survey(:meridiani), crossings = List<List<u8>>()
   for frames in [east, south, south + east, east + south] {
-    ground.wipe()
+    ground.wipe(Site.meridiani.rocks())
     ground.press(frames, tread)
     crossings.push(pixels_at(developed(edit ground, sun), 11.58, 8.42))
   }
@@ -88,6 +89,7 @@ test "a drive sinks just the cells that it marks, and a flight over a rock marks
   var route = Route(Site.jezero.rocks(), Pose { position: point(31.0, 9.2), heading: 0.0 })
   expect route.fly_to(Pose { position: point(42.0, 9.2), heading: 0.0 })
   var ground = survey(:jezero)
+  found = copy ground.cells
   ground.press(frames_of(route.steps, []), spell("Ada").tread)
   expect ground.sand.depths.all(depth => depth is none)
 
@@ -97,7 +99,7 @@ test "a drive sinks just the cells that it marks, and a flight over a rock marks
   expect ground.sand.depths.count(depth => depth is not none) > 20_000
   for i, cell in ground.cells {
     match ground.sand.depths[i] {
-      none => expect cell == ground.terrain.cells[i]
+      none => expect cell == found[i]
       some(depth) =>
         expect F64(ground.terrain.bed[i] - cell.height).is_near(F64(depth) / 1000.0, 1e-6)
     }
@@ -105,14 +107,14 @@ test "a drive sinks just the cells that it marks, and a flight over a rock marks
 }
 
 // The tallest that the rock is above its bed, anywhere under a rover that's at this place.
-fn tallest_under(ground: Terrain, rock: Disc, rover: Point) -> F64? {
+fn tallest_under(ground: Relief, rock: Disc, rover: Point) -> F64? {
   patch = Patch.around(rock.center, point(rock.radius, rock.radius))
   var tallest: F64? = none
   for y in patch.top..patch.bottom {
     for x in patch.left..patch.right {
       (place, i) = (grid.middle_of(x, y), grid.index(x, y))
       if not rock.covers(place) or distance(place, rover) >= 2.25 { continue }
-      tallest = max(tallest else 0.0, F64(ground.cells[i].height - ground.bed[i]))
+      tallest = max(tallest else 0.0, F64(ground.cells[i].height - ground.terrain.bed[i]))
     }
   }
 
@@ -122,7 +124,7 @@ fn tallest_under(ground: Terrain, rock: Disc, rover: Point) -> F64? {
 test "the sky crane lifts the rover over each rock, from 2.3 m away" {
   set_time_limit(120s)
   site = each(Site.all)
-  ground = Terrain(site)
+  ground = survey(site)
   for rock in site.rocks() {
     for eighth in 0..8 {
       // No flight is longer than this, and a long one climbs least steeply.
@@ -137,4 +139,37 @@ test "the sky crane lifts the rover over each rock, from 2.3 m away" {
       }
     }
   }
+}
+
+// These sums come from before rocks could be moved.
+test "unmoved rocks give the very picture that they always did" {
+  set_time_limit(120s)
+  (site, wanted) = each(
+    (Site.jezero, 325_807_165),
+    (Site.meridiani, 232_828_815),
+    (Site.gale, 3_708_722_126),
+    (Site.ares, 1_788_053_094),
+  )
+
+  var ground = survey(site), sum: u32 = 0
+  for byte in developed(edit ground, Sun {}).pixels { sum = sum *% 31 +% u32(byte) }
+  expect Int(sum) == wanted
+}
+
+fn darkest_at(picture: Picture, x: F64, y: F64) -> u8 {
+  pixels_at(picture, x, y).chunks(4).map(pixel => pixel[0]).min() else panic("it has pixels")
+}
+
+test "a rock's shadow goes with it, and putting it back gives the same picture" {
+  set_time_limit(120s)
+  var ground = survey(:jezero)
+  found = developed(edit ground, Sun {})
+  ground.wipe(Layout(:jezero).moved(2, -1000, 0).rocks())
+  moved = developed(edit ground, Sun {})
+  expect darkest_at(found, 38.6, 9.9) < 70 and darkest_at(found, 28.6, 9.9) > 120
+  expect darkest_at(moved, 28.6, 9.9) < 70 and darkest_at(moved, 38.6, 9.9) > 70
+
+  ground.wipe(Layout(:jezero).rocks())
+  is_same = developed(edit ground, Sun {}) == found
+  expect is_same
 }

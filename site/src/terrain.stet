@@ -3,7 +3,7 @@ import vectors { Vec3, vec3 }
 import extra/perlin { Noise }
 import ./geometry { Disc, Point, point }
 import ./grid
-import ./outcrop
+import ./outcrop { Outcrop }
 import ./sites { Site, softness }
 
 // Red, green and blue, from 0 to 255.
@@ -24,8 +24,9 @@ pub fn Cell.color(self) -> Color { vec3(F64(@red), F64(@green), F64(@blue)) }
 
 fn byte(level: F64) -> u8 { u8(level.to_int_clamped(0, 255)) }
 
-// `bed` is the height without the ripples, which a wheel flattens.
-pub data Terrain { cells: List<Cell>, bed: List<F32> }
+// `cells` is the ground without its rocks. `bed` is its height without the ripples, which a wheel
+// flattens.
+pub data Terrain { cells: List<Cell>, bed: List<F32>, outcrops: List<Outcrop> = [] }
 
 // The features that change slowly. Noise is costly, so they're worked out on a coarser grid.
 data Lie { level: F64, softness: F64, dust: F64, ripple_phase: F64, ripple_height: F64 }
@@ -52,8 +53,16 @@ pub fn Terrain.new(site: Site) -> Terrain {
     }
   }
 
-  for rock in site.rocks() { outcrop.raise(edit terrain.cells, rock) }
+  terrain.outcrops = site.rocks().map(rock => Outcrop(terrain.cells, rock))
   terrain
+}
+
+// Fills `cells` with the ground, and the site's rocks where `rocks` has them.
+pub fn Terrain.lay_out(self, edit cells: [Cell], rocks: [Disc]) {
+  require rocks.size == @outcrops.size
+
+  cells.copy_from(@cells)
+  for i, rock in rocks { @outcrops[i].lay(edit cells, @bed, rock) }
 }
 
 fn lie_at(place: Point, drifts: [Disc], seed: u64) -> Lie {
