@@ -26,6 +26,7 @@ pub fn mark_undriven(pen: Pen, lines: [List<Point>], attempts: [Attempt], pixel:
       :driven => continue
       :too_short => "Too short"
       :blocked => "On a stone"
+      :no_room => "No room"
     }
 
     pen.save()

@@ -3,12 +3,12 @@ import math { pi, tau }
 import random
 import ./chassis { reach }
 import ./detour { keep_out }
-import ./drawing { Line, drive_of }
-import ./geometry { Disc, Point, direction, distance, point }
+import ./drawing { Line, Spot, drive_of }
+import ./geometry { Disc, Point, Pose, direction, distance, point }
 import ./layout { Layout }
 import ./pilot { follow }
 import ./route { Route }
-import ./sites { Site, parking }
+import ./sites { Site, parking, parking_among }
 
 // The clockwise angle that a rock sees between each place and the next.
 fn turns_round(rock: Disc, places: [Point]) -> List<F64> {
@@ -121,4 +121,97 @@ test "round the smallest stone, a drive is about 6 times its line, or nearly 10 
   meters = drive_of(Layout(:jezero), [line]).route.end().meters
   expect (meters * 100.0 / F64(line.centimeters())).is_near(times, 0.4)
   expect Site.all.all(site => site.rocks().all(rock => rock.radius >= 0.5))
+}
+
+// Some of Ares Vallis's rocks, each so near an earlier one that their rings overlap or nearly do.
+fn crowd(edit rng: random.Rng) -> List<Disc> {
+  var rocks = List<Disc>()
+  for rock in Site.ares.rocks()[rng.below(5)..][..2 + rng.below(4)] {
+    beside = if rocks.is_empty() { point(24.0, 12.0) } else { rocks[rng.below(rocks.size)].center }
+    center = beside + direction(rng.float() * tau) * (rng.float() * 8.0)
+    rocks.push(Disc { ..rock, center: Spot.near(center).place() })
+  }
+
+  rocks
+}
+
+// A line that starts and ends well clear of the rocks, and has a few corners among them.
+fn pass_by(edit rng: random.Rng, rocks: [Disc]) -> List<Point> {
+  var line = List<Point>()
+  count = 3 + rng.below(3)
+  for i in 0..count {
+    gap = if i == 0 or i == count - 1 { 40.0 } else { rng.float() * 5.0 }
+    line.push(rocks[rng.below(rocks.size)].center + direction(rng.float() * tau) * gap)
+  }
+
+  line
+}
+
+fn side_of(from: Point, to: Point, place: Point) -> Bool {
+  (to.x - from.x) * (place.y - from.y) > (to.y - from.y) * (place.x - from.x)
+}
+
+// Whether the line goes between two rocks whose rings overlap, or has a corner on a stone, which
+// may take it between them by the shorter way.
+fn may_go_between(rocks: [Disc], line: [Point]) -> Bool {
+  if rocks.any(rock => line.any(place => rock.covers(place))) { return true }
+  for n, a in rocks {
+    for b in rocks[..n] {
+      if distance(a.center, b.center) > a.radius + b.radius + 5.1 { continue }
+      for i in 1..line.size {
+        (from, to) = (line[i - 1], line[i])
+        if side_of(from, to, a.center) != side_of(from, to, b.center)
+            and side_of(a.center, b.center, from) != side_of(a.center, b.center, to) {
+          return true
+        }
+      }
+    }
+  }
+
+  false
+}
+
+fn touch(a: Disc, b: Disc) -> Bool {
+  a != b and distance(a.center, b.center) < a.radius + b.radius
+}
+
+test "among crowded rocks, a line that doesn't go between them is driven" (seed: u32) {
+  set_time_limit(120s)
+  var rng = random.new(seed)
+  rocks = crowd(edit rng)
+  for _ in 0..4 {
+    line = pass_by(edit rng, rocks)
+    if may_go_between(rocks, line) { continue }
+    var route = Route(rocks, parking_among(rocks))
+    expect follow(edit route, line) == :driven
+    expect distance(route.end().pose.position, line[line.size - 1]) < 0.2
+  }
+}
+
+test "among crowded rocks, a line that's driven goes round each as it was drawn" (seed: u32) {
+  set_time_limit(120s)
+  var rng = random.new(seed)
+  rocks = crowd(edit rng)
+  for i in 0..4 {
+    line = if i % 2 == 0 { pass_by(edit rng, rocks) } else { wander_round(edit rng, rocks[0]) }
+    var route = Route(rocks, Pose { position: point(-99.0, 0.0), heading: 0.0 })
+    if follow(edit route, line) != :driven { continue }
+
+    // The model has no answer for an end on a stone, or a corner on stones that touch.
+    (first, last) = (line[0], line[line.size - 1])
+    heaped = rocks.filter(rock => rocks.any(other => touch(rock, other)))
+    if rocks.any(rock => rock.covers(first) or rock.covers(last)) { continue }
+    if heaped.any(rock => line.any(place => rock.covers(place))) { continue }
+
+    track = route.steps[1..].filter(it => it.action is not :fly(_)).map(it => it.pose.position)
+    for rock in rocks {
+      is_hidden = rocks.any(
+        other => other != rock
+          and distance(rock.center, other.center) + rock.radius < other.radius + 0.001
+      )
+      if is_hidden { continue }
+      wanted = turn_as_drawn(rock, [track[0]] + line + [track[track.size - 1]]) else continue
+      expect turns_round(rock, track).sum(turn => turn).is_near(wanted, 0.15)
+    }
+  }
 }

@@ -2,6 +2,7 @@
 import math { pi, tau }
 import ./chassis { reach }
 import ./geometry { Disc, Point, angle_of, direction, distance, shortest_turn }
+import ./huddle { Huddle, huddles_of }
 
 // The distance between the points of a line that's ready to follow, in meters.
 pub const spacing = 0.2
@@ -18,24 +19,26 @@ pub fn keep_out(rock: Disc) -> Disc { Disc { ..rock, radius: rock.radius + reach
 
 // Evenly spaced points along the line, none of them near a rock. What's inside a rock's zone is
 // moved out to its edge, and an end that's on the stone is cut off, so there may be nothing left.
+// A line that goes between two rocks whose zones overlap isn't bent at all, and its route will
+// refuse it unless there's room.
 //
 // `skipped` were drawn between the line's first two points. The path doesn't visit them, but they
 // still decide on which side it passes a rock.
 pub fn around_rocks(line: [Point], rocks: [Disc], skipped: [Point] = []) -> List<Point> {
-  zones = rocks.map(keep_out)
+  huddles = huddles_of(rocks)
   marks = marks_along(line)
   var path = List<Point>(), swerves = List<(Int, Int)>(), at = 0
   while at < marks.size {
-    nearby = zones.find_where(zone => zone.covers(marks[at].place)) else {
+    nearby = huddles.first_where(it => it.covers(marks[at].place)) else {
       path.push(marks[at].place)
       at += 1
       continue
     }
 
-    (zone, entered) = (zones[nearby], at)
+    entered = at
     var depth = 0.0
-    while at < marks.size and zone.covers(marks[at].place) {
-      depth = max(depth, zone.radius - distance(zone.center, marks[at].place))
+    while at < marks.size and nearby.covers(marks[at].place) {
+      depth = max(depth, nearby.depth_at(marks[at].place))
       at += 1
     }
 
@@ -47,7 +50,13 @@ pub fn around_rocks(line: [Point], rocks: [Disc], skipped: [Point] = []) -> List
       line[from.passed..to.passed]
     }
 
-    bypass = along_edge(zone, off_stone(rocks[nearby], [from.place] + between + [to.place]))
+    var drawn = [from.place] + between + [to.place]
+    for rock in nearby.rocks { drawn = off_stone(rock, drawn) }
+    bypass = if nearby.rings is [zone] {
+      along_edge(zone, drawn)
+    } else {
+      along_outline(nearby, drawn) else return evenly_spaced(line)
+    }
 
     // An end that only points at the rock has nothing to swerve for.
     if bypass.is_empty() and (entered == 0 or at == marks.size) { continue }
@@ -56,6 +65,7 @@ pub fn around_rocks(line: [Point], rocks: [Disc], skipped: [Point] = []) -> List
     path.append(bypass)
   }
 
+  zones = huddles.flat_map(it => it.rings)
   for (from, to) in swerves { ease(edit path, from, to, zones) }
   evenly_spaced(path)
 }
@@ -128,6 +138,46 @@ fn along_edge(zone: Disc, line: [Point]) -> List<Point> {
   if zone.covers(from) { edge.insert(0, pushed_out(from, [zone])) }
   if zone.covers(to) { edge.push(pushed_out(to, [zone])) }
   edge
+}
+
+// The shortest way along a huddle's outline that passes each of its rocks as the line does. It's
+// none if the line goes between them.
+fn along_outline(huddle: Huddle, line: [Point]) -> List<Point>? {
+  (some(from), some(to)) = (line.first(), line.last()) else return []
+  outlines = huddle.outlines()
+  ((which, start), (ending, end)) = (nearest_on(outlines, from), nearest_on(outlines, to))
+  if which != ending { return none }
+
+  // The way has within two laps of what any one rock sees. Steps are negative for anticlockwise.
+  outline = outlines[which]
+  laps = (turn_round(huddle.rocks[0].center, line) / tau).round().to_int_clamped()
+  choices = List.filled_by(5, i => end - start + (laps + i - 2) * outline.size)
+  for steps in choices.sorted_by(Int.abs) {
+    way = List.filled_by(steps.abs() + 1, i => {
+      outline[(if steps < 0 { start - i } else { start + i }).floor_mod(outline.size)]
+    })
+
+    // Out along the line and back along the way must go round no rock.
+    circuit = line + way.reversed() + [from]
+    if huddle.rocks.all(rock => turn_round(rock.center, circuit).abs() < pi) {
+      return if steps == 0 { [] } else { way }
+    }
+  }
+
+  none
+}
+
+// Which outline comes nearest to a place, and at which of its points.
+fn nearest_on(outlines: [List<Point>], place: Point) -> (Int, Int) {
+  var nearest = (0, 0), least = F64.infinity()
+  for which, outline in outlines {
+    for at, other in outline {
+      gap = distance(other, place)
+      if gap < least { (nearest, least) = ((which, at), gap) }
+    }
+  }
+
+  nearest
 }
 
 // How far a line goes clockwise round a center overall, in radians. A stretch right through the

@@ -17,7 +17,8 @@ const lookahead = 8
 // The pilot looks again after this many meters.
 const stride = 0.16
 
-pub type Outcome = driven | too_short | blocked
+// A line is `blocked` by a stone that it's on or beside, and has `no_room` between two rocks.
+pub type Outcome = driven | too_short | blocked | no_room
 
 // A line is driven to its end or not at all, so one that's refused prints nothing.
 pub fn follow(edit route: Route, line: [Point]) -> Outcome {
@@ -48,11 +49,11 @@ fn drive_along(edit route: Route, line: [Point]) -> Outcome {
   if path.size < shortest_path { return :blocked }
   ends = corners(path) + [path.size - 1]
   heading = angle_of(path[min(bend_span, ends[0])] - path[0])
-  if not is_joined and not route.fly_to(Pose { position: path[0], heading }) { return :blocked }
+  if not is_joined and not route.fly_to(Pose { position: path[0], heading }) { return :no_room }
 
   var start = 0
   for end in ends {
-    if not follow_leg(edit route, path[start..end + 1]) { return :blocked }
+    if not follow_leg(edit route, path[start..end + 1]) { return :no_room }
     start = end
   }
 

@@ -262,11 +262,68 @@ test "no bend of a scribble is cut or overshot by as much as a meter" (seed: u32
   expect passed.all(place => line.any(drawn => distance(place, drawn) < 1.0))
 }
 
-// No site has rocks this close together.
+// No site has rocks this close together, until they're moved.
 test "a line that's blocked partway leaves no steps" {
   start = Route([geometry.disc(20.0, 9.5, 1.0), geometry.disc(20.0, 14.5, 1.0)], sites.parking)
   line = [point(5.0, 12.0), point(35.0, 12.0)]
   var partway = copy start, route = copy start
-  expect drive_along(edit partway, line) == :blocked and partway.end().meters > 5.0
-  expect follow(edit route, line) == :blocked and route == start
+  expect drive_along(edit partway, line) == :no_room and partway.end().meters > 5.0
+  expect follow(edit route, line) == :no_room and route == start
+}
+
+// Their rings have a radius of 3.55 m, and overlap.
+const neighbors = [disc(20.0, 10.0, 1.0), disc(24.0, 10.0, 1.0)]
+
+test "a line beside two close rocks swerves round both, without stopping" {
+  side = each(1.0, -1.0)
+  y = 10.0 + side * each(0.3, 1.5, 3.0)
+  route = driven([point(8.0, y), point(36.0, y)], neighbors)
+  expect route.end().spins == 0 and distance(route.end().pose.position, point(36.0, y)) < 1e-6
+  expect track_of(route).all(place => (place.y - 10.0) * side > 0.0)
+}
+
+test "a line through the middle of one rock takes the side that's left by its neighbor" {
+  side = each(1.0, -1.0)
+  rocks = [disc(20.0, 10.0, 1.0), disc(22.0, 10.0 + 4.0 * side, 1.0)]
+  route = driven([point(8.0, 10.0), point(36.0, 10.0)], rocks)
+  expect track_of(route).any(place => (10.0 - place.y) * side > 3.4)
+}
+
+test "a circle round two close rocks is driven round both, as often as it was drawn" {
+  laps = each(1.0, -1.0, 3.0)
+  line = List.filled_by(301, i => point(22.0, 10.0) + direction(F64(i) * laps * tau / 300.0) * 3.5)
+  route = driven(line, neighbors)
+  expect route.end().meters.is_near(30.5 * laps.abs(), laps.abs())
+  expect (track_of(route)[50].y - 10.0) * laps > 0.0
+}
+
+test "a line goes between two rocks if there's room for the rover, and else is refused" {
+  (gap, outcome) = each((7.2, Outcome.driven), (6.6, Outcome.driven), (6.4, Outcome.no_room))
+  var route = Route([disc(20.0, 10.0, 1.0), disc(20.0 + gap, 10.0, 1.0)], parking)
+  x = 20.0 + gap / 2.0
+  expect follow(edit route, [point(x, 2.0), point(x, 18.0)]) == outcome
+  expect track_of(route).all(place => place.x.is_near(x, 1e-6))
+}
+
+test "a rock that's wholly under another, or just the same, makes no difference" {
+  line = [point(8.0, 10.2), point(36.0, 10.2)]
+  hidden = each(disc(20.0, 10.5, 0.5), disc(20.0, 10.0, 0.7), neighbors[0])
+  expect driven(line, [hidden, neighbors[0]]).steps == driven(line, neighbors[..1]).steps
+}
+
+test "in a clearing that rocks shut in, a line keeps to the clearing's edge" {
+  rocks = List.filled_by(8, i => Disc {
+    center: point(24.0, 12.0) + direction(F64(i) * tau / 8.0) * 8.0,
+    radius: 1.0,
+  })
+
+  line = List.filled_by(51, i => point(24.0, 12.0) + direction(F64(i) * pi / 50.0) * 6.0)
+  route = driven(line, rocks)
+  expect route.end().meters > 12.0
+  expect track_of(route).all(place => distance(place, point(24.0, 12.0)) < 6.0 and place.y > 11.5)
+}
+
+test "at the field's edge, the rover still passes a rock on the side that was drawn" {
+  route = driven([point(8.0, 0.5), point(36.0, 0.5)], [disc(20.0, 2.0, 1.0)])
+  expect track_of(route).any(place => place.y < -1.4)
 }

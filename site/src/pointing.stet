@@ -203,6 +203,7 @@ fn finish_sweep() {
     :driven => {}
     :too_short => toasts.show("Hold and sweep a longer line for the rover to follow.")
     :blocked => toasts.show("That's too near a rock. Try outside the dotted rings.")
+    :no_room => toasts.show("There's no room between those rocks. Try outside the dotted rings.")
   }
 }
 

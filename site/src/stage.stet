@@ -100,6 +100,8 @@ view UndrivenHint() {
         "Line {index + 1} prints nothing, since "
         if @attempts[index].outcome == :too_short {
           "it's too short."
+        } else if @attempts[index].outcome == :no_room {
+          "there's no room for the rover between the rocks."
         } else {
           "it's on a stone, or too near one."
         }
