@@ -11,10 +11,13 @@ section {
 /* Quick taps mustn't zoom the page. */
 button { touch-action: manipulation; }
 
-.picker { display: flex; align-items: center; }
+.picker { display: flex; align-items: center; min-width: 0; }
+.picker button { flex: none; }
+.next-rock { margin-inline-start: 0.3rem; }
 
 p {
   width: 13rem;
+  min-width: 0;
   margin: 0;
   color: var(--cream);
   font-size: 0.85rem;

@@ -1,17 +1,19 @@
-// Says which line is picked, and has the buttons that pick and change it.
+// Says which line or rock is picked, and has the buttons that pick and change it.
 import icons { Icon }
 import ./arrangement { Change }
 import ./pointing
 import ./studio
 
 pub view ArrangeBar() {
-  <section id="arrange-bar" aria-label="Arrange lines">
+  <section id="arrange-bar" aria-label="Arrange lines and rocks">
     <div class="picker">
       <PickButton by={-1} label="Previous line"><Icon name={icons.chevron_left}/></PickButton>
       <p id="picked" role="status">
-        if studio.picked is some(index) and studio.lines.get(index) is some(line) {
+        if studio.picked_line is some(index) and studio.lines.get(index) is some(line) {
           <b>"Line {index + 1} of {studio.lines.size}"</b>
           ", {line.placing.percent}%, {line.placing.degrees}°"
+        } else if studio.picked_rock is some(index) {
+          <b>"Rock {index + 1} of {studio.rocks.size}"</b>
         } else if studio.lines.is_empty() {
           "There's no line to pick."
         } else {
@@ -19,6 +21,7 @@ pub view ArrangeBar() {
         }
       </p>
       <PickButton by={1} label="Next line"><Icon name={icons.chevron_right}/></PickButton>
+      <button class="small next-rock" on.click={pointing.pick_next_rock()}>"Next rock"</button>
     </div>
     <div class="choices">
       <ChangeButton change={:smaller} label="Smaller"><Icon name={icons.shrink}/></ChangeButton>
@@ -42,7 +45,7 @@ pub view ArrangeBar() {
 
 // It isn't plainly `disabled`, since it would then lose the focus at its last press.
 view ChangeButton(change: Change, label: Str, children: view()) {
-  live is_open = studio.picked is some(index) and change.is_open(studio.lines, index)
+  live is_open = studio.picked_line is some(index) and change.is_open(studio.lines, index)
 
   <button class="small" aria-disabled={not @is_open} on.click={studio.arrange(change)}>
     children()

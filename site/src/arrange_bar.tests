@@ -22,7 +22,7 @@ const crossing = [
   [(26.0, 16.0), (36.0, 16.0)],
 ]
 
-fn card_of(lines: [[(F64, F64); 2]], site: Site = :meridiani) -> Postcard {
+pub fn card_of(lines: [[(F64, F64); 2]], site: Site = :meridiani) -> Postcard {
   drawing = Drawing {
     layout: Layout(site),
     tread: Pattern.all[0].tread(),
@@ -33,7 +33,7 @@ fn card_of(lines: [[(F64, F64); 2]], site: Site = :meridiani) -> Postcard {
 }
 
 // Arrange is on, and this is the saved drawing.
-fn arrange(card: Postcard) -> BrowserTab {
+pub fn arrange(card: Postcard) -> BrowserTab {
   tab = arrive()
   store_from_other_tab(tab, card)
   tab.click("Arrange")
@@ -41,12 +41,12 @@ fn arrange(card: Postcard) -> BrowserTab {
   tab
 }
 
-fn click_at(tab: BrowserTab, x: F64, y: F64) { sweep(tab, [(x, y)]) }
+pub fn click_at(tab: BrowserTab, x: F64, y: F64) { sweep(tab, [(x, y)]) }
 
-fn picked(tab: BrowserTab) -> Text { tab.texts(css("#picked")).join("") }
+pub fn picked(tab: BrowserTab) -> Text { tab.texts(css("#picked")).join("") }
 
 // The sand has little blue, a faint line has more, and the picked line is nearly white.
-fn blue_at(tab: BrowserTab, x: F64, y: F64) -> Int {
+pub fn blue_at(tab: BrowserTab, x: F64, y: F64) -> Int {
   (across, down) = pixel_of(tab, x, y)
   tab.color_at(field(), across, down).b
 }
@@ -137,13 +137,13 @@ fn click_times(tab: BrowserTab, label: Str, times: Int) {
   for _ in 0..times { tab.click(label) }
 }
 
-fn press_times(tab: BrowserTab, key: Str, times: Int) {
+pub fn press_times(tab: BrowserTab, key: Str, times: Int) {
   for _ in 0..times { tab.press(key) }
 }
 
 fn stored_lines(tab: BrowserTab) -> List<Line> { stored_card(tab)?.drawing.lines else [] }
 
-fn arrive_on_clear_sand(site: Str = "Meridiani Planum") -> BrowserTab {
+pub fn arrive_on_clear_sand(site: Str = "Meridiani Planum") -> BrowserTab {
   tab = arrive()
   tab.type("Landing site", site)
   tab.click("Clear sand")
@@ -181,7 +181,7 @@ fn where_tracks_cross(tab: BrowserTab) -> List<Int> {
 }
 
 // Presses Tab until the focus is on a button.
-fn tab_to(tab: BrowserTab, label: Str) {
+pub fn tab_to(tab: BrowserTab, label: Str) {
   target = role(:button, label)
   for _ in 0..20 {
     if not tab.is_focused(target) { tab.press("tab") }
@@ -440,10 +440,10 @@ test "in Arrange, a drag on bare sand pans, and keeps the pick" {
   expect blue_at(tab, 12.0, 10.0) > 220 and stored_card(tab) == card_of(crossing)
 }
 
-fn undriven(tab: BrowserTab) -> Text { tab.texts(css("#undriven")).join("") }
+pub fn undriven(tab: BrowserTab) -> Text { tab.texts(css("#undriven")).join("") }
 
 // Whether there's a dark label above this place, going by its two top corners.
-fn has_label(tab: BrowserTab, x: F64, y: F64) -> Bool {
+pub fn has_label(tab: BrowserTab, x: F64, y: F64) -> Bool {
   settle(tab)
   [-1.7, 1.7].all(across => brightness(tab, x + across, y - 1.1) == 26)
 }
@@ -461,7 +461,7 @@ test "a line on a stone is marked and prints nothing, and is driven again when i
   tab.click("Arrange")
   expect undriven(tab) == "Line 2 prints nothing, since it's on a stone, or too near one."
   expect has_label(tab, 37.0, 9.2)
-  click_at(tab, 37.0, 9.2)
+  click_at(tab, 36.4, 9.2)
   expect picked(tab) == "Line 2 of 2, 100%, 0°"
   sweep(tab, [(37.0, 9.2), (20.0, 9.2)])
   expect tally(tab) == "20 m driven, 0 turns on the spot" and undriven(tab) == ""

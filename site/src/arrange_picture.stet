@@ -1,9 +1,13 @@
-// Draws the lines that can be picked, over the sand. The pen is in meters.
+// Draws the lines that can be picked, and the picked rock, over the sand. The pen is in meters.
 import browser
+import math { tau }
 import ./drawing { Attempt }
-import ./geometry { Point }
+import ./geometry { Disc, Point }
 import ./plan_picture { Pen, draw_line }
 import ./sites { field_width }
+
+const picked_color = "#fffae6"
+const edge_color = "rgb(40 15 8 / 0.7)"
 
 // `pixel` is a pixel's width.
 pub fn draw_outlines(pen: Pen, lines: [List<Point>], picked: Int?, pixel: F64) {
@@ -12,10 +16,23 @@ pub fn draw_outlines(pen: Pen, lines: [List<Point>], picked: Int?, pixel: F64) {
   pen.line_join = :round
   for line in lines { draw_line(pen, line, "rgb(255 245 230 / 0.55)", 2.0 * pixel) }
   if picked is some(index) {
-    draw_line(pen, lines[index], "rgb(40 15 8 / 0.7)", 8.0 * pixel)
-    draw_line(pen, lines[index], "#fffae6", 4.0 * pixel)
+    draw_line(pen, lines[index], edge_color, 8.0 * pixel)
+    draw_line(pen, lines[index], picked_color, 4.0 * pixel)
   }
 
+  pen.restore()
+}
+
+pub fn circle_rock(pen: Pen, rock: Disc, pixel: F64) {
+  pen.save()
+  pen.begin_path()
+  pen.arc(rock.center.x, rock.center.y, rock.radius + 2.0 * pixel, 0, tau)
+  pen.stroke_style = edge_color
+  pen.line_width = 8.0 * pixel
+  pen.stroke()
+  pen.stroke_style = picked_color
+  pen.line_width = 4.0 * pixel
+  pen.stroke()
   pen.restore()
 }
 

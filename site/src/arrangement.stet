@@ -1,10 +1,18 @@
-// Which line a click picks, and what each change to it does to the drawing.
+// Which line or rock a click picks, and what each change to it does to the drawing.
 import ./drawing { Drawing, Line }
-import ./geometry { Point, distance }
+import ./geometry { Disc, Point, distance }
 import ./placing { Percent, Placing, degree_step, percent_step }
 
 // A click picks a line from this many millimeters away.
 const reach = 2000
+
+// A line's place in the drive, or a rock's place in its site's list.
+pub type Pick = line(Int) | rock(Int)
+
+// Whether the pick is kept through a change that wasn't made by arranging it.
+pub fn Pick.outlasts(self, before: Drawing, after: Drawing) -> Bool {
+  before.lines == after.lines and (self is :line(_) or before.layout == after.layout)
+}
 
 // A move is in centimeters.
 pub type Change =
@@ -115,6 +123,13 @@ pub fn with_lines(drawing: Drawing, take lines: List<Line>) -> Drawing {
   changed = Drawing { ..drawing, lines }
   if changed.range_left() < 0 { fail Refusal.too_long }
   changed
+}
+
+// A stone comes before any line. Of stones that overlap, it's the one whose middle is nearest.
+pub fn pick_at(rocks: [Disc], lines: [List<Point>], place: Point) -> Pick? {
+  stones = List.filled_by(rocks.size, i => i).filter(i => rocks[i].covers(place))
+  if stones.min_by(i => distance(rocks[i].center, place)) is some(index) { return :rock(index) }
+  :line(try nearest(lines, place))
 }
 
 // The nearest line that's within reach of a place, or the later of two that are equally near.

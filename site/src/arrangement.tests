@@ -1,6 +1,6 @@
 import ./detour { evenly_spaced, line_through }
 import ./drawing { drive_of }
-import ./geometry { point }
+import ./geometry { disc, point }
 import ./layout { Layout }
 import ./postcard { Postcard }
 import ./sites { Site }
@@ -131,4 +131,11 @@ test "a line that's put back gives exactly the same drive, whatever came between
 
   expect now == start
   expect drive_of(Layout(site), now.lines) == drive_of(Layout(site), start.lines)
+}
+
+test "a click on a stone picks its rock, and the nearest middle decides between two" {
+  rocks = [disc(12.0, 8.0, 1.5), disc(13.0, 8.0, 0.5), disc(40.0, 8.0, 1.0)]
+  lines = crossing.map(Line.places)
+  picks = [12.2, 12.8, 13.6, 40.9, 41.1].map(x => pick_at(rocks, lines, point(x, 8.0)))
+  expect picks == [Pick.rock(0), Pick.rock(1), Pick.line(0), Pick.rock(2), none]
 }

@@ -8,7 +8,7 @@ pub type Id = undo | redo | let_go
 pub const all = [
   Command { id: Id.undo, label: "Undo", keys: "mod+z" },
   Command { id: Id.redo, label: "Redo", keys: "mod+shift+z" },
-  Command { id: Id.let_go, label: "Let go of the line", keys: "escape" },
+  Command { id: Id.let_go, label: "Let go of the line or rock", keys: "escape" },
 ]
 
 pub fn run(id: Id) {

@@ -2,7 +2,7 @@
 import browser
 import extra/gestures
 import widgets/toasts
-import ./arrangement { Change, nearest }
+import ./arrangement { Change, nearest, pick_at }
 import ./arrows { arrow_of }
 import ./camera { Camera }
 import ./detour { evenly_spaced }
@@ -15,6 +15,9 @@ import ./sweep { Sweep }
 // An arrow moves the cursor by this many meters, and the picked line by this many centimeters.
 const cursor_step = 0.5
 const line_step = 50
+
+// The toolbar lies over this many pixels at the top of the sand.
+const toolbar_depth = 44.0
 
 pub type Tool = draw | pan | arrange
 
@@ -80,7 +83,7 @@ pub fn press(event: PointerEvent) {
 
 // The picked line comes first, so that it can be dragged out from among others.
 fn take_hold(start: Point) -> Drag? {
-  if studio.picked is some(index)
+  if studio.picked_line is some(index)
       and nearest(studio.outlines[index..index + 1], start) is not none {
     return Drag { index, start }
   }
@@ -93,7 +96,7 @@ pub fn move(event: PointerEvent) {
   if @drag is some(held) {
     if event.id != @drawing_pointer or motion is none { return }
     shift = ((@camera.to_ground(point(event.x, event.y)) - held.start) * 100.0).map(F64.round)
-    studio.pick(held.index)
+    studio.pick(:line(held.index))
     @drag = Drag { ..held, move: :move(shift.x.to_int_clamped(), shift.y.to_int_clamped()) }
     return
   }
@@ -130,7 +133,7 @@ pub fn lift(event: PointerEvent) {
   }
 
   if is_tap and @tool == :arrange and event.button == 0 {
-    studio.pick(nearest(studio.outlines, @camera.to_ground(point(event.x, event.y))))
+    studio.pick(pick_at(studio.rocks, studio.outlines, @camera.to_ground(point(event.x, event.y))))
   }
 }
 
@@ -138,8 +141,13 @@ pub fn lift(event: PointerEvent) {
 pub fn pick_next(by: Int) {
   if studio.lines.is_empty() { return }
   abandon_gesture()
-  from = studio.picked else if by > 0 { -1 } else { 0 }
-  studio.pick((from + by).floor_mod(studio.lines.size))
+  from = studio.picked_line else if by > 0 { -1 } else { 0 }
+  studio.pick(:line((from + by).floor_mod(studio.lines.size)))
+}
+
+pub fn pick_next_rock() {
+  abandon_gesture()
+  studio.pick(:rock(((studio.picked_rock else -1) + 1) % studio.rocks.size))
 }
 
 // Enter puts a cursor on the rover, or in Arrange picks a line. At other times, the keys pan and
@@ -237,11 +245,21 @@ task abandon_stale_gesture {
 task show_picked_line {
   restart on studio.picked, studio.lines
 
-  places = evenly_spaced(studio.outlines[studio.picked else return])
+  places = evenly_spaced(studio.outlines[studio.picked_line else return])
   @rides_along = false
   if @drag is not none or places.any(place => @camera.shows(place)) { return }
   middle = @camera.to_ground(@camera.frame * 0.5)
   @camera.drift_toward(places.min_by(it => distance(it, middle)) else return, F64.infinity())
+}
+
+// It goes to a picked rock too, if that's out of sight or may be behind the toolbar.
+task show_picked_rock {
+  restart on studio.picked_rock, studio.rocks
+
+  middle = studio.rocks[studio.picked_rock else return].center
+  @rides_along = false
+  is_seen = @camera.shows(middle) and @camera.to_screen(middle).y > toolbar_depth
+  if @drag is none and not is_seen { @camera.drift_toward(middle, F64.infinity()) }
 }
 
 task ride_along {

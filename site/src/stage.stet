@@ -3,7 +3,7 @@ import browser
 import icons { Icon }
 import extra/gestures
 import extra/zoomable/buttons { Buttons }
-import ./arrange_picture { draw_outlines, mark_undriven }
+import ./arrange_picture { circle_rock, draw_outlines, mark_undriven }
 import ./darkroom
 import ./geometry { point }
 import ./plan_picture { draw_cursor, draw_plan }
@@ -88,8 +88,8 @@ view Hint() {
 // Says why the picked line prints nothing, or else why the first such line does.
 view UndrivenHint() {
   live attempts = studio.drive.attempts
-  live undriven = if studio.picked is some(i) and @attempts[i].outcome != :driven {
-    studio.picked
+  live undriven = if studio.picked_line is some(i) and @attempts[i].outcome != :driven {
+    studio.picked_line
   } else {
     @attempts.find_where(attempt => attempt.outcome != :driven)
   }
@@ -124,7 +124,8 @@ task repaint {
     pointing.tool,
     pointing.dragged,
     studio.picked,
-    studio.lines
+    studio.lines,
+    studio.rocks
 
   await next_draw()
   canvas = document.element("canvas#field")
@@ -132,12 +133,13 @@ task repaint {
   darkroom.draw_scene(pen)
   pixel = 1.0 / pointing.camera.pixels_per_meter()
   if pointing.tool == :arrange {
-    draw_outlines(pen, studio.outlines, studio.picked, pixel)
+    draw_outlines(pen, studio.outlines, studio.picked_line, pixel)
     mark_undriven(pen, studio.outlines, studio.drive.attempts, pixel)
+    if studio.picked_rock is some(index) { circle_rock(pen, studio.rocks[index], pixel) }
   }
 
   if pointing.dragged is some(line) {
-    (plan, _) = studio.rehearse(line, index: studio.picked)
+    (plan, _) = studio.rehearse(line, index: studio.picked_line)
     draw_plan(pen, line.places(), plan, pixel)
   }
 

@@ -1,6 +1,6 @@
 // The drawing that's open, and the ways to change it.
 import widgets/toasts
-import ./arrangement { Change, arranged, with_lines }
+import ./arrangement { Change, Pick, arranged, with_lines }
 import ./desk { Desk }
 import ./drawing { Drawing, Line, drive_of }
 import ./figures { Figure }
@@ -30,8 +30,11 @@ type Burst = typing | holding
 // The burst that the last change was part of, if it may still go on.
 var burst: Burst? = none
 
-// Which of the lines is picked. It's let go whenever they change in any way but by arranging it.
-pub var picked: Int? = none
+// It's let go whenever the lines change in any way but by arranging it. A rock is also let go when
+// the rocks do.
+pub var picked: Pick? = none
+pub live picked_line: Int? = if @picked is some(:line(index)) { index } else { none }
+pub live picked_rock: Int? = if @picked is some(:rock(index)) { index } else { none }
 
 pub live drawing = @desk.shown().drawing
 pub live sun = @desk.shown().sun
@@ -71,20 +74,20 @@ pub fn add_line(line: Line) -> Outcome {
   outcome
 }
 
-pub fn pick(index: Int?) {
-  @picked = index
+pub fn pick(chosen: Pick?) {
+  @picked = chosen
   end_burst()
 }
 
 // The picked line as it would be after a change, if that's allowed.
 pub fn preview(change: Change) -> Line? {
-  done = arranged(@drawing, try @picked, change) catch _ { return none }
+  done = arranged(@drawing, try @picked_line, change) catch _ { return none }
   done.drawing.lines[try done.picked]
 }
 
 // Changes the picked line, or says why it can't. `repeats` is true while a key is held down.
 pub fn arrange(change: Change, repeats: Bool = false) {
-  done = arranged(@drawing, @picked else return, change) catch refusal {
+  done = arranged(@drawing, @picked_line else return, change) catch refusal {
     toasts.show(refusal.message, kind: :warning)
     return
   }
@@ -95,7 +98,7 @@ pub fn arrange(change: Change, repeats: Bool = false) {
     playback.skip_to_end()
   }
 
-  @picked = done.picked
+  @picked = done.picked.map(index => Pick.line(index))
 }
 
 pub fn set_sun(sun: Sun) { @desk.set_sun(sun) }
@@ -127,7 +130,7 @@ pub fn add_figure(figure: Figure) -> Bool {
 
   change_to(changed)
   playback.skip_to_end()
-  pick(@lines.size - 1)
+  pick(:line(@lines.size - 1))
   true
 }
 
@@ -164,13 +167,13 @@ fn jump(go: fn()) {
   (before, showed_link) = (copy @drawing, @shows_link)
   go()
   if @drawing != before or @shows_link != showed_link { end_burst() }
-  if @lines != before.lines or @shows_link != showed_link { @picked = none }
+  if @picked?.outlasts(before, @drawing) == false or @shows_link != showed_link { @picked = none }
   if @layout != before.layout or @lines != before.lines { playback.skip_to_end() }
 }
 
 fn change_to(changed: Drawing, joins_last_step: Bool = false) {
   if changed == @drawing { return }
-  if changed.lines != @lines { @picked = none }
+  if @picked?.outlasts(@drawing, changed) == false { @picked = none }
   if @shows_link {
     keeping.catch_up()
 
