@@ -103,6 +103,12 @@ pub fn arranged(drawing: Drawing, index: Int, change: Change) -> Arranged {
   Arranged { drawing: with_lines(drawing, lines), picked }
 }
 
+// A rock can only be moved, so any other change leaves the drawing as it is.
+pub fn with_rock_arranged(drawing: Drawing, index: Int, change: Change) -> Drawing {
+  :move(east, south) = change else return drawing
+  Drawing { ..drawing, layout: drawing.layout.moved(index, east, south) }
+}
+
 spec fn without(lines: [Line], index: Int) -> [Line] { lines[..index] + lines[index + 1..] }
 
 fn wanted_by(change: Change, now: Placing) -> Placing {

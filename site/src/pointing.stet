@@ -12,9 +12,9 @@ import ./playback
 import ./studio
 import ./sweep { Sweep }
 
-// An arrow moves the cursor by this many meters, and the picked line by this many centimeters.
+// An arrow moves the cursor by this many meters, and what's picked by this many centimeters.
 const cursor_step = 0.5
-const line_step = 50
+const picked_step = 50
 
 // The toolbar lies over this many pixels at the top of the sand.
 const toolbar_depth = 44.0
@@ -176,7 +176,7 @@ pub fn press_key(event: KeyEvent) {
 pub fn arrange_by_key(event: KeyEvent) {
   if studio.picked is none or event.in_text_field { return }
   if arrow_of(event) is some((across, down)) {
-    studio.arrange(:move(across * line_step, down * line_step), repeats: event.repeat)
+    studio.arrange(:move(across * picked_step, down * picked_step), repeats: event.repeat)
   } else if event.key is "Delete" | "Backspace" {
     studio.arrange(:remove)
   } else {

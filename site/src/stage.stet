@@ -30,7 +30,9 @@ pub view Stage() {
       on.keydown={pointing.press_key(event)}
     ></canvas>
     <p class="hint for-keys">
-      if pointing.tool == :arrange {
+      if studio.picked_rock is not none {
+        "The arrows move the rock, and Escape lets it go."
+      } else if pointing.tool == :arrange {
         "Enter picks the next line, the arrows move it, and Delete removes it."
       } else if pointing.cursor is none {
         "Press Enter to draw a line with the keys."

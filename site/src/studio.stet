@@ -1,6 +1,6 @@
 // The drawing that's open, and the ways to change it.
 import widgets/toasts
-import ./arrangement { Change, Pick, arranged, with_lines }
+import ./arrangement { Change, Pick, arranged, with_lines, with_rock_arranged }
 import ./desk { Desk }
 import ./drawing { Drawing, Line, drive_of }
 import ./figures { Figure }
@@ -85,20 +85,31 @@ pub fn preview(change: Change) -> Line? {
   done.drawing.lines[try done.picked]
 }
 
-// Changes the picked line, or says why it can't. `repeats` is true while a key is held down.
+// Changes the picked line or rock, or says why it can't. `repeats` is true while a key is held
+// down.
 pub fn arrange(change: Change, repeats: Bool = false) {
-  done = arranged(@drawing, @picked_line else return, change) catch refusal {
-    toasts.show(refusal.message, kind: :warning)
-    return
-  }
+  match @picked else return {
+    :line(index) => {
+      done = arranged(@drawing, index, change) catch refusal {
+        toasts.show(refusal.message, kind: :warning)
+        return
+      }
 
-  if done.drawing != @drawing {
-    change_to(done.drawing, joins_last_step: repeats and @burst == :holding)
-    @burst = :holding
-    playback.skip_to_end()
+      show_arranged(done.drawing, repeats)
+      @picked = done.picked.map(now => Pick.line(now))
+    }
+    :rock(index) => {
+      show_arranged(with_rock_arranged(@drawing, index, change), repeats)
+      @picked = :rock(index)
+    }
   }
+}
 
-  @picked = done.picked.map(index => Pick.line(index))
+fn show_arranged(changed: Drawing, repeats: Bool) {
+  if changed == @drawing { return }
+  change_to(changed, joins_last_step: repeats and @burst == :holding)
+  @burst = :holding
+  playback.skip_to_end()
 }
 
 pub fn set_sun(sun: Sun) { @desk.set_sun(sun) }
