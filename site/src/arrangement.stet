@@ -138,6 +138,17 @@ pub fn pick_at(rocks: [Disc], lines: [List<Point>], place: Point) -> Pick? {
   :line(try nearest(lines, place))
 }
 
+// What a drag takes. What's picked comes first, so that it can be dragged out from among others.
+pub fn hold_at(rocks: [Disc], lines: [List<Point>], picked: Pick?, place: Point) -> Pick? {
+  is_on_picked = match picked {
+    some(:line(index)) => millimeters_to(lines[index], place) <= reach
+    some(:rock(index)) => rocks[index].covers(place)
+    none => false
+  }
+
+  if is_on_picked { picked } else { pick_at(rocks, lines, place) }
+}
+
 // The nearest line that's within reach of a place, or the later of two that are equally near.
 pub fn nearest(lines: [List<Point>], place: Point) -> Int? {
   claim (result is none) == every line in lines { millimeters_to(line, place) > 2000 }

@@ -139,3 +139,18 @@ test "a click on a stone picks its rock, and the nearest middle decides between 
   picks = [12.2, 12.8, 13.6, 40.9, 41.1].map(x => pick_at(rocks, lines, point(x, 8.0)))
   expect picks == [Pick.rock(0), Pick.rock(1), Pick.line(0), Pick.rock(2), none]
 }
+
+test "a drag takes what's picked if that's in reach, and else what a click would pick" {
+  rocks = [disc(12.0, 9.5, 1.5), disc(13.0, 9.5, 0.5)]
+  (picked, y, held) = each(
+    (Pick.line(0), 9.5, Pick.line(0)),
+    (Pick.line(0), 9.9, Pick.line(0)),
+    (Pick.line(0), 10.1, Pick.rock(0)),
+    (Pick.line(1), 9.5, Pick.rock(1)),
+    (Pick.rock(0), 9.5, Pick.rock(0)),
+    (Pick.rock(1), 10.1, Pick.rock(0)),
+    (Pick.rock(0), 7.0, Pick.line(0)),
+  )
+
+  expect hold_at(rocks, crossing.map(Line.places), picked, point(13.0, y)) == held
+}

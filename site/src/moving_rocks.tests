@@ -7,8 +7,8 @@ import ./arrange_bar {
 import ./geometry { Point, point }
 import ./layout { Layout }
 import ./visitor {
-  field, link_to, picture_from, settle, store_from_other_tab, stored_card, sweep, tally, brightness,
-  finish_drive,
+  arrive, bulging_link, copied_card, hold_sweep, pixel_of, field, link_to, picture_from, settle,
+  store_from_other_tab, stored_card, sweep, tally, brightness, finish_drive,
 }
 
 with test_tabs
@@ -184,4 +184,170 @@ test "a line that a moved rock leaves no room for is marked, and is driven when 
   press_times(tab, "down", 4)
   expect undriven(tab) == "" and tally(tab) == "16 m driven, 0 turns on the spot"
   expect stored_card(tab)?.drawing.lines == card.drawing.lines
+}
+
+// The middle wheels' tracks are 1.58 m to each side, so only the bulge reaches this far west.
+fn beside_upright(tab: BrowserTab) -> List<Int> {
+  settle(tab)
+  List.filled_by(8, i => brightness(tab, 32.5 + 0.2 * F64(i), 9.2))
+}
+
+test "a rock is dragged away from an L, which is then straight, and one Undo brings back the bulge" {
+  set_time_limit(180s)
+  tab = arrive_on_clear_sand("Jezero Crater")
+  tab.click("Arrange")
+  smooth = beside_upright(tab)
+  tab.click("Draw")
+  sweep(tab, [(36.0, 5.0), (36.0, 18.0), (43.0, 18.0)])
+  (bulging, before) = (picture_from(tab), stored_card(tab) else panic("it's saved"))
+  tab.click("Arrange")
+  expect tally(tab) == "21 m driven, 1 turn on the spot" and beside_upright(tab) != smooth
+  expect brightness(tab, 38.7, 10.0) < 90
+
+  hold_sweep(tab, [(37.6, 9.2), (44.0, 12.0)])
+  expect is_circled(tab, 44.0, 12.0) and stored_card(tab) == before
+  tab.pointer_up()
+  expect tally(tab) == "20 m driven, 1 turn on the spot" and tab.is_visible("Replay")
+  expect picked(tab) == "Rock 3 of 4" and beside_upright(tab) == smooth
+  expect brightness(tab, 38.7, 10.0) > 90 and brightness(tab, 45.1, 12.8) < 90
+
+  var after = copy before
+  after.drawing.layout = Layout(:jezero).moved(2, 640, 280)
+  expect stored_card(tab) == after
+
+  // The saved picture is that of a page which never had the rock in its old place.
+  is_fresh = picture_from(tab) == picture_from(arrive(link_to(after), browser: "friend"))
+  expect is_fresh
+
+  tab.click("Undo")
+  expect tally(tab) == "21 m driven, 1 turn on the spot" and stored_card(tab) == before
+  is_back = picture_from(tab) == bulging
+  expect is_back
+}
+
+// A taller window has the rock at Meridiani Planum clear of the toolbar.
+fn arrange_at_meridiani() -> BrowserTab {
+  tab = arrive_on_clear_sand()
+  tab.resize(1200, 830)
+  tab.click("Arrange")
+  settle(tab)
+  tab
+}
+
+test "a rock stops at the field's edge, and can't be resized, turned, reordered or removed" {
+  tab = arrange_at_meridiani()
+  sweep(tab, [(44.0, 3.5), (47.9, 3.5)])
+  at_edge = stored_card(tab)
+  expect stored_rock(tab, 1) == point(48.0, 3.5)
+  for key in ["right", "delete", "backspace"] { tab.press(key) }
+  for label in ["Smaller", "Larger", "Turn left", "Turn right", "Earlier", "Later", "Remove"] {
+    expect tab.is_disabled(label)
+    tab.press_in(label, "enter")
+  }
+
+  hold_sweep(tab, [(47.8, 3.5), (29.8, 8.0)])
+  settle(tab)
+  expect blue_at(tab, 30.0 - 0.78, 8.0) > 220
+  tab.press("escape")
+  tab.pointer_up()
+  expect stored_card(tab) == at_edge and picked(tab) == "Rock 1 of 1"
+  tab.click("Undo")
+  expect stored_rock(tab, 1) == point(44.5, 3.5)
+}
+
+test "a drag from a stone takes the picked line, if that's within 2 m" {
+  tab = arrange(card_of(eastward, site: :jezero))
+  click_at(tab, 37.6, 10.6)
+  sweep(tab, [(37.6, 9.6), (37.6, 14.6)])
+  expect stored_card(tab)?.drawing.lines[0].places() == [point(28.0, 16.0), point(46.0, 16.0)]
+  expect stored_rock(tab, 3) == point(37.6, 9.2) and picked(tab) == "Line 1 of 1, 100%, 0°"
+
+  sweep(tab, [(37.6, 9.6), (20.6, 9.6)])
+  expect stored_rock(tab, 3) == point(20.6, 9.2) and picked(tab) == "Rock 3 of 4"
+}
+
+test "a moved rock outlasts a figure and Clear sand, and another site forgets it until Undo" {
+  set_time_limit(120s)
+  tab = arrange_at_meridiani()
+  sweep(tab, [(44.5, 3.5), (42.0, 12.0)])
+  for label in ["Heart", "Star", "Clear sand"] {
+    tab.click(label)
+    expect stored_rock(tab, 1) == point(42.0, 12.0)
+  }
+
+  tab.type("Landing site", "Jezero Crater")
+  expect stored_card(tab)?.drawing.layout == Layout(:jezero)
+  tab.click("Undo")
+  settle(tab)
+  expect tab.value("Landing site") == "meridiani" and stored_rock(tab, 1) == point(42.0, 12.0)
+  expect brightness(tab, 42.8, 12.55) < 90 and brightness(tab, 45.3, 4.05) > 150
+
+  for label in ["Jezero Crater", "Meridiani Planum"] { tab.type("Landing site", label) }
+  settle(tab)
+  expect stored_rock(tab, 1) == point(44.5, 3.5)
+  expect brightness(tab, 42.8, 12.55) > 150 and brightness(tab, 45.3, 4.05) < 90
+}
+
+test "a rock is moved on an old link and passed on, and your own drawing stays as it was" {
+  set_time_limit(120s)
+  own = card_of(eastward)
+  tab = arrange(own)
+  tab.visit("/#{bulging_link}")
+  finish_drive(tab)
+  expect tally(tab) == "21 m driven, 1 turn on the spot"
+  sweep(tab, [(37.6, 9.2), (44.0, 12.0)])
+  expect stored_card(tab) == own and tab.is_visible("Keep as mine")
+
+  copied = copied_card(tab) else panic("it's copied")
+  expect copied.drawing.layout == Layout(:jezero).moved(2, 640, 280)
+  friend = arrive(link_to(copied), browser: "friend")
+  finish_drive(friend)
+  expect tally(friend) == "20 m driven, 1 turn on the spot" and brightness(friend, 45.1, 12.8) < 90
+
+  // The friend has no drawing, so their first change keeps this one.
+  friend.click("Arrange")
+  click_at(friend, 44.0, 12.0)
+  friend.press("up")
+  expect stored_rock(friend, 3) == point(44.0, 11.5) and picked(friend) == "Rock 3 of 4"
+}
+
+type Interruption = escape | second_finger | lost_touch | undo | other_tab | next_rock
+
+test "a drag that's interrupted moves no rock" {
+  set_time_limit(180s)
+  (earlier, start) = (card_of(eastward), card_of(eastward, site: :jezero))
+  tab = arrange(earlier)
+  for interruption in Interruption.all {
+    store_from_other_tab(tab, earlier)
+    store_from_other_tab(tab, start)
+    (x, y) = pixel_of(tab, 37.6, 9.2)
+    tab.finger_down(field(), x, y)
+    tab.finger_move(field(), x - 250.0, y)
+    expect is_circled(tab, 27.6, 9.2)
+    match interruption {
+      :escape => tab.press("escape")
+      :second_finger => {
+        tab.finger_down(field(), 300.0, 200.0, finger: 2)
+        tab.finger_up(finger: 2)
+      }
+      :lost_touch => tab.cancel_touch()
+      :undo => tab.press("ctrl+z")
+      :other_tab => store_from_other_tab(tab, earlier)
+      :next_rock => tab.press_in("Next rock", "enter")
+    }
+
+    expect not is_circled(tab, 27.6, 9.2)
+    if interruption != :lost_touch {
+      tab.finger_move(field(), x - 300.0, y)
+      tab.finger_up()
+    }
+
+    (card, pick) = match interruption {
+      :escape | :second_finger | :lost_touch => (start, "Rock 3 of 4")
+      :undo | :other_tab => (earlier, "Pick a line.")
+      :next_rock => (start, "Rock 4 of 4")
+    }
+
+    expect stored_card(tab) == card and picked(tab) == pick
+  }
 }

@@ -13,8 +13,8 @@ pub fn draw_plan(pen: Pen, line: [Point], plan: Route, pixel: F64) {
   pen.save()
   pen.line_cap = :round
   pen.line_join = :round
+  draw_keep_outs(pen, plan.rocks, pixel)
   pen.set_line_dash([2.0 * pixel, 6.0 * pixel])
-  for rock in plan.rocks { draw_ring(pen, keep_out(rock), "rgb(50 10 5 / 0.2)", pixel) }
   joining = Disc { center: plan.steps[0].pose.position, radius: joining_distance }
   draw_ring(pen, joining, "transparent", pixel)
   draw_line(pen, line, "rgb(255 245 230 / 0.8)", 2.0 * pixel)
@@ -30,6 +30,14 @@ pub fn draw_plan(pen: Pen, line: [Point], plan: Route, pixel: F64) {
     }
   }
 
+  pen.restore()
+}
+
+pub fn draw_keep_outs(pen: Pen, rocks: [Disc], pixel: F64) {
+  pen.save()
+  pen.line_cap = :round
+  pen.set_line_dash([2.0 * pixel, 6.0 * pixel])
+  for rock in rocks { draw_ring(pen, keep_out(rock), "rgb(50 10 5 / 0.2)", pixel) }
   pen.restore()
 }
 

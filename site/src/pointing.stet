@@ -2,12 +2,12 @@
 import browser
 import extra/gestures
 import widgets/toasts
-import ./arrangement { Change, nearest, pick_at }
+import ./arrangement { Change, Pick, hold_at, pick_at, with_rock_arranged }
 import ./arrows { arrow_of }
 import ./camera { Camera }
 import ./detour { evenly_spaced }
 import ./drawing { Line, Spot }
-import ./geometry { Point, distance, point }
+import ./geometry { Disc, Point, distance, point }
 import ./playback
 import ./studio
 import ./sweep { Sweep }
@@ -26,14 +26,22 @@ pub var camera = Camera(point(0.0, 0.0))
 pub var sweep: Sweep? = none
 var pointers = gestures.Pointers()
 
-// A press in Arrange that has hold of a line. `move` is none while it may still be a tap.
-data Drag { index: Int, start: Point, move: Change? = none }
+// A press in Arrange that has hold of something. `move` is none while it may still be a tap.
+data Drag { pick: Pick, start: Point, move: Change? = none }
 
 var drag: Drag? = none
 
 // The line that's being dragged, as it would lie if it were dropped now.
 pub live dragged: Line? = if @drag is some(held) and held.move is some(move) {
   studio.preview(move)
+} else {
+  none
+}
+
+// While one is being dragged, the rocks as they would lie if it were dropped now.
+pub live dragged_rocks: List<Disc>? = if @drag?.move is some(move)
+    and studio.picked_rock is some(index) {
+  with_rock_arranged(studio.drawing, index, move).layout.rocks()
 } else {
   none
 }
@@ -81,14 +89,8 @@ pub fn press(event: PointerEvent) {
   (@drawing_pointer, @cursor) = (event.id, none)
 }
 
-// The picked line comes first, so that it can be dragged out from among others.
 fn take_hold(start: Point) -> Drag? {
-  if studio.picked_line is some(index)
-      and nearest(studio.outlines[index..index + 1], start) is not none {
-    return Drag { index, start }
-  }
-
-  Drag { index: try nearest(studio.outlines, start), start }
+  Drag { pick: try hold_at(studio.rocks, studio.outlines, studio.picked, start), start }
 }
 
 pub fn move(event: PointerEvent) {
@@ -96,7 +98,7 @@ pub fn move(event: PointerEvent) {
   if @drag is some(held) {
     if event.id != @drawing_pointer or motion is none { return }
     shift = ((@camera.to_ground(point(event.x, event.y)) - held.start) * 100.0).map(F64.round)
-    studio.pick(:line(held.index))
+    studio.pick(held.pick)
     @drag = Drag { ..held, move: :move(shift.x.to_int_clamped(), shift.y.to_int_clamped()) }
     return
   }
@@ -220,7 +222,7 @@ pub fn cancel(event: PointerEvent) {
   if event.id == @drawing_pointer { abandon_gesture() }
 }
 
-// In the middle of a drag, this abandons just that, and the line stays picked.
+// In the middle of a drag, this abandons just that, and the line or rock stays picked.
 pub fn let_go() {
   if @drag is none { studio.pick(none) }
   abandon_gesture()
@@ -238,6 +240,13 @@ task abandon_stale_gesture {
   restart on studio.lines, studio.shows_link
 
   abandon_gesture()
+}
+
+// A rock's drag can't outlast a change to the rocks either.
+task abandon_stale_rock {
+  restart on studio.layout
+
+  if @drag?.pick is some(:rock(_)) { abandon_gesture() }
 }
 
 // From close up, the camera goes to a picked line that's out of sight, and stops following the

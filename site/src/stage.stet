@@ -6,7 +6,7 @@ import extra/zoomable/buttons { Buttons }
 import ./arrange_picture { circle_rock, draw_outlines, mark_undriven }
 import ./darkroom
 import ./geometry { point }
-import ./plan_picture { draw_cursor, draw_plan }
+import ./plan_picture { draw_cursor, draw_keep_outs, draw_plan }
 import ./pointing
 import ./studio
 
@@ -125,6 +125,7 @@ task repaint {
     darkroom.shown,
     pointing.tool,
     pointing.dragged,
+    pointing.dragged_rocks,
     studio.picked,
     studio.lines,
     studio.rocks
@@ -137,7 +138,11 @@ task repaint {
   if pointing.tool == :arrange {
     draw_outlines(pen, studio.outlines, studio.picked_line, pixel)
     mark_undriven(pen, studio.outlines, studio.drive.attempts, pixel)
-    if studio.picked_rock is some(index) { circle_rock(pen, studio.rocks[index], pixel) }
+  }
+
+  if pointing.dragged_rocks is some(rocks) { draw_keep_outs(pen, rocks, pixel) }
+  if studio.picked_rock is some(index) {
+    circle_rock(pen, (pointing.dragged_rocks else studio.rocks)[index], pixel)
   }
 
   if pointing.dragged is some(line) {
