@@ -105,8 +105,29 @@ pub fn arranged(drawing: Drawing, index: Int, change: Change) -> Arranged {
 
 // A rock can only be moved, so any other change leaves the drawing as it is.
 pub fn with_rock_arranged(drawing: Drawing, index: Int, change: Change) -> Drawing {
+  require 0 <= index < drawing.layout.spots.size
+
+  claim result.lines == drawing.lines and result.tread == drawing.tread
+  claim match change {
+    :move(east, south) => result.layout == drawing.layout.moved(index, east, south)
+    else => result == drawing
+  }
+
   :move(east, south) = change else return drawing
   Drawing { ..drawing, layout: drawing.layout.moved(index, east, south) }
+}
+
+// Wherever a rock has gone, and even if the edge stopped it, moving it back gives the very same
+// drawing.
+pub proof fn rock_goes_back(drawing: Drawing, index: Int, away: Change, east: Int, south: Int) {
+  require 0 <= index < drawing.layout.spots.size
+
+  claim if with_rock_arranged(drawing, index, away) returns moved {
+    (was, now) = (drawing.layout.spots[index], moved.layout.spots[index])
+    if now.x + east == was.x and now.y + south == was.y {
+      with_rock_arranged(moved, index, :move(east, south)) == drawing
+    }
+  }
 }
 
 spec fn without(lines: [Line], index: Int) -> [Line] { lines[..index] + lines[index + 1..] }
@@ -133,6 +154,13 @@ pub fn with_lines(drawing: Drawing, take lines: List<Line>) -> Drawing {
 
 // A stone comes before any line. Of stones that overlap, it's the one whose middle is nearest.
 pub fn pick_at(rocks: [Disc], lines: [List<Point>], place: Point) -> Pick? {
+  claim (result is some(:rock(_))) == rocks.any(rock => rock.covers(place))
+  claim match result {
+    some(:rock(index)) => rocks[index].covers(place)
+    some(:line(index)) => nearest(lines, place) == index
+    none => nearest(lines, place) is none
+  }
+
   stones = List.filled_by(rocks.size, i => i).filter(i => rocks[i].covers(place))
   if stones.min_by(i => distance(rocks[i].center, place)) is some(index) { return :rock(index) }
   :line(try nearest(lines, place))
@@ -140,6 +168,12 @@ pub fn pick_at(rocks: [Disc], lines: [List<Point>], place: Point) -> Pick? {
 
 // What a drag takes. What's picked comes first, so that it can be dragged out from among others.
 pub fn hold_at(rocks: [Disc], lines: [List<Point>], picked: Pick?, place: Point) -> Pick? {
+  claim if picked is some(:line(index)) and millimeters_to(lines[index], place) <= 2000 {
+    result == picked
+  } else if rocks.any(rock => rock.covers(place)) {
+    result is some(:rock(held)) and rocks[held].covers(place)
+  }
+
   is_on_picked = match picked {
     some(:line(index)) => millimeters_to(lines[index], place) <= reach
     some(:rock(index)) => rocks[index].covers(place)

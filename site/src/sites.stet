@@ -15,6 +15,8 @@ pub const parking = Pose { position: point(4.0, 19.5), heading: 0.0 }
 // The nearest place to `parking`, by half meters, that's outside the rings and has the whole rover
 // in the field. There are too few rocks to cover them all.
 pub fn parking_among(rocks: [Disc]) -> Pose {
+  claim every rock in rocks { not keep_out(rock).covers(result.position) }
+
   rings = rocks.map(keep_out)
   var free = List<Point>()
   for row in 0..48 {
