@@ -215,3 +215,14 @@ test "among crowded rocks, a line that's driven goes round each as it was drawn"
     }
   }
 }
+
+test "any line squeezes between two rocks whose rings overlap by less than 25 cm" (seed: u32) {
+  set_time_limit(120s)
+  var rng = random.new(seed)
+  first = Disc { center: point(20.0, 12.0), radius: 0.5 + rng.float() }
+  radius = 0.5 + rng.float()
+  gap = first.radius + radius + 5.1 - 0.249 * rng.float()
+  rocks = [first, Disc { center: first.center + direction(rng.float() * tau) * gap, radius }]
+  var route = Route(rocks, parking_among(rocks))
+  expect follow(edit route, pass_by(edit rng, rocks)) == :driven
+}

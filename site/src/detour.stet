@@ -19,8 +19,8 @@ pub fn keep_out(rock: Disc) -> Disc { Disc { ..rock, radius: rock.radius + reach
 
 // Evenly spaced points along the line, none of them near a rock. What's inside a rock's zone is
 // moved out to its edge, and an end that's on the stone is cut off, so there may be nothing left.
-// A line that goes between two rocks whose zones overlap isn't bent at all, and its route will
-// refuse it unless there's room.
+// A line that goes between the rocks of a huddle isn't bent at all, and its route will refuse it
+// unless there's room.
 //
 // `skipped` were drawn between the line's first two points. The path doesn't visit them, but they
 // still decide on which side it passes a rock.

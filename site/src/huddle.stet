@@ -3,6 +3,9 @@ import math { tau }
 import ./detour { keep_out, spacing }
 import ./geometry { Disc, Point, angle_of, direction, distance }
 
+// The rover can squeeze between two rings that overlap by less than this, so they stay apart.
+const squeeze = 0.25
+
 // Each ring overlaps another of them, unless there's just one.
 pub data Huddle { rocks: List<Disc>, rings: List<Disc> }
 
@@ -16,7 +19,7 @@ pub fn huddles_of(rocks: [Disc]) -> List<Huddle> {
 
     var joined: List<Disc> = [rock], apart = List<List<Disc>>()
     for group in groups {
-      if group.any(other => overlap(keep_out(rock), keep_out(other))) {
+      if group.any(other => overlap(keep_out(rock), keep_out(other)) >= squeeze) {
         joined.extend(group)
       } else {
         apart.push(group)
@@ -33,7 +36,7 @@ fn is_under(rock: Disc, other: Disc) -> Bool {
   distance(rock.center, other.center) + rock.radius <= other.radius + 1e-9
 }
 
-fn overlap(a: Disc, b: Disc) -> Bool { distance(a.center, b.center) < a.radius + b.radius }
+fn overlap(a: Disc, b: Disc) -> F64 { a.radius + b.radius - distance(a.center, b.center) }
 
 pub fn Huddle.covers(self, place: Point) -> Bool { @rings.any(ring => ring.covers(place)) }
 
@@ -84,7 +87,7 @@ fn Arc.points(self) -> List<Point> {
 // The parts of a ring's edge that aren't inside any other ring.
 fn open_arcs(ring: Disc, rings: [Disc]) -> List<Arc> {
   covered = rings
-    .filter(other => other != ring and overlap(ring, other))
+    .filter(other => other != ring and overlap(ring, other) > 0.0)
     .map(other => arc_inside(ring, other))
   covered.filter_map(arc => {
     start = arc.start + arc.sweep
