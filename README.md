@@ -66,18 +66,20 @@ Between those, the rover may stop for a bend that it could have steered. A stead
 
 **The rover goes round a rock on the side that you drew.**
 - Where a line is inside a rock's dotted ring but off the stone, the rover keeps to the ring. Seen from the rock's middle, it goes the same way as the line, and as far overall. That holds for a line that begins, ends or lies wholly there. Going partway round and back again, without leaving the ring, cancels out.
+- Rocks whose rings overlap by 25 cm or more are passed together, along the outline of their rings, which counts as one ring. A line that goes between them isn't bent at all, so it prints nothing unless the rover has room all along it.
 - Where a line crosses the stone, that part goes the shorter way. An end on the stone is cut back to where the line met it, and a line that's wholly on it is refused.
-- Only tested (circling.tests): all of this, against a slow model on generated lines. One that's driven agrees with it to within 9°. The rover's middle may cut inside the ring by up to 30 cm.
+- Only tested (circling.tests): all of this, against a slow model on generated lines, and on generated crowds of rocks. One that's driven agrees with it to within 9°. Among crowds, the model leaves out a line that ends on a stone or has a corner on stones that touch, and a rock that's wholly under another. The rover's middle may cut inside the ring by up to 30 cm.
 
 **Rocks are never driven through.**
-- Proved (route.stet, drawing.stet): at every step of a drawing's route, apart from a flight's, the rover's middle is at least 2.25 m from the edge of each of the site's rocks. That holds because every move is checked, and refused if it comes nearer.
+- Proved (route.stet, drawing.stet): at every step of a drawing's route, apart from a flight's, the rover's middle is at least 2.25 m from the edge of each rock, where it now lies. That holds because every move is checked, and refused if it comes nearer.
 - Proved (route.stet, sand.stet): a step of a flight presses nothing, so every footprint is made with the rover that far from the rocks. Driving never adds such a step, a flight is refused just when there's no room to land, and no route ends in the air.
+- Proved (sites.stet): the place where the rover waits is outside every rock's ring. That there always is such a place is only tested.
 - Checked as each route is begun: that there's room where it starts.
-- Only tested: that the wheels and their footprints are within those 2.25 m, that steps are at most 5 cm apart, that the rocks which are drawn are those which are avoided, and that a line is bent round a rock and not refused.
+- Only tested: that the wheels and their footprints are within those 2.25 m, that steps are at most 5 cm apart, that the rocks which are drawn are those which are avoided, and that a line is bent round a rock and not refused, unless it goes between two that are too close.
 - Only tested: that the sky crane lifts the rover clear of a rock from 2.3 m away. The claims let a flight be at any height.
 
 **Arranging never wears a line out.** Put back at its place, size, angle and order, it gives exactly the same tracks.
-- Proved (arrangement.stet): no change touches the points that a line was drawn with, the site or the tread. The other lines stay as they were, and in their order. Earlier and Later move the line by one place, and change nothing else about it.
+- Proved (arrangement.stet): no change touches the points that a line was drawn with, the site, its rocks or the tread. The other lines stay as they were, and in their order. Earlier and Later move the line by one place, and change nothing else about it.
 - Proved (drawing.stet, placing.stet): a line that's given a place, size and angle that it had before doesn't slide, and is the very same line again. That leaves out a link's line with no points. At 100% and 0°, its shape is exactly as it was drawn.
 - Only tested: how far each key and button moves, resizes or turns a line, and that this is about its middle, against a slow model. So is reading it back from a save or a link, and that the sand is printed afresh, with nothing left where a line used to be.
 
@@ -90,13 +92,19 @@ Between those, the rover may stop for a bend that it could have steered. A stead
 - Proved (pilot.stet): a line that's refused leaves the route exactly as it was.
 - Only tested: which lines are refused, and that Arrange marks them and says why.
 
-**A click picks the nearest line, and the pick never passes to a different one.**
+**Off the stones, a click picks the nearest line, and the pick never passes to a different one.**
 - Proved (arrangement.stet): of the lines within 2 m, the nearest is picked, or the later of two equally near. After a change to it, the pick is on the same line, or on none if it was removed.
 - Only tested: measuring those distances, to the millimeter, and that any other change to the lines lets the pick go and ends a drag.
 
 **Moving a rock changes no line, and moves no other rock.** Its middle stays in the field.
+- Proved (arrangement.stet, layout.stet): a move leaves the lines, their order, the tread, the site and the other rocks as they were. The rock goes as far as it's asked, or else to the field's edge, and keeps its number and its size. Any other change to it does nothing.
+- Proved (arrangement.stet): a click picks a rock just when it's on a stone, and then one whose stone it's on. A drag from a stone takes such a rock too, unless the picked line is within 2 m, and then it takes that.
+- Checked as each place is made, for a link's rocks too: its type can't hold one that's outside the field.
+- Only tested: how far the keys and a drag move it, which of two overlapping stones is taken, letting it go, Undo, saves and links, and what the figures, Clear sand and another site do. So is the picture: that the rock keeps its shape, its shadow goes with it, and there's plain ground where it lay.
 
 **A rock that's put back gives exactly the same picture.** Old saves and links open with the same rocks and tracks.
+- Proved (arrangement.stet): moving a rock, and then moving it back to where it was, gives the very same drawing.
+- Only tested: that the same drawing gives the same picture, and that old links and each site's picture are as they were before rocks could be moved.
 
 **Nothing that you do to a link's drawing changes your saved one, until you press "Keep as mine".**
 - Proved (desk.stet): opening or leaving a link leaves your own drawing, its sun and its steps to undo as they were. So do changing the drawing, moving the sun, Undo and Redo while a link shows. Keeping a link makes exactly what shows your own.
@@ -109,20 +117,21 @@ The light, the camera, the rest of Undo, saving and the controls are only tested
 - In soft ground a wheel skids, by up to 60%, since that's what stretches a print. A wheel that spun would squeeze it.
 - The corner wheels swivel where they stand before and after a turn on the spot, and wherever the steering changes by more than 5° at once. That scuffs the sand under them, even on firm ground, and isn't a revolution.
 - A line of less than about a meter isn't driven, whether that's as it was drawn or what's left of it at a rock.
-- A drawing's lines may add up to 1 km, at their present sizes. A drive round rocks can be longer: about 6 times as long for circles that hug the smallest stone, and nearly 10 times for a line that goes to and fro across it.
+- A drawing's lines may add up to 1 km, at their present sizes. A drive round rocks can be longer: with the rocks apart, about 6 times as long for circles that hug the smallest stone, and nearly 10 times for a line that goes to and fro across it.
 - Printing 1 km again with a new tread takes a few seconds, or tens of seconds if it's mostly turns on the spot. A drive of 9 km took 30 to 50 seconds, while the page went on responding.
 - Each change in Arrange plans the whole drive again. On the built page that held it up for under 0.1 s with 150 m of lines, 0.1 to 0.7 s with 1 km, and about 2 s for a drive of 9 km.
 - A line that has slid in stays there, and is then resized and turned about where its middle now is. Undo takes the slide back.
-- A drag takes the picked line if that's within 2 m, and otherwise the nearest, which it picks. A drag on bare sand pans.
+- A drag takes the picked line if that's within 2 m, and otherwise a stone's rock or the nearest line, which it picks. A drag on bare sand pans.
 - The arrows and Delete, or Backspace, act on the picked line wherever the focus is, unless that control has a use for them. An arrow that's held down is one step to undo.
 - The pick is let go by any Undo or Redo that changes the lines, and by leaving Arrange. The camera goes to a picked line that's out of sight.
 - Angles run clockwise, from 0° to 345°. A figure that's back just as it came counts as one that isn't arranged.
-- A drawing with no arranged line is saved and linked just as before. One that has any is version 2, which the earlier page can't read.
+- A drawing with no arranged line or moved rock is saved and linked just as before. One with an arranged line is version 2, which the earlier page can't read.
 - A rock may go anywhere in the field: on a line, on another rock, or where the rover waits. The rover then waits at the nearest place, by half meters, that's outside the dotted rings.
-- Where rings overlap, the rover goes round them together. A line that goes between two rocks with no room for the rover prints nothing, and is marked.
-- The rover keeps to the side that you drew even at the field's edge, so a rock there can send it out of the picture for a while.
+- A move that leaves a line no room between two rocks is allowed. That line then prints nothing, and Arrange marks it "No room".
+- The rover keeps to the side that you drew even at the field's edge, so a rock there can send it out of the picture.
 - Where stones overlap, a click picks the one whose middle is nearest, and a drag takes the picked one first.
 - A picked rock is let go whenever a picked line would be, and also by a change of site, or an Undo, a Redo or another tab that moves a rock.
+- While a rock is dragged, a circle shows where it will lie, with all the dotted rings. The stone and the tracks follow when it's dropped. The camera goes to a picked rock that's out of sight, or up by the toolbar.
 - A drawing with a moved rock is version 3, which the earlier pages can't read. With every rock in its own place, it's saved and linked just as before.
 - A name may have about ten letters, from A to Z, digits, a little punctuation and ♥. Accents are dropped, and the page says what else it left out.
 - The browser keeps one drawing. Someone who has none saved gets no notice on a link, and their first change keeps its drawing. A saved drawing that can't be read still counts as one.
@@ -137,8 +146,8 @@ It's all in site/src. The rules have no vars or views.
 
 | Job | Files |
 |-|-|
-| Where a line lies, and changing that | placing, drawing, arrangement |
-| From a line to a drive | sweep, detour, pilot, chassis, route |
+| Where the lines and rocks lie, and changing that | placing, layout, drawing, arrangement |
+| From a line to a drive | sweep, huddle, detour, pilot, chassis, route |
 | From a drive to marks | tread, wheel, odometry, footprint, sand |
 | From marks to pixels, as Wasm in a worker | terrain, outcrop, light, relief |
 | The page's state | desk, studio, playback, darkroom, pointing, keeping |

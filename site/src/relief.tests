@@ -1,4 +1,5 @@
 import math { pi }
+import ./drawing { Line, drive_of }
 import ./geometry { Disc, Point, Pose, direction, distance }
 import ./layout { Layout }
 import ./lettering { spell }
@@ -171,5 +172,26 @@ test "a rock's shadow goes with it, and putting it back gives the same picture" 
 
   ground.wipe(Layout(:jezero).rocks())
   is_same = developed(edit ground, Sun {}) == found
+  expect is_same
+}
+
+test "a drive that a rock sends out of the field is printed up to the edge" {
+  set_time_limit(120s)
+  layout = Layout(:meridiani).moved(0, -2450, -300)
+  route = drive_of(layout, [Line.through([point(10.0, 0.1), point(30.0, 0.1)])]).route
+  expect route.steps.any(step => step.pose.position.y < -2.5) and route.end().meters > 20.0
+
+  (frames, tread) = (frames_of(route.steps, []), spell("Ada").tread)
+  var ground = survey(:meridiani)
+  ground.wipe(layout.rocks())
+  var pixels = developed(edit ground, Sun {}).pixels
+  for part in frames.chunks(10) {
+    ground.press(part, tread)
+    paste(edit pixels, developed(edit ground, Sun {}))
+  }
+
+  ground.wipe(layout.rocks())
+  ground.press(frames, tread)
+  is_same = developed(edit ground, Sun {}).pixels == pixels
   expect is_same
 }
