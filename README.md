@@ -26,11 +26,14 @@ It's a web page written in Stet. Stet's pages are experimental, and this one has
 
 ## Its rules
 
-A proof covers the calls that return, so it doesn't rule out a panic. That the page hands the right route, ground and tread to the proved code is only tested.
+The proofs share three gaps.
+- They don't rule out a panic.
+- They cover the rules, and not the page. That the page gives them the right drawing, ground and clicks, and then shows and saves their answers, is only tested.
+- They say what a change to a line does if it's made. That Arrange makes each change that's allowed, and doesn't refuse it, is only tested.
 
 **On firm ground, each wheel prints exactly one copy of the tread per revolution.**
 - Proved (wheel.stet, tread.stet): a wheel with no slip turns by exactly the distance that it travels, and each revolution brings every column of the tread to the ground once, in order and unsmeared.
-- Proved (wheel.stet): a wheel that slips turns for the share of its travel that it doesn't skid, to within a micrometer. That's at least 40%, and each mark blends two or three columns. A wheel that doesn't travel doesn't turn.
+- Proved (wheel.stet): a wheel that slips turns for just the part of its travel that it doesn't skid, to within a micrometer. It skids for 60% at most. Each of its marks blends two or three columns of the tread. A wheel that doesn't travel doesn't turn.
 - Proved (odometry.stet): at each step of a drive, every wheel turns by its own travel and the slip under its own hub. None turns in a swivel or a flight.
 - Only tested: that a revolution is 3.2 m, how far each wheel travels, where the ground is soft, and how a column becomes cells of sand. Tests read the tread back from all six wheels' tracks: going straight, on bends, and in turns on the spot, where one side rolls backward. Going straight, they read just the three rows of a front track that the rear wheel leaves.
 
@@ -39,7 +42,7 @@ A proof covers the calls that return, so it doesn't rule out a panic. That the p
 - Checked as each move is made: its type can't hold a tighter arc.
 - Only tested: that a move reaches or faces its point, that one with room is driven and not refused, and choosing those points so that the rover follows the line and turns just once at a corner.
 
-The 2.5 m is the rover's limit. A swept line is made of points that are 30 cm or more apart, so a bend has to be somewhat wider to be driven without stopping. These margins are tested on samples, and aren't proved.
+The 2.5 m is the rover's limit. A swept line is made of points that are 30 cm or more apart, so a bend has to be somewhat wider to be driven without stopping. These margins are tested on samples, away from rocks, and aren't proved. Near a rock, the swerve can cut a corner by more than a meter, even outside the dotted ring.
 
 | The line | Turns on the spot |
 |-|-|
@@ -58,11 +61,11 @@ The 2.5 m is the rover's limit. A swept line is made of points that are 30 cm or
 Between those, the rover may stop for a bend that it could have steered. A steady circle of 2.6 m gets about seven turns, and a shaky one of 3 m can get several.
 
 **Later tracks always press over earlier ones.**
-- Proved (pilot.stet, odometry.stet): following a line only adds steps after the earlier ones, and the steps become frames in the same order. That a drawing's lines are followed in order is only tested.
-- Proved (relief.stet, sand.stet): after `Relief.press`, which the page calls, each cell of sand has the mark of the last frame that touched it, whatever was there before. Within a frame, a wheel presses after those ahead of it. No other cell changes.
+- Proved (pilot.stet, odometry.stet): a drive is cut into short steps. Following a line only adds steps after the earlier ones, and the wheels go through them in that order. That a drawing's lines are followed in order is only tested.
+- Proved (relief.stet, sand.stet): each cell of sand has the mark of the last step that touched it, whatever was there before. Within a step, a wheel presses after those ahead of it. No other cell changes.
 - Proved (footprint.stet, grid.stet): a footprint marks just the cells of the field whose middles are in the strip under its wheel. None is cut off, at any heading.
 - Checked for each footprint as it's made, since that proof relies on it: its direction has a length of 1, and it's within 1,000 km of the field.
-- Only tested: a strip's size, place and depths, that the strips leave no gap between one step and the next, that the page passes the frames on in order, and that the picture shows the result.
+- Only tested: a strip's size, place and depths, that the strips leave no gap between one step and the next, that the page passes the steps on in order, and that the picture shows the result.
 
 **The rover goes round a rock on the side that you drew.**
 - Where a line is inside a rock's dotted ring but off the stone, the rover keeps to the ring. Seen from the rock's middle, it goes the same way as the line, and as far overall. That holds for a line that begins, ends or lies wholly there. Going partway round and back again, without leaving the ring, cancels out.
@@ -71,26 +74,27 @@ Between those, the rover may stop for a bend that it could have steered. A stead
 - Only tested (circling.tests): all of this, against a slow model on generated lines, and on generated crowds of rocks. One that's driven agrees with it to within 9°. Among crowds, the model leaves out a line that ends on a stone or has a corner on stones that touch, and a rock that's wholly under another. The rover's middle may cut inside the ring by up to 30 cm.
 
 **Rocks are never driven through.**
-- Proved (route.stet, drawing.stet): at every step of a drawing's route, apart from a flight's, the rover's middle is at least 2.25 m from the edge of each rock, where it now lies. That holds because every move is checked, and refused if it comes nearer.
-- Proved (route.stet, sand.stet): a step of a flight presses nothing, so every footprint is made with the rover that far from the rocks. Driving never adds such a step, a flight is refused just when there's no room to land, and no route ends in the air.
+- Proved (route.stet, drawing.stet): at every step that it's on the ground, the rover's middle is at least 2.25 m from the edge of each rock, where it now lies. That holds because every move is checked, and refused if it comes nearer.
+- Proved (route.stet, sand.stet): the rover prints nothing while the sky crane carries it, so every footprint is made with the rover that far from the rocks. It never leaves the ground partway through a move, and no route ends in the air. A flight is refused just when there's no room to land.
 - Proved (sites.stet): the place where the rover waits is outside every rock's ring. That there always is such a place is only tested.
 - Checked as each route is begun: that there's room where it starts.
 - Only tested: that the wheels and their footprints are within those 2.25 m, that steps are at most 5 cm apart, that the rocks which are drawn are those which are avoided, and that a line is bent round a rock and not refused, unless it goes between two that are too close.
 - Only tested: that the sky crane lifts the rover clear of a rock from 2.3 m away. The claims let a flight be at any height.
 
 **Arranging never wears a line out.** Put back at its place, size, angle and order, it gives exactly the same tracks.
-- Proved (arrangement.stet): no change touches the points that a line was drawn with, the site, its rocks or the tread. The other lines stay as they were, and in their order. Earlier and Later move the line by one place, and change nothing else about it.
-- Proved (drawing.stet, placing.stet): a line that's given a place, size and angle that it had before doesn't slide, and is the very same line again. That leaves out a link's line with no points. At 100% and 0°, its shape is exactly as it was drawn.
+- Proved (arrangement.stet): no change to a line touches the points that it was drawn with, the site, its rocks or the tread. The other lines stay as they were, and in their order. Earlier and Later move the line by one place, and change nothing else about it.
+- Proved (drawing.stet, placing.stet): a line of one point or more that's put back at a place, size and angle that it had before is the very same line again. At 100% and 0°, its shape is exactly as it was drawn.
 - Only tested: how far each key and button moves, resizes or turns a line, and that this is about its middle, against a slow model. So is reading it back from a save or a link, and that the sand is printed afresh, with nothing left where a line used to be.
 
-**Lines stay in the field, and add up to at most 1 km at their present sizes.**
+**Lines stay in the field, and add up to at most 1 km at their present sizes.** The drive round the rocks can be longer, and can leave the field.
 - Proved (drawing.stet): a line that would fit anywhere at its new size and angle is placed, wholly in the field, and slides by as little as it can. One that wouldn't fit is refused.
-- Proved (arrangement.stet, postcard.stet): no change to a line, and no link or save that's read, breaks either limit. A change or a figure is refused for its length only if the total would be over 1 km. The 1 km holds because the total is checked each time.
-- Only tested: measuring a line's length, that a sweep stops at 1 km, that a good link is read, and the messages.
+- Proved (arrangement.stet, postcard.stet): no change to a line, and no link or save that's read, breaks either limit. The 1 km holds because the total is checked each time, and that check refuses only a total of over 1 km.
+- Only tested: measuring a line's length, that a sweep stops at 1 km, that a figure is refused only if it would go over, that a good link is read, and the messages.
 
 **A line that can't be driven where it lies stays in the drawing, and prints nothing.**
 - Proved (pilot.stet): a line that's refused leaves the route exactly as it was.
 - Only tested: which lines are refused, and that Arrange marks them and says why.
+- Not proved: that every other line prints something. A few don't, and aren't marked (REVIEWS.md).
 
 **Off the stones, a click picks the nearest line, and the pick never passes to a different one.**
 - Proved (arrangement.stet): of the lines within 2 m, the nearest is picked, or the later of two equally near. After a change to it, the pick is on the same line, or on none if it was removed.
@@ -98,16 +102,16 @@ Between those, the rover may stop for a bend that it could have steered. A stead
 
 **Moving a rock changes no line, and moves no other rock.** Its middle stays in the field.
 - Proved (arrangement.stet, layout.stet): a move leaves the lines, their order, the tread, the site and the other rocks as they were. The rock goes as far as it's asked, or else to the field's edge, and keeps its number and its size. Any other change to it does nothing.
-- Proved (arrangement.stet): a click picks a rock just when it's on a stone, and then one whose stone it's on. A drag from a stone takes such a rock too, unless the picked line is within 2 m, and then it takes that.
+- Proved (arrangement.stet): a click on a stone picks a rock that lies there, and no other click picks a rock. A drag takes the picked line if that's within 2 m. Otherwise, a drag from a stone takes a rock that lies there.
 - Checked as each place is made, for a link's rocks too: its type can't hold one that's outside the field.
-- Only tested: how far the keys and a drag move it, which of two overlapping stones is taken, letting it go, Undo, saves and links, and what the figures, Clear sand and another site do. So is the picture: that the rock keeps its shape, its shadow goes with it, and there's plain ground where it lay.
+- Only tested: telling whether a place is on a stone, how far the keys and a drag move a rock, which of two overlapping stones is taken, letting a rock go, Undo, saves and links, and what the figures, Clear sand and another site do. So is the picture: that the rock keeps its shape, its shadow goes with it, and there's plain ground where it lay.
 
 **A rock that's put back gives exactly the same picture.** Old saves and links open with the same rocks and tracks.
 - Proved (arrangement.stet): moving a rock, and then moving it back to where it was, gives the very same drawing.
 - Only tested: that the same drawing gives the same picture, and that old links and each site's picture are as they were before rocks could be moved.
 
 **Nothing that you do to a link's drawing changes your saved one, until you press "Keep as mine".**
-- Proved (desk.stet): opening or leaving a link leaves your own drawing, its sun and its steps to undo as they were. So do changing the drawing, moving the sun, Undo and Redo while a link shows. Keeping a link makes exactly what shows your own.
+- Proved (desk.stet): opening or leaving a link leaves your own drawing, its sun and its steps to undo as they were. So do changing the drawing, moving the sun, Undo and Redo while a link shows. "Keep as mine" makes the drawing and sun that show into your own.
 - Only tested: that your own drawing is the one that's saved, that the address chooses the link, and that only the button keeps a link if you have a saved drawing.
 
 The light, the camera, the rest of Undo, saving and the controls are only tested. The drawing of the rover has only been looked at, apart from where it is.
