@@ -26,3 +26,29 @@ Places are in meters, east and then south. Each case starts on clear sand, and w
 - **A line that stays within 1.5 m of the rover counts as too short, however long it is.** At Meridiani Planum, drive to (24, 12), and sweep a circle of 1.3 m round that place. It's 8 m long, and the page asks for "a longer line". README.md gives about a meter as the least.
 - **Tracks can leave the picture.** At Meridiani Planum, sweep (8, 2.2) to (36, 2.2), and drag the rock to (20, 2.5). The saved picture cuts off the swerve, with no warning. README.md names this.
 - **A link that's cut exactly between two lines opens as if it were whole,** without the later lines. Any other cut that I tried was called damaged.
+
+## 2027-01-08, again, at f4a32f8
+
+The code is as it was, so the bugs above are still open. This looked at what that review left, on the built page in Chromium. Each case starts on a first visit.
+
+**Tried.** Changes while a picture is being saved. Ctrl+Z from the buttons, the list of sites and the name field. Twenty odd names, strokes that leave the tread or the dial, and routes by keyboard. Storage that's full or blocked, and a ground that fails to load, which are all reported. Six screen sizes from 320 px, 72 changes of site in a row, and a sweep past 1 km. Links with empty lines, 1,000 lines or 60,000 points. Under seven suns, a drive that was watched gave the same picture as one printed all at once. I saw no panic, no growth in memory to speak of, and no control out of reach.
+
+### Bugs
+
+**3. Save picture can save bare sand, or another drawing, with no warning.**
+- Input: press Clear sand, and choose Meridiani Planum. Sweep to and fro in 26 rows, from 3 to 40 m east, starting at (3, 3) and 0.7 m apart. That's a drive of 966 m. While the rover is driving, press Save picture, and a second later press Replay.
+- Right answer: a picture of the whole drive as it was at the press, which is what comes after about 3 s if nothing else is pressed. Failing that, the page should say that it wasn't saved.
+- What it did: it saved a picture with no tracks at all, and the rover hanging from the sky crane, though the drawing hadn't changed. Clear sand in place of Replay also saves bare sand.
+- It can lose work. With a saved drawing of your own, open a link to that drive and press Rockets. Press Save picture, and a second later "Back to mine". The picture is of your own drawing, and the changed link is gone, with no Redo.
+- The wait is under a second for the first Loops, and was 5 s for 630 m of zigzags.
+
+**4. Ctrl+Z in the name field can blank the tread.**
+- Input: type Ann in place of Mars. Click one empty square of the tread, which then has 113 cleats. Click in the name field, which is now empty, and press Ctrl+Z.
+- Right answer: the square is undone, leaving ANN, since README.md says that Ctrl+Z undoes a change. At worst, nothing should happen.
+- What it did: the tread went to 0 cleats, and a second Ctrl+Z didn't bring it back. It does the same after Hearts in place of the square. The Undo button restores it, but the blank tread is saved, so a reload loses the old one.
+
+### For the owner to decide
+
+- **A straight line that starts near the rover can be slanted all along its length.** On clear sand at Meridiani Planum, draw by keyboard from the rover at (4, 19.5) to (4, 18) to (34, 18). The rover drives one slant from (4, 19.5) to (34, 18), with no turn on the spot for the right angle. A line from (4, 18) with a point every meter is joined at once and driven level. Should the rover always get onto the line within a few meters?
+- **Undo keeps 200 steps, which README.md doesn't say.** After "Keep as mine" and 200 presses of Space on the tread, Undo no longer reaches the drawing that was replaced.
+- **Choosing Arrange can lose your place.** In a window of 768 by 1024, pan to the east edge without zooming, and choose Arrange. The view jumps back to the middle, and the rock at (44.3, 4.2) goes out of sight.
