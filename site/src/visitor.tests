@@ -102,7 +102,11 @@ pub fn copied_card(tab: BrowserTab) -> Postcard? {
 pub fn picture_from(tab: BrowserTab) -> List<u8> {
   count = tab.downloads().size
   tab.click("Save picture")
+  picture_after(tab, count)
+}
 
+// Waits for the picture that comes after `count` earlier ones.
+pub fn picture_after(tab: BrowserTab, count: Int) -> List<u8> {
   // The browser encodes a PNG in real time, and not on the test's clock, so this keeps asking.
   for _ in 0..20_000 {
     wait(100ms)

@@ -1,0 +1,97 @@
+// What happens on the page while a picture is being saved.
+import test_tabs { BrowserTab, css }
+import ./arrange_bar { arrive_on_clear_sand, card_of }
+import ./drawing { Line }
+import ./figures { Figure }
+import ./geometry { point }
+import ./patterns { Pattern }
+import ./visitor {
+  arrive, finish_drive, link_to, picture_after, picture_from, settle, stored_card, sweep, tally,
+}
+
+with test_tabs
+
+// Unlike a click, this lets no time pass, so the page's workers haven't answered by the next step.
+fn tap_quickly(tab: BrowserTab, target: Str) {
+  tab.hover(target)
+  tab.pointer_down()
+  tab.pointer_up()
+}
+
+fn is_saving(tab: BrowserTab) -> Bool { tab.attribute("Save picture", "aria-busy") == "true" }
+
+// Presses Save picture with the drive back at its start, and returns the one picture that comes.
+fn picture_despite(tab: BrowserTab, meanwhile: fn()) -> List<u8> {
+  if tab.is_visible("Skip") { finish_drive(tab) }
+  tab.click("Replay")
+  settle(tab)
+  count = tab.downloads().size
+  tap_quickly(tab, "Save picture")
+  expect is_saving(tab) and tab.attribute(css("#field"), "aria-busy") == "true"
+  meanwhile()
+  picture = picture_after(tab, count)
+  settle(tab)
+  expect not is_saving(tab) and tab.downloads().size == count + 1
+  picture
+}
+
+// To and fro in 26 rows, for a drive of 966 m.
+fn rows() -> List<(F64, F64)> {
+  List.filled_by(52, i => (if i % 4 is 0 | 3 { 3.0 } else { 40.0 }, 3.0 + 0.7 * F64(i / 2)))
+}
+
+test "a long drive's picture is the same whatever is pressed next, and the page obeys that press" {
+  set_time_limit(300s)
+  tab = arrive_on_clear_sand()
+  tab.set_frame_rate(2)
+  sweep(tab, rows())
+  (first, card) = (picture_from(tab), stored_card(tab) else panic("it's saved"))
+  expect tally(tab).starts_with("966 m")
+
+  var is_same = picture_despite(tab, () => {
+    tap_quickly(tab, "Replay")
+    expect tally(tab).starts_with("0 m") and tab.is_visible("Skip")
+  }) == first
+
+  expect is_same
+
+  is_same = picture_despite(tab, () => tap_quickly(tab, "Clear sand")) == first
+  expect is_same and tally(tab).starts_with("0 m") and tab.is_disabled("Clear sand")
+  tab.click("Undo")
+
+  is_same = picture_despite(tab, () => tap_quickly(tab, "Undo")) == first
+  expect is_same and tally(tab).starts_with("0 m") and tab.is_disabled("Clear sand")
+  tab.click("Redo")
+
+  is_same = picture_despite(tab, () => tap_quickly(tab, "Rockets")) == first
+  expect is_same and stored_card(tab)?.drawing.tread == Pattern.rockets.tread()
+  tab.click("Undo")
+
+  is_same = picture_despite(tab, () => tab.type("Landing site", "Ares Vallis")) == first
+  expect is_same and tab.name_of(css("#field")) == "The sand of Ares Vallis"
+  tab.click("Undo")
+
+  expect stored_card(tab) == card
+  is_same = picture_despite(tab, () => tab.press_in(css("#sky"), "up")) == first
+  expect is_same and tab.is_visible("16° high, NW")
+}
+
+test "a changed link's picture still comes after Back to mine, and your own drawing stays saved" {
+  set_time_limit(180s)
+  var shared = card_of([])
+  shared.drawing.lines = [Line.through(rows().map(((x, y)) => point(x, y)))]
+  tab = arrive()
+  tab.set_frame_rate(2)
+  tab.click("Heart")
+  (heart, own) = (picture_from(tab), stored_card(tab))
+  expect own?.drawing.lines == [Line.through(Figure.heart.line())]
+
+  tab.visit(link_to(shared))
+  tab.click("Rockets")
+  settle(tab)
+  wanted = picture_from(tab)
+  expect tally(tab).starts_with("966 m")
+  is_same = picture_despite(tab, () => tap_quickly(tab, "Back to mine")) == wanted
+  shows_heart = picture_from(tab) == heart
+  expect is_same and shows_heart and stored_card(tab) == own
+}
