@@ -6,7 +6,8 @@ import ./figures { Figure }
 import ./geometry { point }
 import ./patterns { Pattern }
 import ./visitor {
-  arrive, finish_drive, link_to, picture_after, picture_from, settle, stored_card, sweep, tally,
+  arrive, finish_drive, link_to, picture_after, picture_from, settle, store_from_other_tab,
+  stored_card, sweep, tally,
 }
 
 with test_tabs
@@ -21,6 +22,7 @@ fn tap_quickly(tab: BrowserTab, target: Str) {
 fn is_saving(tab: BrowserTab) -> Bool { tab.attribute("Save picture", "aria-busy") == "true" }
 
 // Presses Save picture with the drive back at its start, and returns the one picture that comes.
+// The button is then busy, so it has to ignore a second press.
 fn picture_despite(tab: BrowserTab, meanwhile: fn()) -> List<u8> {
   if tab.is_visible("Skip") { finish_drive(tab) }
   tab.click("Replay")
@@ -28,6 +30,7 @@ fn picture_despite(tab: BrowserTab, meanwhile: fn()) -> List<u8> {
   count = tab.downloads().size
   tap_quickly(tab, "Save picture")
   expect is_saving(tab) and tab.attribute(css("#field"), "aria-busy") == "true"
+  tap_quickly(tab, "Save picture")
   meanwhile()
   picture = picture_after(tab, count)
   settle(tab)
@@ -94,4 +97,55 @@ test "a changed link's picture still comes after Back to mine, and your own draw
   is_same = picture_despite(tab, () => tap_quickly(tab, "Back to mine")) == wanted
   shows_heart = picture_from(tab) == heart
   expect is_same and shows_heart and stored_card(tab) == own
+}
+
+// All that can change what the sand shows.
+table Meddling | button: Str? {
+  replay       | "Replay"
+  clear        | "Clear sand"
+  figure       | "Star"
+  pattern      | "Rockets"
+  undo         | "Undo"
+  redo         | "Redo"
+  line         | none
+  arrange      | none
+  sun          | none
+  site         | none
+  link         | none
+  other_tab    | none
+}
+
+fn meddle(tab: BrowserTab, meddling: Meddling) {
+  theirs = card_of([[(30.0, 16.0), (36.0, 16.0)]], site: :gale)
+  match meddling {
+    :line => sweep(tab, [(12.0, 14.0), (16.0, 14.0)])
+    :arrange => {
+      for button in ["Arrange", "Next rock"] { tap_quickly(tab, button) }
+      tab.press("left")
+    }
+    :sun => tab.press_in(css("#sky"), "left")
+    :site => tab.type("Landing site", "Ares Vallis")
+    :link => tab.visit(link_to(theirs))
+    :other_tab => store_from_other_tab(tab, theirs)
+    else => if meddling.button is some(button) and tab.is_visible(button) {
+      tap_quickly(tab, button)
+    }
+  }
+}
+
+type Meddlings = List<Meddling> where 1 <= it.size <= 4
+
+test "a picture is of the drawing and sun at the press, whatever is done while it's awaited" (
+  meddlings: Meddlings,
+) {
+  set_time_limit(180s)
+  tab = arrive()
+  tab.set_frame_rate(2)
+  store_from_other_tab(tab, card_of([[(10.0, 8.0), (20.0, 8.0)]]))
+  undisturbed = picture_from(tab)
+  is_same = picture_despite(tab, () => {
+    for meddling in meddlings { meddle(tab, meddling) }
+  }) == undisturbed
+
+  expect is_same
 }
