@@ -21,7 +21,7 @@ It's a web page written in Stet. Stet's pages are experimental, and this one has
 - **The ground.** The dark, deeply rippled drifts are soft, and the rest is firm. There are four sites.
 - **The sun.** Drag it round its dial, or use the arrow keys there, with Shift for a degree at a time. The rim is the horizon.
 - **A closer look.** Zoom with the wheel, a pinch or the buttons. Pan with the hand, two fingers, Shift or the right button.
-- **Keeping it.** The drawing is saved in the browser, and Ctrl+Z undoes a change. Copy link puts the whole drawing in a link, and Save picture gives a PNG of 2400 by 1200.
+- **Keeping it.** The drawing is saved in the browser, and Ctrl+Z undoes a change. Copy link puts the whole drawing in a link, and Save picture gives a PNG of 2400 by 1200. Its button is busy until the picture comes, and the rest of the page goes on working.
 - **A friend's link.** Change its drawing as you like, with Undo and Redo. A notice says that it isn't saved, and a reload shows the link as it was sent. "Keep as mine" replaces your drawing and sun with what shows, and one Undo brings back your drawing. "Back to mine", the browser's Back, or Undo with no change left to undo, shows your own.
 
 ## Its rules
@@ -114,6 +114,9 @@ Between those, the rover may stop for a bend that it could have steered. A stead
 - Proved (desk.stet): opening or leaving a link leaves your own drawing, its sun and its steps to undo as they were. So do changing the drawing, moving the sun, Undo and Redo while a link shows. "Keep as mine" makes the drawing and sun that show into your own.
 - Only tested: that your own drawing is the one that's saved, that the address chooses the link, and that only the button keeps a link if you have a saved drawing.
 
+**A saved picture is of the drawing and sun as they were at the press,** with the whole drive, whatever you do while you wait.
+- Only tested (saving_pictures.tests): that it's the very picture that comes if you do nothing.
+
 The light, the camera, the rest of Undo, saving and the controls are only tested. The drawing of the rover has only been looked at, apart from where it is.
 
 ## Where the brief was silent
@@ -123,6 +126,7 @@ The light, the camera, the rest of Undo, saving and the controls are only tested
 - A line of less than about a meter isn't driven, whether that's as it was drawn or what's left of it at a rock.
 - A drawing's lines may add up to 1 km, at their present sizes. A drive round rocks can be longer: with the rocks apart, about 6 times as long for circles that hug the smallest stone, and nearly 10 times for a line that goes to and fro across it.
 - Printing 1 km again with a new tread takes a few seconds, or tens of seconds if it's mostly turns on the spot. A drive of 9 km took 30 to 50 seconds, while the page went on responding.
+- If the sand changes while a picture is awaited, the picture is printed again from the start, out of sight, so it takes longer. That needs another worker, and the page says so if it can't make the picture.
 - Each change in Arrange plans the whole drive again. On the built page that held it up for under 0.1 s with 150 m of lines, 0.1 to 0.7 s with 1 km, and about 2 s for a drive of 9 km.
 - A line that has slid in stays there, and is then resized and turned about where its middle now is. Undo takes the slide back.
 - A drag takes the picked line if that's within 2 m, and otherwise a stone's rock or the nearest line, which it picks. A drag on bare sand pans.

@@ -35,6 +35,34 @@ pub live is_busy = @shown != @wanted
 // Draws the field and the rover, with a pen that's in meters.
 pub fn draw_scene(pen: CanvasRenderingContext2D) {
   (some(picture), some(exposure)) = (@plate, @shown) else return
+  draw(pen, picture, exposure)
+}
+
+// Draws the scene that's wanted now, even if the page has moved on by the time that it's ready.
+// Returns false if a worker couldn't be loaded.
+pub fn draw_snapshot(pen: CanvasRenderingContext2D) -> Bool {
+  exposure = copy @wanted
+  frames: List<Frame> = studio.frames[..exposure.count]
+  await until @shown == exposure or @wanted != exposure
+  if @shown == exposure {
+    draw_scene(pen)
+    return true
+  }
+
+  // The page's own worker has other work now, so this starts afresh in another.
+  (layout, tread, sun) = (exposure.drawing.layout, exposure.drawing.tread, exposure.sun)
+  var ground = await worker.keep(() => relief.survey(layout.site)) else return false
+  whole = await ground.run((edit it) => {
+    it.wipe(layout.rocks())
+    it.press(frames, tread)
+    it.develop(sun)
+  })
+
+  draw(pen, pasted(whole else panic("wiped sand is developed afresh"), none), exposure)
+  true
+}
+
+fn draw(pen: CanvasRenderingContext2D, picture: OffscreenCanvas, exposure: Exposure) {
   pen.draw_image(picture, 0, 0, field_width, field_height)
   draw_rover(pen, exposure.frame, exposure.sun)
 }
@@ -68,7 +96,7 @@ fn catch_up(edit ground: Kept<Relief>) {
     it.develop(sun)
   })
 
-  if changed is some(picture) { paste(picture) }
+  if changed is some(picture) { @plate = pasted(picture, @plate) }
   @shown = exposure
 }
 
@@ -81,10 +109,11 @@ fn frames_to_keep(exposure: Exposure) -> Int? {
   }
 }
 
-fn paste(picture: Picture) {
-  canvas = @plate else OffscreenCanvas(grid.width, grid.height)
+// With no canvas to paste on, this makes one.
+fn pasted(picture: Picture, onto: OffscreenCanvas?) -> OffscreenCanvas {
+  canvas = onto else OffscreenCanvas(grid.width, grid.height)
   pen = canvas.get_context("2d", alpha: false) else panic("a new canvas has a 2D context")
   image = ImageData(Uint8ClampedArray(picture.pixels), picture.patch.width())
   pen.put_image_data(image, picture.patch.left, picture.patch.top)
-  @plate = canvas
+  canvas
 }

@@ -84,19 +84,19 @@ pub action copy_link() {
   }
 }
 
-// The picture has the whole field and the whole drive, whatever the screen shows.
+// The picture has the whole field and the whole drive, as they are at the press, whatever the
+// screen shows.
 pub action save_picture() {
   skip if running
 
   playback.skip_to_end()
-  await until not darkroom.is_busy
   canvas = document.create_element("canvas")
   canvas.width = grid.width
   canvas.height = grid.height
   pen = canvas.get_context("2d") else panic("a new canvas has a 2D context")
   pen.scale(grid.cells_per_meter, grid.cells_per_meter)
-  darkroom.draw_scene(pen)
-  png = await canvas.blob("image/png") else {
+  is_drawn = await darkroom.draw_snapshot(pen)
+  png = (if is_drawn { await canvas.blob("image/png") } else { none }) else {
     toasts.show("This browser couldn't make the picture.", kind: :error)
     return
   }

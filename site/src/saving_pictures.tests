@@ -1,4 +1,5 @@
 // What happens on the page while a picture is being saved.
+import random
 import test_tabs { BrowserTab, css }
 import ./arrange_bar { arrive_on_clear_sand, card_of }
 import ./drawing { Line }
@@ -133,12 +134,13 @@ fn meddle(tab: BrowserTab, meddling: Meddling) {
   }
 }
 
-type Meddlings = List<Meddling> where 1 <= it.size <= 4
-
-test "a picture is of the drawing and sun at the press, whatever is done while it's awaited" (
-  meddlings: Meddlings,
-) {
+test "a picture is of the drawing and sun at the press, whatever is done while it's awaited" {
   set_time_limit(180s)
+
+  // Each run takes some seconds, so all the meddlings are dealt out among four.
+  var rng = random.new(1), deck: List<Meddling> = Meddling.all
+  rng.shuffle(edit deck)
+  meddlings = deck[each(0, 3, 6, 9)..][..3]
   tab = arrive()
   tab.set_frame_rate(2)
   store_from_other_tab(tab, card_of([[(10.0, 8.0), (20.0, 8.0)]]))
