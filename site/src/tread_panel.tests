@@ -85,3 +85,35 @@ test "the arrows and Space set a square, and the cursor stops at the edge" {
   tab.press("space")
   expect cleats(tab) == ""
 }
+
+fn cleats_and_name(tab: BrowserTab) -> (Text, Text) {
+  (tab.name_of(css("#tread")), tab.value("Name on the tread"))
+}
+
+test "Ctrl+Z in the name field goes back through a pattern and a name, and Ctrl+Shift+Z forward" {
+  tab = arrive()
+  tab.type("Name on the tread", "Ann")
+  tab.click("Hearts")
+  expect cleats_and_name(tab) == ("A tread with 188 cleats", "")
+  tab.click("Name on the tread")
+  tab.press("ctrl+z")
+  expect cleats_and_name(tab) == ("A tread with 112 cleats", "Ann")
+  tab.press("ctrl+z")
+  expect tab.name_of(css("#tread")) == "A tread with 138 cleats"
+  tab.press("ctrl+shift+z")
+  expect cleats_and_name(tab) == ("A tread with 112 cleats", "Ann")
+  tab.press("ctrl+shift+z")
+  expect cleats_and_name(tab) == ("A tread with 188 cleats", "")
+}
+
+test "Ctrl+Z in the name field takes back a painted square, and the name's tread is what's saved" {
+  tab = arrive()
+  tab.type("Name on the tread", "Ann")
+  paint(tab, [(1.0, 1.0)])
+  expect tab.name_of(css("#tread")) == "A tread with 113 cleats"
+  tab.click("Name on the tread")
+  tab.press("ctrl+z")
+  expect cleats_and_name(tab) == ("A tread with 112 cleats", "Ann")
+  tab.reload()
+  expect tab.name_of(css("#tread")) == "A tread with 112 cleats"
+}
