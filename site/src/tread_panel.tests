@@ -1,5 +1,6 @@
+import random
 import test_tabs { BrowserTab, css }
-import ./visitor { arrive, brightness, finish_drive, settle, sweep }
+import ./visitor { arrive, brightness, finish_drive, settle, stored_card, sweep }
 
 with test_tabs
 
@@ -116,4 +117,49 @@ test "Ctrl+Z in the name field takes back a painted square, and the name's tread
   expect cleats_and_name(tab) == ("A tread with 112 cleats", "Ann")
   tab.reload()
   expect tab.name_of(css("#tread")) == "A tread with 112 cleats"
+}
+
+type Editing = letter | backspace | pattern | square | figure | undo | redo
+
+// With no place for the keys, Undo and Redo are done by their buttons.
+fn take_step(tab: BrowserTab, step: Editing, keys_in: Str?) {
+  match step {
+    :letter | :backspace => {
+      tab.press_in("Name on the tread", "end")
+      tab.press(if step == :letter { "x" } else { "backspace" })
+    }
+    :pattern => tab.click("Hearts")
+    :square => tab.press_in(css("#tread"), "space")
+    :figure => tab.click("Star")
+    :undo | :redo => {
+      (button, keys) = if step == :undo { ("Undo", "ctrl+z") } else { ("Redo", "ctrl+shift+z") }
+      if keys_in is some(place) {
+        tab.press_in(place, keys)
+      } else if tab.is_enabled(button) {
+        tab.click(button)
+      }
+    }
+  }
+}
+
+test "wherever the focus is, the keys for Undo and Redo do just what the buttons do" {
+  set_time_limit(180s)
+  var rng = random.new(each(1, 2))
+  (by_keys, by_buttons) = (arrive(), arrive(browser: "other"))
+  places = ["Landing site", "Copy link", css("#field"), css("#tread"), css("#sky")]
+
+  // This first leaves a step to undo that changes nothing, and goes on typing after it.
+  opening = [Editing.letter, :backspace, :undo, :letter, :undo]
+  for i in 0..30 {
+    step = opening.get(i) else Editing.all[rng.below(Editing.all.size)]
+
+    // Leaving the field ends a name's step, as a disabled button wouldn't.
+    leaves_field = i >= opening.size and by_keys.is_enabled("Redo") and rng.below(2) == 0
+    place = if leaves_field { places[rng.below(places.size)] } else { "Name on the tread" }
+    take_step(by_keys, step, place)
+    take_step(by_buttons, step, none)
+    expect cleats_and_name(by_keys) == cleats_and_name(by_buttons)
+    expect stored_card(by_keys) == stored_card(by_buttons)
+    expect ["Undo", "Redo"].all(it => by_keys.is_enabled(it) == by_buttons.is_enabled(it))
+  }
 }
