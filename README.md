@@ -21,7 +21,7 @@ It's a web page written in Stet. Stet's pages are experimental, and this one has
 - **The ground.** The dark, deeply rippled drifts are soft, and the rest is firm. There are four sites.
 - **The sun.** Drag it round its dial, or use the arrow keys there, with Shift for a degree at a time. The rim is the horizon.
 - **A closer look.** Zoom with the wheel, a pinch or the buttons. Pan with the hand, two fingers, Shift or the right button.
-- **Keeping it.** The drawing is saved in the browser, and Ctrl+Z undoes a change. Copy link puts the whole drawing in a link, and Save picture gives a PNG of 2400 by 1200. Its button is busy until the picture comes, and the rest of the page goes on working.
+- **Keeping it.** The drawing is saved in the browser, and Ctrl+Z and Ctrl+Shift+Z do what Undo and Redo do, even in the name field. Copy link puts the whole drawing in a link, and Save picture gives a PNG of 2400 by 1200. Its button is busy until the picture comes, and the rest of the page goes on working.
 - **A friend's link.** Change its drawing as you like, with Undo and Redo. A notice says that it isn't saved, and a reload shows the link as it was sent. "Keep as mine" replaces your drawing and sun with what shows, and one Undo brings back your drawing. "Back to mine", the browser's Back, or Undo with no change left to undo, shows your own.
 
 ## Its rules
@@ -142,6 +142,7 @@ The light, the camera, the rest of Undo, saving and the controls are only tested
 - While a rock is dragged, a circle shows where it will lie, with all the dotted rings. The stone and the tracks follow when it's dropped. The camera goes to a picked rock that's out of sight, or up by the toolbar.
 - A drawing with a moved rock is version 3, which the earlier pages can't read. With every rock in its own place, it's saved and linked just as before.
 - A name may have about ten letters, from A to Z, digits, a little punctuation and ♥. Accents are dropped, and the page says what else it left out.
+- The name field has no undo of its own. In it, the Undo in the browser's menus is the page's Undo too, which has only been tried by hand.
 - The browser keeps one drawing. Someone who has none saved gets no notice on a link, and their first change keeps its drawing. A saved drawing that can't be read still counts as one.
 - Moving the sun isn't a step to undo, and doesn't count as that first change. So Undo after "Keep as mine" leaves the link's sun.
 - Leaving a link drops its changes, and any drag that's under way.

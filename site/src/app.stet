@@ -21,7 +21,9 @@ view Page() {
   <main
     class="dark"
     on.keydown={
-      if @keys.press(event, commands.all) is some(command) { commands.run(command) }
+      // The name field has no undo of its own, so it doesn't keep Ctrl+Z to itself.
+      key = if event.ctrl or event.meta { KeyEvent { ..event, in_text_field: false } } else { event }
+      if @keys.press(key, commands.all) is some(command) { commands.run(command) }
       pointing.arrange_by_key(event)
     }
   >

@@ -169,7 +169,11 @@ pub fn keep_link() { jump(() => @desk.keep_link()) }
 
 pub fn follow_other_tab(card: Postcard) { jump(() => @desk.replace_own(card)) }
 
-pub fn undo() { jump(() => @desk.undo()) }
+// Even a step that changed nothing is gone once it's undone, so no later key may join it.
+pub fn undo() {
+  jump(() => @desk.undo())
+  end_burst()
+}
 
 pub fn redo() { jump(() => @desk.redo()) }
 

@@ -27,6 +27,7 @@ pub view TreadPanel() {
         autocomplete="off"
         spellcheck="false"
         value={@name}
+        on.beforeinput={take_over_history(event)}
         on.input={
           @typed = value
           studio.type_tread(spell(value).tread)
@@ -64,6 +65,18 @@ pub view TreadPanel() {
       }
     </p>
   </section>
+}
+
+// The browser's own Undo and Redo, as in its menus, know only the field's text, which is stale once
+// the tread has changed another way.
+fn take_over_history(event: TextEvent) {
+  match event.input_type {
+    "historyUndo" => studio.undo()
+    "historyRedo" => studio.redo()
+    else => return
+  }
+
+  event.prevent_default()
 }
 
 // A stroke adds cleats if it starts on a gap, and removes them if it starts on one.
