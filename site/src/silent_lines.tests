@@ -1,7 +1,11 @@
 // What the page says of a line that prints nothing.
+import random
 import test_tabs { BrowserTab, css }
-import ./arrange_bar { arrive_on_clear_sand, has_label, undriven }
-import ./visitor { finish_drive, picture_from, settle, sweep, tally }
+import ./arrange_bar { arrive_on_clear_sand, card_of, has_label, undriven }
+import ./postcard { Postcard }
+import ./visitor {
+  arrive, finish_drive, link_to, picture_from, settle, store_from_other_tab, sweep, tally,
+}
 
 with test_tabs
 
@@ -48,4 +52,60 @@ test "a line that another site's stone blanks is explained in Draw, until Undo b
   expect hints(tab) == ["Line 1 prints nothing, since it's on a stone, or too near one."]
   tab.click("Undo")
   expect tally(tab) == "2 m driven, 0 turns on the spot" and hints(tab).is_empty()
+}
+
+// Lines for Jezero with its second rock moved beside its third, and why each prints nothing.
+table Sample | ends: [(F64, F64); 2]        | reason: Str? {
+  good       | [(12.0, 8.0), (16.0, 8.0)]   | none
+  short      | [(20.0, 18.0), (20.4, 18.0)] | "it's too short"
+  on_stone   | [(37.0, 9.2), (38.2, 9.2)]   | "it's on a stone"
+  squeezed   | [(30.0, 13.0), (46.0, 13.0)] | "there's no room"
+}
+
+fn card_with(samples: [Sample]) -> Postcard {
+  var card = card_of(samples.map(sample => sample.ends), site: :jezero)
+  card.drawing.layout = card.drawing.layout.moved(1, 3390, -50)
+  card
+}
+
+// Reads the message as a person would: a line's reason is the one after the last "Line" before its
+// number.
+fn reason_given(tab: BrowserTab, number: Int) -> Text? {
+  for part in undriven(tab).split_text("Line ") {
+    if part.words().list().any(word => word.replace(",", "").replace(".", "") == "{number}") {
+      return Sample.all
+        .filter_map(it => it.reason)
+        .first_where(reason => part.contains(reason))
+        .map(it => Text(it))
+    }
+  }
+
+  none
+}
+
+test "with any tool, the page says why of each line that prints nothing, and of no other" {
+  set_time_limit(180s)
+  var rng = random.new(each(1, 2))
+  tab = arrive()
+  tab.set_frame_rate(2)
+  for round in 0..8 {
+    samples = List.filled_by(1 + rng.below(6), _ => Sample.all[rng.below(Sample.all.size)])
+    tab.click(["Draw", "Pan"][rng.below(2)])
+    if round < 4 {
+      store_from_other_tab(tab, card_with(samples))
+    } else {
+      tab.visit(link_to(card_with(samples)))
+    }
+
+    settle(tab)
+    for i, sample in samples { expect reason_given(tab, i + 1) == sample.reason }
+    expect hints(tab).size == if samples.all(sample => sample == :good) { 0 } else { 1 }
+
+    // Arrange names one line at a time.
+    tab.click("Arrange")
+    for i, sample in samples {
+      tab.press_in(css("#field"), "enter")
+      expect reason_given(tab, i + 1) == sample.reason
+    }
+  }
 }
