@@ -17,6 +17,7 @@ It's a web page written in Stet. Stet's pages are experimental, and this one has
 - **Arranging.** Choose Arrange, and click or tap within 2 m of a line to pick it. Drag it, or move it by half a meter with each arrow key. The buttons under the sand resize it from 20% to 400%, turn it by 15°, put it earlier or later in the drive, and remove it, as Delete does. Escape or a second finger abandons a drag. Otherwise Escape, or a click elsewhere, lets the line go.
 - **Picking by keyboard.** In Arrange, Enter on the sand picks the next line, and Shift+Enter the one before. There are buttons for both.
 - **Moving a rock.** In Arrange, click or tap a stone to pick that rock, or press Next rock. Drag it, or move it by half a meter with each arrow key. A drag from a stone takes the rock, unless the picked line is within 2 m. A rock keeps its number, size and shape, and can't be removed. Clear sand and the figures leave the rocks where you put them. Choosing another site forgets your moves, and Undo brings them back.
+- **A line that prints nothing.** The page says which and why, whichever tool is on, in place of the welcome hint. That hides while you sweep. Only Arrange marks the line on the sand.
 - **Figures.** A figure is added as the last line, picked, with Arrange on. On clear sand, or when the only line is a figure that isn't arranged, it takes that one's place and is driven from the start.
 - **The ground.** The dark, deeply rippled drifts are soft, and the rest is firm. There are four sites.
 - **The sun.** Drag it round its dial, or use the arrow keys there, with Shift for a degree at a time. The rim is the horizon.
@@ -93,7 +94,7 @@ Between those, the rover may stop for a bend that it could have steered. A stead
 
 **A line that can't be driven where it lies stays in the drawing, and prints nothing.**
 - Proved (pilot.stet): a line that's refused leaves the route exactly as it was.
-- Only tested: which lines are refused, and that Arrange marks them and says why.
+- Only tested: which lines are refused, that the page says which and why with any tool on, and that Arrange marks them.
 - Not proved: that every other line prints something. A few don't, and aren't marked (REVIEWS.md).
 
 **Off the stones, a click picks the nearest line, and the pick never passes to a different one.**
@@ -136,6 +137,7 @@ The light, the camera, the rest of Undo, saving and the controls are only tested
 - A drawing with no arranged line or moved rock is saved and linked just as before. One with an arranged line is version 2, which the earlier page can't read.
 - A rock may go anywhere in the field: on a line, on another rock, or where the rover waits. The rover then waits at the nearest place, by half meters, that's outside the dotted rings.
 - A move that leaves a line no room between two rocks is allowed. That line then prints nothing, and Arrange marks it "No room".
+- If several lines print nothing, Draw and Pan name up to 11 for each reason, and count the rest. Arrange marks them all, and names the picked one or else the first.
 - The rover keeps to the side that you drew even at the field's edge, so a rock there can send it out of the picture.
 - Where stones overlap, a click picks the one whose middle is nearest, and a drag takes the picked one first.
 - A picked rock is let go whenever a picked line would be, and also by a change of site, or an Undo, a Redo or another tab that moves a rock.

@@ -477,7 +477,10 @@ test "a line that's left out by a change of site is marked, and so is one that's
   expect undriven(tab) == "Line 2 prints nothing, since it's too short."
   expect has_label(tab, 11.2, 12.0) and tally(tab) == "0 m driven, 0 turns on the spot"
   tab.click("Draw")
-  expect not has_label(tab, 11.2, 12.0) and undriven(tab) == ""
+  expect not has_label(tab, 11.2, 12.0)
+  expect undriven(tab)
+    == "Line 1 prints nothing, since it's on a stone, or too near one. "
+      + "Line 2 prints nothing, since it's too short."
 }
 
 test "a link's line that has one spot, or none, can be picked, changed and removed" {

@@ -126,6 +126,13 @@ pub data Attempt { start: Pose, outcome: Outcome }
 // There's an attempt for each line.
 pub data Drive { route: Route, attempts: List<Attempt> }
 
+// The indexes of the lines that print nothing.
+pub fn Drive.undriven(self) -> List<Int> {
+  claim every i, attempt in @attempts { result.has(i) == (attempt.outcome != :driven) }
+
+  List.filled_by(@attempts.size, i => i).filter(i => @attempts[i].outcome != :driven)
+}
+
 // A line that can't be driven where it lies is left out of the route.
 pub fn drive_of(layout: Layout, lines: [Line]) -> Drive {
   claim identical(result.route.rocks, layout.rocks())

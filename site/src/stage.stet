@@ -5,6 +5,7 @@ import extra/gestures
 import extra/zoomable/buttons { Buttons }
 import ./arrange_picture { circle_rock, draw_outlines, mark_undriven }
 import ./darkroom
+import ./excuses { explain }
 import ./geometry { point }
 import ./plan_picture { draw_cursor, draw_keep_outs, draw_plan }
 import ./pointing
@@ -56,11 +57,10 @@ pub view Stage() {
       </p>
     } else if not darkroom.has_ground {
       <p class="notice" role="status">"Landing at {studio.site.label}…"</p>
-    } else if pointing.tool == :arrange {
-      <UndrivenHint/>
-    } else if pointing.sweep is none {
+    } else if pointing.tool != :arrange and pointing.sweep is none and studio.undriven.is_empty() {
       <Hint/>
     }
+    <UndrivenHint/>
   </section>
 }
 
@@ -87,27 +87,20 @@ view Hint() {
   }
 }
 
-// Says why the picked line prints nothing, or else why the first such line does.
+// Says which lines print nothing, and why. Arrange marks them all on the sand, so there it's just
+// the picked one, or else the first.
 view UndrivenHint() {
-  live attempts = studio.drive.attempts
-  live undriven = if studio.picked_line is some(i) and @attempts[i].outcome != :driven {
-    studio.picked_line
+  live named: List<Int> = if pointing.tool != :arrange {
+    studio.undriven
+  } else if studio.picked_line is some(index) and studio.undriven.has(index) {
+    [index]
   } else {
-    @attempts.find_where(attempt => attempt.outcome != :driven)
+    studio.undriven[..min(studio.undriven.size, 1)]
   }
 
   <div id="undriven" role="status">
-    if @undriven is some(index) {
-      <p class="hint">
-        "Line {index + 1} prints nothing, since "
-        if @attempts[index].outcome == :too_short {
-          "it's too short."
-        } else if @attempts[index].outcome == :no_room {
-          "there's no room for the rover between the rocks."
-        } else {
-          "it's on a stone, or too near one."
-        }
-      </p>
+    if not @named.is_empty() and pointing.sweep is none {
+      <p class="hint">{explain(@named, studio.drive.attempts)}</p>
     }
   </div>
 }

@@ -53,6 +53,7 @@ pub live shows_example = @lines == example.lines
 
 pub live drive = drive_of(@layout, @lines)
 pub live route = @drive.route
+pub live undriven = @drive.undriven()
 pub live frames = frames_of(@route.steps, @site.drifts())
 
 // What the rover would make of a line at this index in the drive, or else after all the others.
