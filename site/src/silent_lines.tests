@@ -1,7 +1,9 @@
 // What the page says of a line that prints nothing.
+import math { tau }
 import random
 import test_tabs { BrowserTab, css }
-import ./arrange_bar { arrive_on_clear_sand, card_of, has_label, undriven }
+import ./arrange_bar { arrive_on_clear_sand, blue_at, card_of, has_label, undriven }
+import ./geometry { direction, point }
 import ./postcard { Postcard }
 import ./visitor {
   arrive, finish_drive, link_to, picture_from, settle, store_from_other_tab, sweep, tally,
@@ -108,4 +110,35 @@ test "with any tool, the page says why of each line that prints nothing, and of 
       expect reason_given(tab, i + 1) == sample.reason
     }
   }
+}
+
+test "a sweep that goes a meter and comes back is refused with a reason, and isn't a step" {
+  tab = arrive_on_clear_sand()
+  sweep(tab, [(20.0, 10.0), (21.0, 10.0), (20.0, 10.0)])
+  expect tab.is_visible("Hold and sweep a longer line for the rover to follow.")
+  expect tab.is_disabled("Clear sand")
+
+  // The last step is still the one that cleared the sand.
+  tab.click("Undo")
+  expect tab.is_visible("Start on fresh sand")
+}
+
+test "a circle that a moved rock leaves nothing of is marked, and the rover stays where it waits" {
+  set_time_limit(120s)
+  tab = arrive_on_clear_sand()
+  tab.resize(1200, 840)
+  circle = List.filled_by(25, i => point(24.0, 12.0) + direction(F64(i) * tau / 24.0) * 1.5)
+  sweep(tab, circle.map(place => (place.x, place.y)))
+  finish_drive(tab)
+  expect tally(tab).starts_with("9 m driven")
+
+  tab.click("Arrange")
+  sweep(tab, [(44.5, 3.5), (21.5, 12.0)])
+  expect undriven(tab) == "Line 1 prints nothing, since it's on a stone, or too near one."
+  expect has_label(tab, 24.0, 10.5) and tally(tab) == "0 m driven, 0 turns on the spot"
+
+  // That's the rover's white body.
+  expect blue_at(tab, 4.0, 19.5) > 150
+  tab.click("Undo")
+  expect tally(tab).starts_with("9 m driven") and undriven(tab) == ""
 }
