@@ -25,6 +25,9 @@ pub fn follow(edit route: Route, line: [Point]) -> Outcome {
   claim route.extends(old route)
   claim if result != :driven { identical(route, old route) }
 
+  // The rover rolls half a meter along a line that's driven, to within a micrometer.
+  claim if result == :driven { route.end().meters - old route.end().meters >= 0.499999 }
+
   count = route.steps.size
   outcome = drive_along(edit route, line)
   if outcome != :driven { route.cut_back(count) }

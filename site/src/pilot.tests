@@ -206,6 +206,35 @@ test "a dot, or a line on a rock, goes nowhere" {
   expect route.steps.size == 1
 }
 
+// This goes by where the rover was, and not by the meters that its route counts.
+fn meters_rolled(steps: [route.Step]) -> F64 {
+  var meters = 0.0
+  for i in 1..steps.size {
+    if steps[i].action is :roll(_) {
+      meters += distance(steps[i - 1].pose.position, steps[i].pose.position)
+    }
+  }
+
+  meters
+}
+
+test "a small scrawl, anywhere near a rock or the rover, rolls half a meter or is refused" (
+  seed: u32,
+) {
+  var rng = random.new(seed), route = Route([disc(20.0, 10.0, 0.7)], parking)
+  for _ in 0..20 {
+    middle = point(20.0, 10.0) + direction(rng.float() * tau) * (rng.float() * 7.0)
+    size = 0.3 + rng.float() * 1.5
+    line = List.filled_by(2 + rng.below(4), _ => middle + direction(rng.float() * tau) * size)
+    before = copy route
+    if follow(edit route, line + line[..rng.below(2)]) == :driven {
+      expect meters_rolled(route.steps[before.steps.size - 1..]) > 0.4999
+    } else {
+      expect route == before
+    }
+  }
+}
+
 test "each figure turns on the spot only at its corners, even among the first site's rocks" {
   rocks = each(List<Disc>(), Site.jezero.rocks())
   expect Figure.all.map(figure => driven(figure.line(), rocks).end().spins) == [0, 1, 4, 0]
