@@ -92,10 +92,10 @@ Between those, the rover may stop for a bend that it could have steered. A stead
 - Proved (arrangement.stet, postcard.stet): no change to a line, and no link or save that's read, breaks either limit. The 1 km holds because the total is checked each time, and that check refuses only a total of over 1 km.
 - Only tested: measuring a line's length, that a sweep stops at 1 km, that a figure is refused only if it would go over, that a good link is read, and the messages.
 
-**A line that can't be driven where it lies stays in the drawing, and prints nothing.**
-- Proved (pilot.stet): a line that's refused leaves the route exactly as it was.
-- Only tested: which lines are refused, that the page says which and why with any tool on, and that Arrange marks them.
-- Not proved: that every other line prints something. A few don't, and aren't marked (REVIEWS.md).
+**Every line either leaves tracks, or the page says why not.** One that can't be driven where it lies stays in the drawing, and prints nothing. A sweep that can't is refused.
+- Proved (pilot.stet): a line that's refused leaves the route exactly as it was. Any other adds at least half a meter to the distance driven, to within a micrometer. That holds because the distance is checked for each line.
+- Proved (drawing.stet): every line that's refused is on the list that the page explains, and no other line is.
+- Only tested: that the distance driven is how far the rover rolls, which lines are refused and for what reason, that the page says which and why with any tool on, and that Arrange marks them.
 
 **Off the stones, a click picks the nearest line, and the pick never passes to a different one.**
 - Proved (arrangement.stet): of the lines within 2 m, the nearest is picked, or the later of two equally near. After a change to it, the pick is on the same line, or on none if it was removed.
@@ -124,7 +124,7 @@ The light, the camera, the rest of Undo, saving and the controls are only tested
 
 - In soft ground a wheel skids, by up to 60%, since that's what stretches a print. A wheel that spun would squeeze it.
 - The corner wheels swivel where they stand before and after a turn on the spot, and wherever the steering changes by more than 5° at once. That scuffs the sand under them, even on firm ground, and isn't a revolution.
-- A line of less than about a meter isn't driven, whether that's as it was drawn or what's left of it at a rock.
+- A line of less than about a meter isn't driven, whether that's as it was drawn or what's left of it at a rock. Nor is one that doubles back so soon that the rover would roll less than half a meter. That one is too near a stone if it enters a dotted ring, and otherwise too short.
 - A drawing's lines may add up to 1 km, at their present sizes. A drive round rocks can be longer: with the rocks apart, about 6 times as long for circles that hug the smallest stone, and nearly 10 times for a line that goes to and fro across it.
 - Printing 1 km again with a new tread takes a few seconds, or tens of seconds if it's mostly turns on the spot. A drive of 9 km took 30 to 50 seconds, while the page went on responding.
 - If the sand changes while a picture is awaited, the picture is printed again from the start, out of sight, so it takes longer. That needs another worker, and the page says so if it can't make the picture.

@@ -2,11 +2,14 @@
 // steer too tightly, and a Route refuses one that nears a rock.
 import ./chassis { move_toward, tightest_radius }
 import ./detour { around_rocks, keep_out, pushed_out, spacing }
-import ./geometry { Point, Pose, angle_of, distance }
+import ./geometry { Disc, Point, Pose, angle_of, distance }
 import ./route { Route }
 
 // A line that starts this near the rover's middle goes on from its tracks, with no flight.
 pub const joining_distance = 1.5
+
+// Half a meter, less a micrometer so that rounding can't decide a line that rolls just that far.
+const least_roll = 0.499999
 
 // These are counted in points of a path.
 const shortest_path = 5
@@ -28,10 +31,20 @@ pub fn follow(edit route: Route, line: [Point]) -> Outcome {
   // The rover rolls half a meter along a line that's driven, to within a micrometer.
   claim if result == :driven { route.end().meters - old route.end().meters >= 0.499999 }
 
-  count = route.steps.size
-  outcome = drive_along(edit route, line)
+  (count, meters) = (route.steps.size, route.end().meters)
+  var outcome = drive_along(edit route, line)
+
+  // A line that doubles back can be long enough, and still end before the rover has set off.
+  if outcome == :driven and not (route.end().meters - meters >= least_roll) {
+    outcome = if enters_ring(line, route.rocks) { :blocked } else { :too_short }
+  }
+
   if outcome != :driven { route.cut_back(count) }
   outcome
+}
+
+fn enters_ring(line: [Point], rocks: [Disc]) -> Bool {
+  detour.evenly_spaced(line).any(place => rocks.any(rock => keep_out(rock).covers(place)))
 }
 
 fn drive_along(edit route: Route, line: [Point]) -> Outcome {

@@ -2,7 +2,7 @@ import math { pi, tau }
 import random
 import ./detour { line_through }
 import ./figures { Figure }
-import ./geometry { Disc, direction, disc, point }
+import ./geometry { direction, disc, point }
 import ./sites { Site, parking }
 import ./sweep { Sweep }
 
@@ -204,6 +204,16 @@ test "a dot, or a line on a rock, goes nowhere" {
   expect follow(edit route, [point(9.0, 9.0), point(9.3, 9.0)]) == :too_short
   expect follow(edit route, [point(19.1, 5.0), point(20.9, 5.0)]) == :blocked
   expect route.steps.size == 1
+}
+
+test "a line that doubles back is driven if the rover rolls half a meter, wherever that is" {
+  (meters, outcome) = each((0.49, Outcome.too_short), (0.5, Outcome.driven))
+  var route = Route([], parking)
+  for i in 0..10 {
+    start = point(10.0 + 3.1 * F64(i), 7.3)
+    line = [start, start + point(0.8, 0.0), start + point(meters, 0.0)]
+    expect follow(edit route, line) == outcome
+  }
 }
 
 // This goes by where the rover was, and not by the meters that its route counts.

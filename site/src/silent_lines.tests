@@ -120,6 +120,7 @@ test "a sweep that goes a meter and comes back is refused with a reason, and isn
 
   // The last step is still the one that cleared the sand.
   tab.click("Undo")
+  settle(tab)
   expect tab.is_visible("Start on fresh sand")
 }
 
@@ -138,7 +139,7 @@ test "a circle that a moved rock leaves nothing of is marked, and the rover stay
   expect has_label(tab, 24.0, 10.5) and tally(tab) == "0 m driven, 0 turns on the spot"
 
   // That's the rover's white body.
-  expect blue_at(tab, 4.0, 19.5) > 150
+  expect blue_at(tab, 4.5, 19.55) > 150
   tab.click("Undo")
   expect tally(tab).starts_with("9 m driven") and undriven(tab) == ""
 }
