@@ -117,3 +117,18 @@ test "a line is drawn from the rover with the keys, and Escape abandons one" {
   finish_drive(tab)
   expect tally(tab) == "10 m driven, 1 turn on the spot"
 }
+
+test "a level line that's drawn with the keys, from beside the rover, is reached by a square turn" {
+  set_time_limit(120s)
+  tab = arrive()
+  tab.type("Landing site", "Meridiani Planum")
+  tab.click("Clear sand")
+  tab.press_in(field(), "enter")
+  for key in ["up", "up", "up", "space"] { tab.press(key) }
+  for _ in 0..60 { tab.press("right") }
+  tab.press("enter")
+  finish_drive(tab)
+
+  // The rover turns north, rolls 1.5 m, and turns east for the 30 m.
+  expect tally(tab) == "31 m driven, 2 turns on the spot"
+}
