@@ -12,7 +12,7 @@ It's a web page written in Stet. Stet's pages are experimental, and this one has
 ## Using it
 
 - **The tread.** Type a name, pick a pattern, or draw on the squares, with a pointer or with the arrows and Space. The tracks that are already there are printed again with the new tread.
-- **The route.** Sweep a line on the sand, or press a figure's button. While you sweep, a blue line shows what the rover will drive, with a dot for each turn on the spot. Escape abandons it. Start on the rover to go on from its tracks. Start anywhere else, and a sky crane carries it there.
+- **The route.** Sweep a line on the sand, or press a figure's button. While you sweep, a blue line shows what the rover will drive, with a dot for each turn on the spot. Escape abandons it. Start within 1.5 m of the rover's middle to go on from its tracks. Start anywhere else, and a sky crane carries it there.
 - **A route by keyboard.** Tab to the sand and press Enter. The arrows move a cursor by half a meter, Space adds a point there, and Enter adds the last one and drives the line.
 - **Arranging.** Choose Arrange, and click or tap within 2 m of a line to pick it. Drag it, or move it by half a meter with each arrow key. The buttons under the sand resize it from 20% to 400%, turn it by 15°, put it earlier or later in the drive, and remove it, as Delete does. Escape or a second finger abandons a drag. Otherwise Escape, or a click elsewhere, lets the line go.
 - **Picking by keyboard.** In Arrange, Enter on the sand picks the next line, and Shift+Enter the one before. There are buttons for both.
@@ -60,6 +60,12 @@ The 2.5 m is the rover's limit. A swept line is made of points that are 30 cm or
 | Doubling back by 1.1 m | Two |
 
 Between those, the rover may stop for a bend that it could have steered. A steady circle of 2.6 m gets about seven turns, and a shaky one of 3 m can get several.
+
+**The rover gets onto a line that starts within 1.5 m of it, with no sky crane.** Away from rocks, its middle is within 20 cm of a straight line from 5 m away onward, however few points that has.
+- Only tested (joining.tests): all of this, on generated lines and headings.
+
+**Old drawings keep their tracks,** unless they have a line along which the rover would roll less than half a meter, or one that starts within 1.5 m of the rover and has points over 2 m apart.
+- Only tested (joining.tests, circling.tests): against sums of the tracks and pictures that earlier pages made.
 
 **Later tracks always press over earlier ones.**
 - Proved (pilot.stet, odometry.stet): a drive is cut into short steps. Following a line only adds steps after the earlier ones, and the wheels go through them in that order. That a drawing's lines are followed in order is only tested.
@@ -125,6 +131,7 @@ The light, the camera, the rest of Undo, saving and the controls are only tested
 - In soft ground a wheel skids, by up to 60%, since that's what stretches a print. A wheel that spun would squeeze it.
 - The corner wheels swivel where they stand before and after a turn on the spot, and wherever the steering changes by more than 5° at once. That scuffs the sand under them, even on firm ground, and isn't a revolution.
 - A line of less than about a meter isn't driven, whether that's as it was drawn or what's left of it at a rock. Nor is one that doubles back so soon that the rover would roll less than half a meter. That one is too near a stone if it enters a dotted ring, and otherwise too short.
+- The rover joins a line that starts beside it at the first point that's over 1.5 m away. If that's over 2 m from the point before, it joins where the line is 1.5 m away, and may turn on the spot there.
 - A drawing's lines may add up to 1 km, at their present sizes. A drive round rocks can be longer: with the rocks apart, about 6 times as long for circles that hug the smallest stone, and nearly 10 times for a line that goes to and fro across it.
 - Printing 1 km again with a new tread takes a few seconds, or tens of seconds if it's mostly turns on the spot. A drive of 9 km took 30 to 50 seconds, while the page went on responding.
 - If the sand changes while a picture is awaited, the picture is printed again from the start, out of sight, so it takes longer. That needs another worker, and the page says so if it can't make the picture.

@@ -111,13 +111,14 @@ fn off_stone(stone: Disc, line: [Point]) -> List<Point> {
   kept
 }
 
-// Just one of the two places is on the stone.
-fn edge_between(stone: Disc, a: Point, b: Point) -> Point {
+// Where the way from `a` to `b` crosses a disc's edge. Just one of them is on the disc, or else `a`
+// is on its very edge.
+pub fn edge_between(disc: Disc, a: Point, b: Point) -> Point {
   var on = a, off = b
-  if stone.covers(b) { (on, off) = (b, a) }
+  if disc.covers(b) { (on, off) = (b, a) }
   for _ in 0..50 {
     middle = on.mix(off, 0.5)
-    if stone.covers(middle) { on = middle } else { off = middle }
+    if disc.covers(middle) { on = middle } else { off = middle }
   }
 
   off

@@ -1,12 +1,16 @@
 // Turns a drawn line into arcs and turns on the spot. The pilot only proposes moves. A Move can't
 // steer too tightly, and a Route refuses one that nears a rock.
 import ./chassis { move_toward, tightest_radius }
-import ./detour { around_rocks, keep_out, pushed_out, spacing }
+import ./detour { around_rocks, edge_between, keep_out, pushed_out, spacing }
 import ./geometry { Disc, Point, Pose, angle_of, distance }
 import ./route { Route }
 
 // A line that starts this near the rover's middle goes on from its tracks, with no flight.
 pub const joining_distance = 1.5
+
+// The rover joins such a line at one of its points, unless they're farther apart than this. The
+// extra micrometer is for rounding.
+const widest_joining_gap = 2.000001
 
 // Half a meter, less a micrometer so that rounding can't decide a line that rolls just that far.
 const least_roll = 0.499999
@@ -56,7 +60,14 @@ fn drive_along(edit route: Route, line: [Point]) -> Outcome {
   path = if is_joined {
     leaves_at =
       line.find_where(place => distance(place, here) > joining_distance) else return :too_short
-    shortcut = [pushed_out(here, route.rocks.map(keep_out))] + line[leaves_at..]
+    var shortcut = [pushed_out(here, route.rocks.map(keep_out))] + line[leaves_at..]
+
+    // Making straight for a far point would slant the whole stretch, so it's joined near its start.
+    (inside, outside) = (line[leaves_at - 1], line[leaves_at])
+    if distance(inside, outside) > widest_joining_gap {
+      shortcut.insert(1, edge_between(Disc { center: here, radius: joining_distance }, inside, outside))
+    }
+
     around_rocks(shortcut, route.rocks, skipped: line[..leaves_at])
   } else {
     around_rocks(line, route.rocks)
