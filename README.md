@@ -113,7 +113,7 @@ Between those, the rover may stop for a bend that it could have steered. A stead
 - Checked as each place is made, for a link's rocks too: its type can't hold one that's outside the field.
 - Only tested: telling whether a place is on a stone, how far the keys and a drag move a rock, which of two overlapping stones is taken, letting a rock go, Undo, saves and links, and what the figures, Clear sand and another site do. So is the picture: that the rock keeps its shape, its shadow goes with it, and there's plain ground where it lay.
 
-**A rock that's put back gives exactly the same picture.** Old saves and links open with the same rocks and tracks.
+**A rock that's put back gives exactly the same picture.** Saves and links from before rocks could be moved open with each rock in its own place.
 - Proved (arrangement.stet): moving a rock, and then moving it back to where it was, gives the very same drawing.
 - Only tested: that the same drawing gives the same picture, and that old links and each site's picture are as they were before rocks could be moved.
 
@@ -125,6 +125,15 @@ Between those, the rover may stop for a bend that it could have steered. A stead
 - Only tested (saving_pictures.tests): that it's the very picture that comes if you do nothing.
 
 The light, the camera, the rest of Undo, saving and the controls are only tested. The drawing of the rover has only been looked at, apart from where it is.
+
+## Limits
+
+- One narrow gap between rocks loses a whole line, and a line through a tight gap isn't bent round other rocks.
+- A line that stays within 1.5 m of the rover is too short, however long it is.
+- Tracks can leave the picture, since the rover keeps to the side that you drew even of a rock at the field's edge.
+- A link that's cut exactly between two lines opens without the later ones.
+- Undo keeps 200 steps.
+- Choosing Arrange can put an unzoomed view back in the middle.
 
 ## Where the brief was silent
 
@@ -145,7 +154,6 @@ The light, the camera, the rest of Undo, saving and the controls are only tested
 - A rock may go anywhere in the field: on a line, on another rock, or where the rover waits. The rover then waits at the nearest place, by half meters, that's outside the dotted rings.
 - A move that leaves a line no room between two rocks is allowed. That line then prints nothing, and Arrange marks it "No room".
 - If several lines print nothing, Draw and Pan name up to 11 for each reason, and count the rest. Arrange marks them all, and names the picked one or else the first.
-- The rover keeps to the side that you drew even at the field's edge, so a rock there can send it out of the picture.
 - Where stones overlap, a click picks the one whose middle is nearest, and a drag takes the picked one first.
 - A picked rock is let go whenever a picked line would be, and also by a change of site, or an Undo, a Redo or another tab that moves a rock.
 - While a rock is dragged, a circle shows where it will lie, with all the dotted rings. The stone and the tracks follow when it's dropped. The camera goes to a picked rock that's out of sight, or up by the toolbar.
@@ -169,6 +177,6 @@ It's all in site/src. The rules have no vars or views.
 | From a drive to marks | tread, wheel, odometry, footprint, sand |
 | From marks to pixels, as Wasm in a worker | terrain, outcrop, light, relief |
 | The page's state | desk, studio, playback, darkroom, pointing, keeping |
-| What it shows | app, stage, toolbar, arrange_bar, link_notice, the panels and the pictures |
+| What it shows | app, stage, toolbar, arrange_bar, link_notice, excuses, the panels and the pictures |
 
 It uses Stet's look, icons, toasts, tooltips, shortcuts, undo and gestures, and the rules and buttons of extra/zoomable. It leaves the `Zoomable` view, in which a drag pans, since a drag here draws. It leaves extra/panes, since the controls have one useful size. It leaves extra/sortable, since the lines are on the sand and not in a list, and move one place at a time. The notice on a link isn't a toast, since a toast would lie over the sand.

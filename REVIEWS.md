@@ -1,5 +1,7 @@
 # Reviews
 
+Bugs 1 to 4 below have been fixed, and so has the slanted line. The owner kept the other choices, which README.md gives under Limits.
+
 ## 2027-01-08, at 7c9b256
 
 Places are in meters, east and then south. Each case starts on clear sand, and was seen on the built page in Chromium.
