@@ -22,7 +22,11 @@ view Page() {
     class="dark"
     on.keydown={
       // The name field has no undo of its own, so it doesn't keep Ctrl+Z to itself.
-      key = if event.ctrl or event.meta { KeyEvent { ..event, in_text_field: false } } else { event }
+      key = if event.ctrl or event.meta {
+        KeyEvent { ..event, in_text_field: false }
+      } else {
+        event
+      }
       if @keys.press(key, commands.all) is some(command) { commands.run(command) }
       pointing.arrange_by_key(event)
     }

@@ -65,7 +65,10 @@ fn drive_along(edit route: Route, line: [Point]) -> Outcome {
     // Making straight for a far point would slant the whole stretch, so it's joined near its start.
     (inside, outside) = (line[leaves_at - 1], line[leaves_at])
     if distance(inside, outside) > widest_joining_gap {
-      shortcut.insert(1, edge_between(Disc { center: here, radius: joining_distance }, inside, outside))
+      shortcut.insert(
+        1,
+        edge_between(Disc { center: here, radius: joining_distance }, inside, outside),
+      )
     }
 
     around_rocks(shortcut, route.rocks, skipped: line[..leaves_at])
