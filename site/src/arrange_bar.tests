@@ -368,9 +368,10 @@ test "a dragged line is planned round a rock, on the side where it lies" {
 test "a dragged line is planned from where the line before it ends, and not from the last" {
   tab = arrange(card_of([crossing[0], [(10.0, 14.0), (10.0, 20.0)], crossing[2]]))
 
-  // It now starts a meter from the first line's end, so the rover goes straight on from there.
+  // It now starts a meter from the first line's end, so the rover cuts across to it from there.
   hold_sweep(tab, [(10.0, 17.0), (31.0, 11.0)])
-  expect shows_plan_at(tab, 30.5, 11.0) and not shows_plan_at(tab, 31.0, 9.0)
+  expect shows_plan_at(tab, 30.5, 8.56) and not shows_plan_at(tab, 31.0, 8.3)
+  expect shows_plan_at(tab, 31.0, 11.0)
 }
 
 type Interruption = escape | second_finger | lost_touch | undo | other_tab | next_line

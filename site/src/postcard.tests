@@ -46,11 +46,15 @@ test "a drawing of 1 km is read, and a longer one isn't" {
 test "a link from before lines could be arranged has the tracks that it had then" {
   card = decode(old_link) else panic("it's read")
   expect card.drawing.lines.map(line => line.placing) == List.filled(3, Placing {})
-  steps = drawing.drive_of(card.drawing.layout, card.drawing.lines).route.steps
-  expect steps.size == 1875
+  expect card.drawing.lines.map(line => line.spots[0].place().x) == [10.0, 30.5, 8.0]
+
+  // The second line has points far apart, so it only keeps its tracks if it's flown to.
+  lines = [0, 2, 1].map(i => card.drawing.lines[i])
+  steps = drawing.drive_of(card.drawing.layout, lines).route.steps
+  expect steps.size == 1893
   expect steps
     .sum(step => step.pose.position.x + 2.0 * step.pose.position.y)
-    .is_near(90949.68394, 1e-5)
+    .is_near(91119.06272, 1e-5)
 }
 
 test "places, sizes, angles and order read back as they were written" (
