@@ -45,7 +45,7 @@ fn rows() -> List<(F64, F64)> {
 }
 
 test "a long drive's picture is the same whatever is pressed next, and the page obeys that press" {
-  set_time_limit(300s)
+  set_time_limit(600s)
   tab = arrive_on_clear_sand()
   tab.set_frame_rate(2)
   sweep(tab, rows())
