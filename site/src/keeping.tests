@@ -1,6 +1,7 @@
 import json
 import random
 import test_tabs { BrowserTab, css, wait }
+import ./arrange_bar { arrive_on_clear_sand }
 import ./drawing { Drawing, Line }
 import ./geometry { point }
 import ./layout { Layout }
@@ -432,4 +433,29 @@ test "a picture of a changed link is of what shows, and not of your own drawing"
   tab.click("Back to mine")
   is_same = picture_from(tab) == on_link
   expect is_same
+}
+
+test "a link that's cut between two lines opens without the later one, and another cut is damaged" {
+  set_time_limit(120s)
+  tab = arrive_on_clear_sand()
+  sweep(tab, [(10.0, 8.0), (30.0, 8.0)])
+  sweep(tab, [(20.0, 4.0), (20.0, 20.0)])
+  sweep(tab, [(26.0, 16.0), (36.0, 16.0)])
+  finish_drive(tab)
+  expect tally(tab) == "46 m driven, 0 turns on the spot"
+  tab.click("Copy link")
+  expect tab.is_visible("Link copied. Whoever opens it will see your drive.")
+  text = (tab.copied() else "").cut('#').1 else ""
+  expect text.size == 218
+
+  damaged = "That link is damaged, so its drawing can't be shown."
+  friend = arrive("/#{text[..218 - 14]}", browser: "friend")
+  expect not friend.is_visible(damaged)
+  finish_drive(friend)
+  expect tally(friend) == "36 m driven, 0 turns on the spot"
+  friend.visit("/#{text[..218 - 10]}")
+  expect friend.is_visible(damaged)
+
+  _ = picture_from(tab)
+  expect tab.downloads().map(file => file.name) == ["six-wheels.png"]
 }

@@ -1,4 +1,5 @@
 import test_tabs { BrowserTab, wait }
+import ./arrange_bar { arrive_on_clear_sand, press_times }
 import ./visitor {
   arrive, brightness, field, finish_drive, hold_sweep, shows_plan_at, sweep, tally, transect,
 }
@@ -131,4 +132,18 @@ test "a level line that's drawn with the keys, from beside the rover, is reached
 
   // The rover turns north, rolls 1.5 m, and turns east for the 30 m.
   expect tally(tab) == "31 m driven, 2 turns on the spot"
+}
+
+test "a line from beside the rover is joined at its start only if its next point is over 2 m on" {
+  set_time_limit(120s)
+  (half_meters, meters) = each((4, 30), (5, 31))
+  tab = arrive_on_clear_sand()
+  tab.press_in(field(), "enter")
+  for key in ["up", "up", "up", "space"] { tab.press(key) }
+  press_times(tab, "right", half_meters)
+  tab.press("space")
+  press_times(tab, "right", 60 - half_meters)
+  tab.press("enter")
+  finish_drive(tab)
+  expect tally(tab) == "{meters} m driven, 2 turns on the spot"
 }

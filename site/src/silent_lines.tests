@@ -6,7 +6,8 @@ import ./arrange_bar { arrive_on_clear_sand, blue_at, card_of, has_label, undriv
 import ./geometry { direction, point }
 import ./postcard { Postcard }
 import ./visitor {
-  arrive, finish_drive, link_to, picture_from, settle, store_from_other_tab, sweep, tally,
+  arrive, finish_drive, hold_sweep, link_to, picture_from, settle, store_from_other_tab,
+  stored_card, sweep, tally,
 }
 
 with test_tabs
@@ -142,4 +143,57 @@ test "a circle that a moved rock leaves nothing of is marked, and the rover stay
   expect blue_at(tab, 4.5, 19.55) > 150
   tab.click("Undo")
   expect tally(tab).starts_with("9 m driven") and undriven(tab) == ""
+}
+
+test "a circle that stays within 1.5 m of the rover is too short, though it's 8 m long" {
+  tab = arrive_on_clear_sand()
+  sweep(tab, [(14.0, 12.0), (24.0, 12.0)])
+  finish_drive(tab)
+  circle = List.filled_by(25, i => point(24.0, 12.0) + direction(F64(i) * tau / 24.0) * 1.3)
+  sweep(tab, circle.map(place => (place.x, place.y)))
+  expect tab.is_visible("Hold and sweep a longer line for the rover to follow.")
+  expect tab.is_visible("Replay") and tally(tab) == "10 m driven, 0 turns on the spot"
+}
+
+test "a sweep through a tight gap is driven, unless it would have to be bent round another rock" {
+  set_time_limit(120s)
+  tab = arrive_on_clear_sand("Jezero Crater")
+  tab.click("Arrange")
+  sweep(tab, [(3.7, 15.0), (3.6, 10.9)])
+  tab.click("Draw")
+  expect stored_card(tab)?.drawing.layout.rocks()[1].center == point(3.6, 10.9)
+  sweep(tab, [(2.0, 8.0), (45.0, 8.0)])
+  expect tab.is_visible("There's no room between those rocks. Try outside the dotted rings.")
+  expect tab.is_disabled("Clear sand")
+  sweep(tab, [(2.0, 8.0), (28.0, 8.0)])
+  finish_drive(tab)
+  expect tally(tab) == "26 m driven, 0 turns on the spot"
+}
+
+test "why a line prints nothing is hidden during a sweep, and Escape brings it back" {
+  set_time_limit(120s)
+  tab = arrive_on_clear_sand()
+  sweep(tab, [(22.5, 12.0), (24.5, 12.0)])
+  tab.type("Landing site", "Ares Vallis")
+  settle(tab)
+  on_stone = "Line 1 prints nothing, since it's on a stone, or too near one."
+  expect hints(tab) == [on_stone]
+  hold_sweep(tab, [(6.0, 22.0), (10.0, 22.0)])
+  expect hints(tab).is_empty()
+  tab.press("escape")
+  expect hints(tab) == [on_stone]
+}
+
+test "of 13 short lines, Draw names 11 and counts the rest, and Arrange names the picked one" {
+  starts = List.filled_by(13, i => 10.0 + 2.0 * F64(i))
+  tab = arrive(link_to(card_of(starts.map(x => [(x, 12.0), (x + 0.5, 12.0)]))))
+  eleven = "Line 1 prints nothing, since it's too short. "
+    + "The same goes for lines 2, 3, 4, 5, 6, 7, 8, 9, 10, 11"
+  expect hints(tab) == ["{eleven} and 2 more."]
+  tab.click("Arrange")
+  tab.click("Previous line")
+  expect hints(tab) == ["Line 13 prints nothing, since it's too short."]
+  tab.press("backspace")
+  tab.click("Draw")
+  expect hints(tab) == ["{eleven} and 1 more."]
 }

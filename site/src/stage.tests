@@ -1,4 +1,4 @@
-import test_tabs { wait }
+import test_tabs { css, wait }
 import ./visitor { arrive, brightness, field, finish_drive, sweep, tally }
 
 with test_tabs
@@ -56,4 +56,24 @@ test "the keys still zoom while a line isn't being drawn with them" {
   tab = arrive()
   for _ in 0..12 { tab.press_in(field(), "+") }
   expect tab.is_disabled("Zoom in")
+}
+
+test "clear sand has a hint, and the sand's keys have one for whatever they would do" {
+  tab = arrive()
+  tab.click("Clear sand")
+  expect tab.is_visible("Sweep a line anywhere. Try a sharp corner, and a dark drift.")
+  expect not tab.is_visible(css(".for-keys"))
+  for _ in 0..40 {
+    if not tab.is_focused(field()) { tab.press("shift+tab") }
+  }
+
+  expect tab.is_visible("Press Enter to draw a line with the keys.")
+  tab.press("enter")
+  expect tab.is_visible("Arrows move the cursor, Space adds a point, and Enter drives the line.")
+  tab.press_in("Arrange", "enter")
+  tab.focus(field())
+  expect tab.is_visible("Enter picks the next line, the arrows move it, and Delete removes it.")
+  tab.press_in("Next rock", "enter")
+  tab.focus(field())
+  expect tab.is_visible("The arrows move the rock, and Escape lets it go.")
 }

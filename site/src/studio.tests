@@ -1,4 +1,4 @@
-import test_tabs { wait }
+import test_tabs { css, wait }
 import ./visitor { arrive, brightness, finish_drive, hold_sweep, settle, sweep, tally, transect }
 
 with test_tabs
@@ -63,4 +63,19 @@ test "a figure replaces the example, and is driven again on another site's groun
 
   // Jezero's rock no longer casts its shadow.
   expect brightness(tab, 4.7, 5.4) > 150
+}
+
+test "Undo keeps 200 steps" {
+  set_time_limit(360s)
+  tab = arrive()
+  tab.click("Blank tread")
+  tab.focus(css("#tread"))
+  for _ in 0..201 { tab.press("space") }
+  expect tab.name_of(css("#tread")) == "A tread with 1 cleat"
+  for _ in 0..200 {
+    expect tab.is_enabled("Undo")
+    tab.press("ctrl+z")
+  }
+
+  expect tab.is_disabled("Undo") and tab.name_of(css("#tread")) == "A tread with 1 cleat"
 }
