@@ -1,55 +1,17 @@
-import math { tau }
 import random
 import test_tabs { BrowserTab, css, role, wait }
-import ./drawing { Drawing, Line }
+import ./drawing { Line }
 import ./figures { Figure }
-import ./geometry { Point, direction, point }
-import ./layout { Layout }
-import ./patterns { Pattern }
-import ./postcard { Postcard }
-import ./sites { Site }
-import ./sun { Sun }
+import ./geometry { point }
+import ./samples { card_of, circle_of, crossing, old_link }
 import ./visitor {
-  arrive, hold_sweep, point_at, shows_plan_at, brightness, copied_card, finish_drive, old_link,
-  tally, field, link_to, picture_from, pixel_of, settle, store_from_other_tab, stored_card, sweep,
+  arrange, arrive, arrive_on_clear_sand, blue_at, brightness, click_at, click_times, copied_card,
+  field, finish_drive, has_label, hold_sweep, link_to, picked, picture_from, pixel_of, point_at,
+  press_times, settle, shows_plan_at, store_from_other_tab, stored_card, stored_lines, sweep,
+  tab_to, tally, undriven,
 }
 
 with test_tabs
-
-const crossing = [
-  [(10.0, 8.0), (30.0, 8.0)],
-  [(20.0, 4.0), (20.0, 20.0)],
-  [(26.0, 16.0), (36.0, 16.0)],
-]
-
-pub fn card_of(lines: [[(F64, F64); 2]], site: Site = :meridiani) -> Postcard {
-  drawing = Drawing {
-    layout: Layout(site),
-    tread: Pattern.all[0].tread(),
-    lines: lines.map(places => Line.through(places.map(((x, y)) => point(x, y)))),
-  }
-
-  Postcard { drawing, sun: Sun {} }
-}
-
-// Arrange is on, and this is the saved drawing.
-pub fn arrange(card: Postcard) -> BrowserTab {
-  tab = arrive()
-  store_from_other_tab(tab, card)
-  tab.click("Arrange")
-  settle(tab)
-  tab
-}
-
-pub fn click_at(tab: BrowserTab, x: F64, y: F64) { sweep(tab, [(x, y)]) }
-
-pub fn picked(tab: BrowserTab) -> Text { tab.texts(css("#picked")).join("") }
-
-// The sand has little blue, a faint line has more, and the picked line is nearly white.
-pub fn blue_at(tab: BrowserTab, x: F64, y: F64) -> Int {
-  (across, down) = pixel_of(tab, x, y)
-  tab.color_at(field(), across, down).b
-}
 
 test "a click picks the nearest line, which stands out, and picking changes nothing" {
   set_time_limit(120s)
@@ -133,23 +95,6 @@ test "on a phone, the camera goes to a picked line that's out of sight" {
   expect tab.color_at(field(), 2.0 * scale, 10.0 * scale).b > 220
 }
 
-fn click_times(tab: BrowserTab, label: Str, times: Int) {
-  for _ in 0..times { tab.click(label) }
-}
-
-pub fn press_times(tab: BrowserTab, key: Str, times: Int) {
-  for _ in 0..times { tab.press(key) }
-}
-
-fn stored_lines(tab: BrowserTab) -> List<Line> { stored_card(tab)?.drawing.lines else [] }
-
-pub fn arrive_on_clear_sand(site: Str = "Meridiani Planum") -> BrowserTab {
-  tab = arrive()
-  tab.type("Landing site", site)
-  tab.click("Clear sand")
-  tab
-}
-
 test "a removed line leaves the picture of the other two, and one Undo brings it back" {
   set_time_limit(180s)
   tab = arrive_on_clear_sand()
@@ -178,16 +123,6 @@ test "a removed line leaves the picture of the other two, and one Undo brings it
 fn where_tracks_cross(tab: BrowserTab) -> List<Int> {
   settle(tab)
   List.filled_by(16, i => brightness(tab, 21.46 + 0.08 * F64(i % 4), 6.3 + 0.08 * F64(i / 4)))
-}
-
-// Presses Tab until the focus is on a button.
-pub fn tab_to(tab: BrowserTab, label: Str) {
-  target = role(:button, label)
-  for _ in 0..20 {
-    if not tab.is_focused(target) { tab.press("tab") }
-  }
-
-  expect tab.is_focused(target)
 }
 
 test "a line is put later with the keys alone, and its tracks then lie on top" {
@@ -222,8 +157,7 @@ const too_big = "The line wouldn't fit in the field, which is 48 m by 24 m."
 test "a circle is driven by the old rules at each size, and is none the worse for it" {
   set_time_limit(240s)
   tab = arrive_on_clear_sand()
-  circle = List.filled_by(65, i => point(24.0, 12.0) + direction(F64(i) * tau / 64.0) * 4.0)
-  sweep(tab, circle.map(place => (place.x, place.y)))
+  sweep(tab, circle_of(4.0, 64))
   first = picture_from(tab)
   expect tally(tab) == "25 m driven, 0 turns on the spot"
 
@@ -441,14 +375,6 @@ test "in Arrange, a drag on bare sand pans, and keeps the pick" {
   expect blue_at(tab, 12.0, 10.0) > 220 and stored_card(tab) == card_of(crossing)
 }
 
-pub fn undriven(tab: BrowserTab) -> Text { tab.texts(css("#undriven")).join("") }
-
-// Whether there's a dark label above this place, going by its two top corners.
-pub fn has_label(tab: BrowserTab, x: F64, y: F64) -> Bool {
-  settle(tab)
-  [-1.7, 1.7].all(across => brightness(tab, x + across, y - 1.1) == 26)
-}
-
 test "a line on a stone is marked and prints nothing, and is driven again when it's moved off" {
   set_time_limit(120s)
   tab = arrange(card_of([[(28.0, 16.7), (47.0, 16.7)], [(20.0, 9.2), (21.2, 9.2)]], site: :jezero))
@@ -500,20 +426,20 @@ test "a link's line that has one spot, or none, can be picked, changed and remov
   expect stored_card(tab) == card_of(crossing[..1])
 }
 
-fn line_of(figure: Figure) -> Line { Line.through(figure.line()) }
+fn figure_line(figure: Figure) -> Line { Line.through(figure.line()) }
 
 test "figures replace one another at first, and are added once there's a line of your own" {
   set_time_limit(120s)
   tab = arrive()
   tab.click("Heart")
   tab.click("Star")
-  expect stored_lines(tab) == [line_of(:star)]
+  expect stored_lines(tab) == [figure_line(:star)]
   expect tab.is_visible("Skip") and not tab.is_visible(css("#picked"))
 
   sweep(tab, [(6.0, 9.0), (12.0, 9.0)])
   before = stored_lines(tab)
   tab.click("Heart")
-  expect stored_lines(tab) == before + [line_of(:heart)] and before.size == 2
+  expect stored_lines(tab) == before + [figure_line(:heart)] and before.size == 2
   expect picked(tab) == "Line 3 of 3, 100%, 0°" and tab.is_visible("Replay")
   tab.click("Undo")
   expect stored_lines(tab) == before and picked(tab) == "Pick a line."
@@ -532,7 +458,7 @@ test "a lone figure is replaced even after a reload, unless it has been arranged
   tab.click("Arrange")
   tab.click("Next line")
   tab.click("Star")
-  expect stored_lines(tab) == [line_of(:star)] and picked(tab) == "Pick a line."
+  expect stored_lines(tab) == [figure_line(:star)] and picked(tab) == "Pick a line."
   tab.click(role(:button, "Next line"))
   tab.click("Smaller")
   tab.click("Heart")

@@ -1,13 +1,12 @@
-import ./detour { evenly_spaced, line_through }
+import ./detour { evenly_spaced }
 import ./drawing { drive_of }
 import ./geometry { disc, point }
 import ./layout { Layout }
 import ./postcard { Postcard }
+import ./samples { crossing, line_of, line_through }
 import ./sites { Site }
 import ./sun { Sun }
 import ./tread { Tread }
-
-fn line_of(places: [(F64, F64)]) -> Line { Line.through(places.map(((x, y)) => point(x, y))) }
 
 fn drawing_of(take lines: List<Line>, site: Site = :meridiani) -> Drawing {
   Drawing { layout: Layout(site), tread: Tread.blank(), lines }
@@ -19,13 +18,9 @@ fn after(start: Drawing, index: Int, change: Change, times: Int = 1) -> Drawing 
   changed
 }
 
-const crossing = [
-  line_of([(10.0, 8.0), (30.0, 8.0)]),
-  line_of([(20.0, 4.0), (20.0, 20.0)]),
-  line_of([(26.0, 16.0), (36.0, 16.0)]),
-]
+const three_lines = crossing.map(ends => line_of(ends))
 
-fn picked_at(x: F64, y: F64) -> Int? { nearest(crossing.map(Line.places), point(x, y)) }
+fn picked_at(x: F64, y: F64) -> Int? { nearest(three_lines.map(Line.places), point(x, y)) }
 
 test "a click picks the nearest line within 2 m, or the later of two equally near" {
   expect [picked_at(12.0, 9.0), picked_at(40.0, 10.0), picked_at(21.0, 15.0)] == [0, none, 1]
@@ -49,14 +44,14 @@ test "the gap to a line is the gap to the nearest of many points along it" (
 }
 
 test "a line changes places with its neighbor, and can't pass either end of the drive" {
-  start = drawing_of(crossing)
-  swapped = drawing_of([crossing[1], crossing[0], crossing[2]])
+  start = drawing_of(three_lines)
+  swapped = drawing_of([three_lines[1], three_lines[0], three_lines[2]])
   expect arranged(start, 0, :later) == Arranged { drawing: swapped, picked: 1 }
   expect arranged(start, 1, :earlier) == Arranged { drawing: swapped, picked: 0 }
   expect arranged(start, 0, :earlier) == Arranged { drawing: start, picked: 0 }
   expect arranged(start, 2, :later) == Arranged { drawing: start, picked: 2 }
   expect arranged(start, 1, :remove)
-    == Arranged { drawing: drawing_of([crossing[0], crossing[2]]), picked: none }
+    == Arranged { drawing: drawing_of([three_lines[0], three_lines[2]]), picked: none }
 }
 
 test "sizes stop at 20% and 400%, and angles go round" {
@@ -78,7 +73,7 @@ test "a turn that wouldn't fit is refused, and so is a size past 1 km, but not o
   slanted = after(drawing_of([line_of([(4.0, 12.0), (44.0, 12.0)])]), 0, :turn_right, times: 2)
   expect arranged(slanted, 0, :turn_right) fails Refusal.too_big
 
-  lines = List.filled(49, crossing[0]) + [line_of([(1.0, 1.0), (19.0, 1.0)])]
+  lines = List.filled(49, three_lines[0]) + [line_of([(1.0, 1.0), (19.0, 1.0)])]
   full = after(drawing_of(lines), 0, :larger)
   expect full.range_left() == 0
   expect arranged(full, 0, :larger) fails Refusal.too_long
@@ -98,7 +93,7 @@ test "a line that's put back gives exactly the same drive, whatever came between
   steps: List<Step>,
 ) {
   line = Line.through(line_through(places + [(1, 1)]).map(place => place * 0.3))
-  start = drawing_of([crossing[0], line, crossing[2]], site: site)
+  start = drawing_of([three_lines[0], line, three_lines[2]], site: site)
   var now = copy start, index = 1
   for step in steps {
     change: Change = match step {
@@ -117,7 +112,7 @@ test "a line that's put back gives exactly the same drive, whatever came between
 
     done = arranged(now, index, change) catch _ { continue }
     (now, index) = (done.drawing, done.picked else panic("it's still picked"))
-    expect now.lines[..index] + now.lines[index + 1..] == [crossing[0], crossing[2]]
+    expect now.lines[..index] + now.lines[index + 1..] == [three_lines[0], three_lines[2]]
   }
 
   placing = now.lines[index].placing
@@ -135,7 +130,7 @@ test "a line that's put back gives exactly the same drive, whatever came between
 
 test "a click on a stone picks its rock, and the nearest middle decides between two" {
   rocks = [disc(12.0, 8.0, 1.5), disc(13.0, 8.0, 0.5), disc(40.0, 8.0, 1.0)]
-  lines = crossing.map(Line.places)
+  lines = three_lines.map(Line.places)
   picks = [12.2, 12.8, 13.6, 40.9, 41.1].map(x => pick_at(rocks, lines, point(x, 8.0)))
   expect picks == [Pick.rock(0), Pick.rock(1), Pick.line(0), Pick.rock(2), none]
 }
@@ -152,5 +147,5 @@ test "a drag takes what's picked if that's in reach, and else what a click would
     (Pick.rock(0), 7.0, Pick.line(0)),
   )
 
-  expect hold_at(rocks, crossing.map(Line.places), picked, point(13.0, y)) == held
+  expect hold_at(rocks, three_lines.map(Line.places), picked, point(13.0, y)) == held
 }

@@ -10,7 +10,7 @@ const eastward = [(8.0, 9.0), (21.0, 9.0)]
 const southward = [(14.0, 2.0), (14.0, 14.0)]
 
 // A square of 24 cm, where the left middle wheel's tracks cross on those two lines.
-fn crossing(tab: BrowserTab) -> List<Int> {
+fn where_lines_cross(tab: BrowserTab) -> List<Int> {
   List.filled_by(16, i => brightness(tab, 15.46 + 0.08 * F64(i % 4), 7.3 + 0.08 * F64(i / 4)))
 }
 
@@ -21,25 +21,25 @@ test "a later line shows over an earlier one, whether it's watched or printed ag
   tab.click("Clear sand")
   sweep(tab, eastward)
   finish_drive(tab)
-  alone = crossing(tab)
+  alone = where_lines_cross(tab)
 
   tab.click("Clear sand")
   sweep(tab, southward)
   finish_drive(tab)
-  expect crossing(tab) != alone
+  expect where_lines_cross(tab) != alone
   sweep(tab, eastward)
   finish_drive(tab)
-  expect crossing(tab) == alone
+  expect where_lines_cross(tab) == alone
 
   // Undo prints both lines again from smooth sand.
   tab.click("Clear sand")
   settle(tab)
   tab.click("Undo")
   settle(tab)
-  expect crossing(tab) == alone
+  expect where_lines_cross(tab) == alone
 
   tab.click("Replay")
   wait(8s)
   settle(tab)
-  expect crossing(tab) == alone
+  expect where_lines_cross(tab) == alone
 }

@@ -1,15 +1,9 @@
 import ./geometry { disc, point }
+import ./samples { line_through }
 import ./sites { Site, field_height, field_width }
 
 // Lines have to keep 3.55 m from the middle of this rock.
 const rocks = [disc(10.0, 0.0, 1.0)]
-
-// A line across the field, through up to eight of these places.
-pub fn line_through(places: [(u8, u8)]) -> List<Point> {
-  places[..min(places.size, 8)].map(
-    ((x, y)) => point(F64(Int(x) * 37 % 241), F64(Int(y) * 53 % 121)) / 5.0
-  )
-}
 
 test "a line that misses the rocks isn't bent" {
   path = around_rocks([point(0.0, 4.0), point(20.1, 4.0)], rocks)

@@ -1,5 +1,5 @@
-import ./detour { line_through }
 import ./geometry { direction }
+import ./samples { line_through }
 import ./sites { Site, parking }
 
 expect Spot.near(point(1.234, 5.678)) == Spot { x: 123, y: 568 }

@@ -1,15 +1,15 @@
 import json
 import random
-import test_tabs { BrowserTab, css, wait }
-import ./arrange_bar { arrive_on_clear_sand }
+import test_tabs { BrowserTab, css }
 import ./drawing { Drawing, Line }
 import ./geometry { point }
 import ./layout { Layout }
+import ./samples { crossing }
 import ./sun { Sun }
 import ./tread { Tread }
 import ./visitor {
-  arrive, copied_card, finish_drive, link_to, picture_from, store_from_other_tab, stored_card,
-  surfaces, sweep, tally,
+  arrive, arrive_on_clear_sand, copied_card, finish_drive, link_to, picture_from,
+  store_from_other_tab, stored_card, surfaces, sweep, tally,
 }
 
 with test_tabs
@@ -60,7 +60,7 @@ test "a link replays a drawing for a friend, and leaves theirs alone until they 
 }
 
 // A short drive, which can be told from others by its number of cleats.
-fn card_with(cleats: Int) -> Postcard {
+fn card_with_cleats(cleats: Int) -> Postcard {
   tread = Tread.drawn_by((column, row) => row == 0 and column < cleats)
   lines: List<Line> = [Line.through([point(10.0, 10.0), point(12.0, 10.0)])]
   Postcard {
@@ -81,28 +81,28 @@ fn arrive_with(own: Postcard) -> BrowserTab {
 }
 
 test "going back from a link shows your own drawing, and moving the sun doesn't lose it" {
-  own = card_with(2)
+  own = card_with_cleats(2)
   tab = arrive_with(own)
-  tab.visit(link_to(card_with(20)))
+  tab.visit(link_to(card_with_cleats(20)))
   tab.back()
   tab.press_in(css("#sky"), "left")
   expect stored_card(tab)?.drawing == own.drawing and shows(tab, own)
 }
 
 test "Undo after two links brings back your own drawing and sun, and saves neither link" {
-  own = card_with(2)
+  own = card_with_cleats(2)
   tab = arrive_with(own)
-  tab.visit(link_to(card_with(20)))
-  tab.visit(link_to(card_with(21)))
+  tab.visit(link_to(card_with_cleats(20)))
+  tab.visit(link_to(card_with_cleats(21)))
   tab.click("Undo")
   expect stored_card(tab) == own and shows(tab, own)
   expect tab.is_visible("14° high, N") and tab.address().size <= 2
 }
 
 test "Undo on a link doesn't erase what another tab has drawn since it was opened" {
-  newer = card_with(3)
-  tab = arrive_with(card_with(2))
-  tab.visit(link_to(card_with(20)))
+  newer = card_with_cleats(3)
+  tab = arrive_with(card_with_cleats(2))
+  tab.visit(link_to(card_with_cleats(20)))
   store_from_other_tab(tab, newer)
   tab.click("Undo")
   expect stored_card(tab) == newer and shows(tab, newer)
@@ -120,7 +120,7 @@ fn has_notice(tab: BrowserTab) -> Bool {
 
 test "a link's drawing can be changed and copied, and a reload shows it as it was sent" {
   set_time_limit(120s)
-  (own, shared) = (card_with(2), card_with(20))
+  (own, shared) = (card_with_cleats(2), card_with_cleats(20))
   tab = arrive_with(own)
   tab.visit(link_to(shared))
   tab.type("Landing site", "Ares Vallis")
@@ -143,7 +143,7 @@ test "a link's drawing can be changed and copied, and a reload shows it as it wa
 }
 
 test "Keep as mine saves what shows with its sun, and one Undo brings back the drawing before" {
-  (own, shared) = (card_with(2), card_with(20))
+  (own, shared) = (card_with_cleats(2), card_with_cleats(20))
   tab = arrive_with(own)
   tab.visit(link_to(shared))
   tab.click("Invert")
@@ -159,7 +159,7 @@ test "Keep as mine saves what shows with its sun, and one Undo brings back the d
 }
 
 test "Undo after keeping a link to your own drawing goes no farther back than that drawing" {
-  own = card_with(2)
+  own = card_with_cleats(2)
   tab = arrive_with(own)
   tab.visit(link_to(own))
   tab.click("Keep as mine")
@@ -168,7 +168,7 @@ test "Undo after keeping a link to your own drawing goes no farther back than th
 }
 
 test "a changed link is left by Back or by undoing it all, and the next starts with no steps" {
-  (own, shared) = (card_with(2), card_with(20))
+  (own, shared) = (card_with_cleats(2), card_with_cleats(20))
   tab = arrive_with(own)
   tab.visit(link_to(shared))
   tab.click("Invert")
@@ -185,17 +185,17 @@ test "a changed link is left by Back or by undoing it all, and the next starts w
 
 test "a changed link stays while another tab draws, and Back to mine shows that tab's line" {
   set_time_limit(120s)
-  shared = card_with(20)
-  (other, tab) = (arrive_with(card_with(2)), arrive(link_to(shared)))
+  shared = card_with_cleats(20)
+  (other, tab) = (arrive_with(card_with_cleats(2)), arrive(link_to(shared)))
   tab.click("Invert")
   sweep(other, [(12.0, 14.0), (17.0, 14.0)])
   expect copied_card(tab) == inverted(shared)
   tab.click("Back to mine")
-  expect tally(tab) == "7 m driven, 0 turns on the spot" and shows(tab, card_with(2))
+  expect tally(tab) == "7 m driven, 0 turns on the spot" and shows(tab, card_with_cleats(2))
 }
 
 test "with no saved drawing there's no notice, and the first change keeps the link's" {
-  shared = card_with(20)
+  shared = card_with_cleats(20)
   tab = arrive(link_to(shared))
   expect shows(tab, shared) and not has_notice(tab)
   tab.click("Invert")
@@ -205,7 +205,7 @@ test "with no saved drawing there's no notice, and the first change keeps the li
 }
 
 test "a first drawing that another tab saves is safe from a link that's already open" {
-  (own, shared) = (card_with(2), card_with(20))
+  (own, shared) = (card_with_cleats(2), card_with_cleats(20))
   tab = arrive(link_to(shared))
   store_from_other_tab(tab, own, is_heard: each(true, false))
   tab.click("Invert")
@@ -213,8 +213,8 @@ test "a first drawing that another tab saves is safe from a link that's already 
 }
 
 test "the notice fits on any first screen, between the sand and the other controls" {
-  tab = arrive_with(card_with(2))
-  tab.visit(link_to(card_with(20)))
+  tab = arrive_with(card_with_cleats(2))
+  tab.visit(link_to(card_with_cleats(20)))
   for (width, height) in [(340, 640), (800, 390), (768, 1024), (1100, 700)] {
     tab.resize(width, height)
     (sand, dock) = (tab.bounding_box(css(".stage")), tab.bounding_box(css(".dock")))
@@ -226,9 +226,9 @@ test "the notice fits on any first screen, between the sand and the other contro
 }
 
 test "trying another site on a link doesn't cost you your own drawing" {
-  own = card_with(2)
+  own = card_with_cleats(2)
   tab = arrive_with(own)
-  tab.visit(link_to(card_with(20)))
+  tab.visit(link_to(card_with_cleats(20)))
   tab.type("Landing site", "Ares Vallis")
   tab.reload()
   expect stored_card(tab) == own
@@ -249,8 +249,8 @@ type Browsing =
 test "no browsing of links changes what's saved, and away from them it's what shows" {
   set_time_limit(120s)
   var rng = random.new(each(1, 2, 3))
-  links = [card_with(60), card_with(61)]
-  tab = arrive_with(card_with(2))
+  links = [card_with_cleats(60), card_with_cleats(61)]
+  tab = arrive_with(card_with_cleats(2))
   tab.visit(link_to(links[0]))
   for i in 0..40 {
     step = Browsing.all[rng.below(Browsing.all.size)]
@@ -264,7 +264,7 @@ test "no browsing of links changes what's saved, and away from them it's what sh
       :undo => tab.press("ctrl+z")
       :redo => tab.press("ctrl+shift+z")
       :sun => tab.press_in(css("#sky"), "left")
-      :other_tab => store_from_other_tab(tab, card_with(3 + i))
+      :other_tab => store_from_other_tab(tab, card_with_cleats(3 + i))
     }
 
     after = stored_card(tab) else panic("it's saved")
@@ -272,7 +272,7 @@ test "no browsing of links changes what's saved, and away from them it's what sh
     expect links.all(link => link.drawing != after.drawing)
     expect is_on_link or shows(tab, after)
     if step == :other_tab {
-      expect after == card_with(3 + i)
+      expect after == card_with_cleats(3 + i)
     } else if was_on_link or is_on_link {
       expect after == before
     }
@@ -280,8 +280,8 @@ test "no browsing of links changes what's saved, and away from them it's what sh
 }
 
 test "a tab that was frozen wakes to the newer drawing, and moving the sun keeps it" {
-  newer = card_with(3)
-  tab = arrive_with(card_with(2))
+  newer = card_with_cleats(3)
+  tab = arrive_with(card_with_cleats(2))
   tab.hide()
   store_from_other_tab(tab, newer, is_heard: false)
   tab.show()
@@ -315,9 +315,9 @@ fn make(tab: BrowserTab, change: Change) {
 
 test "no change is saved over a drawing that its tab has never shown" {
   set_time_limit(120s)
-  tab = arrive_with(card_with(2))
+  tab = arrive_with(card_with_cleats(2))
   for change in Change.all {
-    unseen = card_with(3 + Int(change))
+    unseen = card_with_cleats(3 + Int(change))
     store_from_other_tab(tab, unseen, is_heard: false)
     make(tab, change)
     expect stored_card(tab) == unseen and shows(tab, unseen)
@@ -325,8 +325,8 @@ test "no change is saved over a drawing that its tab has never shown" {
 }
 
 test "Keep as mine isn't saved over a drawing that its tab hasn't heard of, but is one Undo away" {
-  (unseen, shared) = (card_with(3), card_with(20))
-  tab = arrive_with(card_with(2))
+  (unseen, shared) = (card_with_cleats(3), card_with_cleats(20))
+  tab = arrive_with(card_with_cleats(2))
   tab.visit(link_to(shared))
   store_from_other_tab(tab, unseen, is_heard: false)
   tab.click("Keep as mine")
@@ -338,10 +338,10 @@ test "Keep as mine isn't saved over a drawing that its tab hasn't heard of, but 
 test "no change to a link's drawing is saved, whether it's the first or follows others" {
   set_time_limit(120s)
   starts_afresh = each(true, false)
-  own = card_with(2)
+  own = card_with_cleats(2)
   tab = arrive_with(own)
   for i, change in Change.all {
-    if i == 0 or starts_afresh { tab.visit(link_to(card_with(20 + i))) }
+    if i == 0 or starts_afresh { tab.visit(link_to(card_with_cleats(20 + i))) }
     make(tab, change)
     expect stored_card(tab) == own
   }
@@ -349,10 +349,10 @@ test "no change to a link's drawing is saved, whether it's the first or follows 
 
 test "a drag that began on a link's drawing doesn't end on your own" {
   set_time_limit(120s)
-  own = card_with(2)
+  own = card_with_cleats(2)
   tab = arrive_with(own)
   for (selector, size) in surfaces {
-    tab.visit(link_to(card_with(20)))
+    tab.visit(link_to(card_with_cleats(20)))
     tab.finger_down(css(selector), 0.2 * size, 0.5 * size)
     tab.finger_move(css(selector), 0.6 * size, 0.5 * size)
     tab.press("ctrl+z")
@@ -363,16 +363,16 @@ test "a drag that began on a link's drawing doesn't end on your own" {
 }
 
 test "Undo brings back a change that lost to another tab's" {
-  own = card_with(2)
+  own = card_with_cleats(2)
   tab = arrive_with(own)
-  store_from_other_tab(tab, card_with(3), is_heard: false)
+  store_from_other_tab(tab, card_with_cleats(3), is_heard: false)
   tab.click("Invert")
   tab.click("Undo")
   expect stored_card(tab)?.drawing.tread == own.drawing.tread.inverted()
 }
 
 test "while storage is full changes stay on the page, and they're saved once there's room" {
-  tab = arrive_with(card_with(2))
+  tab = arrive_with(card_with_cleats(2))
   tab.set_storage_full(true)
   tab.click("Invert")
   tab.press_in(css("#sky"), "down")
@@ -386,7 +386,7 @@ test "while storage is full changes stay on the page, and they're saved once the
 
 test "a saved drawing that can't be read is explained, and set aside at the next save" {
   // This begins with version 4, as a later build's drawing might.
-  later = json.encode("BA{postcard.encode(card_with(2))[2..]}")
+  later = json.encode("BA{postcard.encode(card_with_cleats(2))[2..]}")
   tab = arrive()
   tab.store(:local, "postcard", later)
   tab.reload()
@@ -398,7 +398,7 @@ test "a saved drawing that can't be read is explained, and set aside at the next
 test "a change to a link's drawing doesn't replace a saved one that can't be read" {
   tab = arrive()
   tab.store(:local, "postcard", json.encode("Ag"))
-  tab.visit(link_to(card_with(20)))
+  tab.visit(link_to(card_with_cleats(20)))
   tab.click("Invert")
   expect tab.stored(:local, "postcard") == json.encode("Ag") and has_notice(tab)
 }
@@ -425,11 +425,11 @@ test "a saved picture has the whole field and the whole drive, whatever the scre
 
 test "a picture of a changed link is of what shows, and not of your own drawing" {
   set_time_limit(120s)
-  tab = arrive_with(card_with(2))
-  tab.visit(link_to(card_with(20)))
+  tab = arrive_with(card_with_cleats(2))
+  tab.visit(link_to(card_with_cleats(20)))
   tab.click("Invert")
   on_link = picture_from(tab)
-  store_from_other_tab(tab, inverted(card_with(20)))
+  store_from_other_tab(tab, inverted(card_with_cleats(20)))
   tab.click("Back to mine")
   is_same = picture_from(tab) == on_link
   expect is_same
@@ -438,9 +438,7 @@ test "a picture of a changed link is of what shows, and not of your own drawing"
 test "a link that's cut between two lines opens without the later one, and another cut is damaged" {
   set_time_limit(120s)
   tab = arrive_on_clear_sand()
-  sweep(tab, [(10.0, 8.0), (30.0, 8.0)])
-  sweep(tab, [(20.0, 4.0), (20.0, 20.0)])
-  sweep(tab, [(26.0, 16.0), (36.0, 16.0)])
+  for line in crossing { sweep(tab, line) }
   finish_drive(tab)
   expect tally(tab) == "46 m driven, 0 turns on the spot"
   tab.click("Copy link")

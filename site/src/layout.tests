@@ -1,13 +1,4 @@
-import ./detour { line_through }
 import ./geometry { disc }
-
-// The rocks are anywhere at all. Those that `places` doesn't reach stay in their own.
-pub fn strewn(site: Site, places: [(u8, u8)]) -> Layout {
-  var layout = Layout(site)
-  for i, place in line_through(places) { layout.spots[i % layout.spots.size] = Spot.near(place) }
-
-  layout
-}
 
 test "unmoved rocks are exactly where they always were" {
   site = each(Site.all)

@@ -1,14 +1,12 @@
 // Picking and moving rocks on the page.
 import test_tabs { BrowserTab, role }
-import ./arrange_bar {
-  arrange, arrive_on_clear_sand, blue_at, card_of, click_at, has_label, picked, press_times, tab_to,
-  undriven,
-}
 import ./geometry { Point, point }
 import ./layout { Layout }
+import ./samples { bulging_link, card_of }
 import ./visitor {
-  arrive, bulging_link, copied_card, hold_sweep, pixel_of, field, link_to, picture_from, settle,
-  store_from_other_tab, stored_card, sweep, tally, brightness, finish_drive,
+  arrange, arrive, arrive_on_clear_sand, blue_at, brightness, click_at, copied_card, field,
+  finish_drive, has_label, hold_sweep, link_to, picked, picture_from, pixel_of, press_times, settle,
+  store_from_other_tab, stored_card, sweep, tab_to, tally, undriven,
 }
 
 with test_tabs

@@ -1,8 +1,8 @@
 import math { pi, tau }
 import random
-import ./detour { line_through }
 import ./figures { Figure }
 import ./geometry { direction, disc, point }
+import ./samples { line_through }
 import ./sites { Site, parking }
 import ./sweep { Sweep }
 

@@ -1,7 +1,7 @@
 import test_tabs { BrowserTab, wait }
-import ./arrange_bar { arrive_on_clear_sand, press_times }
 import ./visitor {
-  arrive, brightness, field, finish_drive, hold_sweep, shows_plan_at, sweep, tally, transect,
+  arrive, arrive_on_clear_sand, brightness, field, finish_drive, hold_sweep, press_times,
+  shows_plan_at, sweep, tally, transect,
 }
 
 with test_tabs

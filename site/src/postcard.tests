@@ -1,10 +1,8 @@
-import ./detour { line_through }
 import ./geometry { point }
-import ./layout { strewn }
 import ./patterns { Pattern }
-import ./visitor { bulging_link, old_link }
+import ./samples { bulging_link, line_through, old_link, strewn }
 
-fn card_of(take lines: List<Line>) -> Postcard {
+fn card_at_gale(take lines: List<Line>) -> Postcard {
   Postcard { drawing: Drawing { layout: Layout(:gale), tread: Tread.blank(), lines }, sun: Sun {} }
 }
 
@@ -21,14 +19,14 @@ test "a postcard reads back as it was written" (
 }
 
 test "the format stays the same, so that old links go on working" {
-  var card = card_of([Line.through([point(2.57, 0.03)])])
+  var card = card_at_gale([Line.through([point(2.57, 0.03)])])
   card.drawing.tread.set(0, 8, true)
   bytes = concat([[1, 2, 14, 1, 49, 1, 0], List.filled(126, u8(0)), [0, 1, 1, 1, 0, 3]])
   expect encode(card) == codec.base64_url(bytes)
 }
 
 test "a damaged postcard is refused, or can be driven" (at: u8, byte: u8, cut: u8) {
-  text = encode(card_of([Line.through([point(2.0, 2.0), point(20.0, 9.0), point(20.0, 9.0)])]))
+  text = encode(card_at_gale([Line.through([point(2.0, 2.0), point(20.0, 9.0), point(20.0, 9.0)])]))
   var bytes = codec.from_base64(text) else panic("it's base64")
   bytes[at % bytes.size] = byte
   for damaged in [bytes[..], bytes[..cut % bytes.size]] {
@@ -39,8 +37,8 @@ test "a damaged postcard is refused, or can be driven" (at: u8, byte: u8, cut: u
 
 test "a drawing of 1 km is read, and a longer one isn't" {
   line = Line.through([point(0.0, 1.0), point(40.0, 1.0)])
-  expect decode(encode(card_of(List.filled(25, line)))) is not none
-  expect decode(encode(card_of(List.filled(26, line)))) is none
+  expect decode(encode(card_at_gale(List.filled(25, line)))) is not none
+  expect decode(encode(card_at_gale(List.filled(26, line)))) is none
 }
 
 test "a link from before lines could be arranged has the tracks that it had then" {
@@ -66,12 +64,12 @@ test "places, sizes, angles and order read back as they were written" (
     line.placed(Placing { east, south, percent, degrees }) else line
   })
 
-  expect decode(encode(card_of(lines))) == card_of(lines)
+  expect decode(encode(card_at_gale(lines))) == card_at_gale(lines)
 }
 
 test "the format of an arranged drawing stays the same too" {
   placing = Placing { east: 258, south: -2, percent: 50, degrees: 345 }
-  card = card_of([Line { ..Line.through([point(2.57, 0.03)]), placing }])
+  card = card_at_gale([Line { ..Line.through([point(2.57, 0.03)]), placing }])
   line: List<u8> = [0, 1, 1, 1, 0, 3, 129, 2, 127, 254, 0, 50, 1, 89]
   expect encode(card)
     == codec.base64_url(concat([[2, 2, 14, 1, 49], List.filled(128, u8(0)), line]))
@@ -79,7 +77,7 @@ test "the format of an arranged drawing stays the same too" {
 
 fn is_read(placing: Placing, copies: Int = 1) -> Bool {
   line = Line { ..Line.through([point(14.0, 4.0), point(34.0, 4.0)]), placing }
-  decode(encode(card_of(List.filled(copies, line)))) is not none
+  decode(encode(card_at_gale(List.filled(copies, line)))) is not none
 }
 
 test "a link whose line sticks out of the field is refused, and doesn't slide in" {
@@ -103,7 +101,7 @@ test "a link with a size or an angle that isn't one of the steps, or cut short, 
     placing: Placing { east: 1 },
   }
 
-  bytes = codec.from_base64(encode(card_of([line]))) else panic("it's base64")
+  bytes = codec.from_base64(encode(card_at_gale([line]))) else panic("it's base64")
   for (percent, degrees) in [
     (20, 345), (400, 0), (10, 0), (410, 0), (105, 0), (100, 20), (100, 360),
   ] {
@@ -139,7 +137,7 @@ test "the rocks' places read back as they were written, with any lines" (
   south: i8,
 ) {
   line = Line.through(line_through(places))
-  var card = card_of([line, line.placed(Placing { south }) else line])
+  var card = card_at_gale([line, line.placed(Placing { south }) else line])
   card.drawing.layout = strewn(site, rocks)
   expect decode(encode(card)) == card
 }
@@ -153,7 +151,7 @@ fn with_rock_at(x: u16, y: u16) -> List<u8> {
 }
 
 test "the format of a drawing with a moved rock stays the same too" {
-  var card = card_of([Line.through([point(2.57, 0.03)])])
+  var card = card_at_gale([Line.through([point(2.57, 0.03)])])
   card.drawing.layout = Layout(:meridiani).moved(0, -200, 100)
   line: List<u8> = [0, 1, 1, 1, 0, 3, 128, 0, 128, 0, 0, 100, 0, 0]
   expect encode(card) == codec.base64_url(with_rock_at(4250, 450) + line)

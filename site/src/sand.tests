@@ -1,11 +1,11 @@
 import math { pi }
 import random
-import ./detour { line_through }
 import ./geometry { Point, angle_of, direction, disc, distance, point }
 import ./lettering { spell }
 import ./odometry { drive }
 import ./pilot
 import ./relief { press_all }
+import ./samples { line_through }
 import ./sites { Site, parking }
 
 const solid = Tread.blank().inverted()

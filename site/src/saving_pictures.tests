@@ -1,14 +1,13 @@
 // What happens on the page while a picture is being saved.
 import random
 import test_tabs { BrowserTab, css }
-import ./arrange_bar { arrive_on_clear_sand, card_of }
 import ./drawing { Line }
 import ./figures { Figure }
-import ./geometry { point }
 import ./patterns { Pattern }
+import ./samples { card_of, line_of }
 import ./visitor {
-  arrive, finish_drive, link_to, picture_after, picture_from, settle, store_from_other_tab,
-  stored_card, sweep, tally,
+  arrive, arrive_on_clear_sand, finish_drive, link_to, picture_after, picture_from, settle,
+  store_from_other_tab, stored_card, sweep, tally,
 }
 
 with test_tabs
@@ -83,7 +82,7 @@ test "a long drive's picture is the same whatever is pressed next, and the page 
 test "a changed link's picture still comes after Back to mine, and your own drawing stays saved" {
   set_time_limit(180s)
   var shared = card_of([])
-  shared.drawing.lines = [Line.through(rows().map(((x, y)) => point(x, y)))]
+  shared.drawing.lines = [line_of(rows())]
   tab = arrive()
   tab.set_frame_rate(2)
   tab.click("Heart")

@@ -1,13 +1,12 @@
 // What the page says of a line that prints nothing.
-import math { tau }
 import random
 import test_tabs { BrowserTab, css }
-import ./arrange_bar { arrive_on_clear_sand, blue_at, card_of, has_label, undriven }
-import ./geometry { direction, point }
+import ./geometry { point }
 import ./postcard { Postcard }
+import ./samples { card_of, circle_of }
 import ./visitor {
-  arrive, finish_drive, hold_sweep, link_to, picture_from, settle, store_from_other_tab,
-  stored_card, sweep, tally,
+  arrive, arrive_on_clear_sand, blue_at, finish_drive, has_label, hold_sweep, link_to, picture_from,
+  settle, store_from_other_tab, stored_card, sweep, tally, undriven,
 }
 
 with test_tabs
@@ -65,7 +64,7 @@ table Sample | ends: [(F64, F64); 2]        | reason: Str? {
   squeezed   | [(30.0, 13.0), (46.0, 13.0)] | "there's no room"
 }
 
-fn card_with(samples: [Sample]) -> Postcard {
+fn card_of_samples(samples: [Sample]) -> Postcard {
   var card = card_of(samples.map(sample => sample.ends), site: :jezero)
   card.drawing.layout = card.drawing.layout.moved(1, 3390, -50)
   card
@@ -95,9 +94,9 @@ test "with any tool, the page says why of each line that prints nothing, and of 
     samples = List.filled_by(1 + rng.below(6), _ => Sample.all[rng.below(Sample.all.size)])
     tab.click(["Draw", "Pan"][rng.below(2)])
     if round < 4 {
-      store_from_other_tab(tab, card_with(samples))
+      store_from_other_tab(tab, card_of_samples(samples))
     } else {
-      tab.visit(link_to(card_with(samples)))
+      tab.visit(link_to(card_of_samples(samples)))
     }
 
     settle(tab)
@@ -129,8 +128,7 @@ test "a circle that a moved rock leaves nothing of is marked, and the rover stay
   set_time_limit(120s)
   tab = arrive_on_clear_sand()
   tab.resize(1200, 840)
-  circle = List.filled_by(25, i => point(24.0, 12.0) + direction(F64(i) * tau / 24.0) * 1.5)
-  sweep(tab, circle.map(place => (place.x, place.y)))
+  sweep(tab, circle_of(1.5, 24))
   finish_drive(tab)
   expect tally(tab).starts_with("9 m driven")
 
@@ -149,8 +147,7 @@ test "a circle that stays within 1.5 m of the rover is too short, though it's 8 
   tab = arrive_on_clear_sand()
   sweep(tab, [(14.0, 12.0), (24.0, 12.0)])
   finish_drive(tab)
-  circle = List.filled_by(25, i => point(24.0, 12.0) + direction(F64(i) * tau / 24.0) * 1.3)
-  sweep(tab, circle.map(place => (place.x, place.y)))
+  sweep(tab, circle_of(1.3, 24))
   expect tab.is_visible("Hold and sweep a longer line for the rover to follow.")
   expect tab.is_visible("Replay") and tally(tab) == "10 m driven, 0 turns on the spot"
 }

@@ -1,5 +1,5 @@
-import ./layout { strewn }
 import ./route { has_room }
+import ./samples { strewn }
 
 expect has_room(parking.position, each(Site.all).rocks())
 expect parking_among(each(Site.all).rocks()) == parking

@@ -1,5 +1,5 @@
-import ./detour { line_through }
 import ./geometry { point }
+import ./samples { line_through }
 
 test "a sweep drops tiny moves, and ends for good where its range runs out" {
   var sweep = Sweep(point(1.0, 1.0), 500)

@@ -1,22 +1,10 @@
-// Helpers for page tests, which point and look in meters on the ground.
+// The helpers that page tests share. They point and look in meters on the ground.
 import json
-import test_tabs { BrowserTab, becomes_true, css, open_blank_tab, wait }
+import test_tabs { BrowserTab, becomes_true, css, open_blank_tab, role, wait }
+import ./drawing { Line }
 import ./postcard { Postcard }
 
-// Everything that can be dragged, and a distance that's well inside it.
-pub const surfaces = [("#field", 300.0), ("#tread", 50.0), ("#sky", 30.0)]
-
-// Three lines at Jezero, as the page wrote them before lines could be arranged.
-pub const old_link = "AQAOATEBOQE5AZMBkwDGAMYAbABsATkBOQGTAZMAxgDGAGwAbAE5ATkBkwGTAMYAxgBsAG"
-  + "wBOQE5AZMBkwDGAMYAbABsATkBOQGTAZMAxgDGAGwAbAE5ATkBkwGTAMYAxgBsAGwBOQE5AZMBkwDGAMYAbABsATkB"
-  + "OQGTAZMAxgDGAGwAbAACA-gDIAu4AyAAAwvqAzQQBQTRDawHDwADAyAFeAfQBXgH0AfQ"
-
-// An L at Jezero that bulges round a rock, as the page wrote it before rocks could be moved.
-pub const bulging_link = "AQAOATEAAAAAAAAAAAAAAAAAAAAAAAAA_gD-AAQABAAYABgABAAEAP4A_gAAAAAA_AD8ABIA"
-  + "EgASABIAEgASAPwA_AAAAAAA_gD-ABIAEgAyADIAUgBSAIwAjAAAAAAAjACMAJIAkgCSAJIAkgCSAGIAYgAAAAAAAA"
-  + "AAAAAAAAAAAAAAAAADDhAB9A4QBwcQzAcH"
-
-pub fn field() -> Text { css("#field") }
+// Opening the page.
 
 pub fn arrive(address: Str = "/", browser: Str = "tab") -> BrowserTab {
   tab = open_blank_tab(browser: browser)
@@ -29,23 +17,28 @@ pub fn arrive(address: Str = "/", browser: Str = "tab") -> BrowserTab {
   tab
 }
 
+pub fn arrive_on_clear_sand(site: Str = "Meridiani Planum") -> BrowserTab {
+  tab = arrive()
+  tab.type("Landing site", site)
+  tab.click("Clear sand")
+  tab
+}
+
+// Arrange is on, and this is the saved drawing.
+pub fn arrange(card: Postcard) -> BrowserTab {
+  tab = arrive()
+  store_from_other_tab(tab, card)
+  tab.click("Arrange")
+  settle(tab)
+  tab
+}
+
+pub fn link_to(shared: Postcard) -> Text { "/#{postcard.encode(shared)}" }
+
 // Waits until the picture has caught up with the drawing.
 pub fn settle(tab: BrowserTab) {
   expect becomes_true(5s, () => tab.attribute(field(), "aria-busy") == "false")
   wait(20ms)
-}
-
-// Where a place is on the canvas, before any zooming.
-pub fn pixel_of(tab: BrowserTab, x: F64, y: F64) -> (F64, F64) {
-  box = tab.bounding_box(field())
-  scale = max(box.width / 48.0, box.height / 24.0)
-  (box.width / 2.0 + (x - 24.0) * scale, box.height / 2.0 + (y - 12.0) * scale)
-}
-
-// How much red the canvas has at a place, from 0 to 255.
-pub fn brightness(tab: BrowserTab, x: F64, y: F64) -> Int {
-  (across, down) = pixel_of(tab, x, y)
-  tab.color_at(field(), across, down).r
 }
 
 pub fn finish_drive(tab: BrowserTab) {
@@ -53,15 +46,18 @@ pub fn finish_drive(tab: BrowserTab) {
   settle(tab)
 }
 
-pub fn tally(tab: BrowserTab) -> Text { tab.texts(css("#tally")).join("") }
+// Pointing and pressing.
 
-pub fn stored_card(tab: BrowserTab) -> Postcard? {
-  postcard.decode(try json.try_decode<Text>(try tab.stored(:local, "postcard")))
-}
+pub fn field() -> Text { css("#field") }
 
-// The brightness of five places in a line that runs south, far enough to cross a rover's tracks.
-pub fn transect(tab: BrowserTab, x: F64, y: F64) -> List<Int> {
-  List.filled_by(5, i => brightness(tab, x, y - 1.6 + 0.8 * F64(i)))
+// Everything that can be dragged, and a distance that's well inside it.
+pub const surfaces = [("#field", 300.0), ("#tread", 50.0), ("#sky", 30.0)]
+
+// Where a place is on the canvas, before any zooming.
+pub fn pixel_of(tab: BrowserTab, x: F64, y: F64) -> (F64, F64) {
+  box = tab.bounding_box(field())
+  scale = max(box.width / 48.0, box.height / 24.0)
+  (box.width / 2.0 + (x - 24.0) * scale, box.height / 2.0 + (y - 12.0) * scale)
 }
 
 pub fn point_at(tab: BrowserTab, place: (F64, F64)) {
@@ -81,6 +77,53 @@ pub fn sweep(tab: BrowserTab, places: [(F64, F64)]) {
   tab.pointer_up()
 }
 
+pub fn click_at(tab: BrowserTab, x: F64, y: F64) { sweep(tab, [(x, y)]) }
+
+pub fn click_times(tab: BrowserTab, label: Str, times: Int) {
+  for _ in 0..times { tab.click(label) }
+}
+
+pub fn press_times(tab: BrowserTab, key: Str, times: Int) {
+  for _ in 0..times { tab.press(key) }
+}
+
+// Presses Tab until the focus is on a button.
+pub fn tab_to(tab: BrowserTab, label: Str) {
+  target = role(:button, label)
+  for _ in 0..20 {
+    if not tab.is_focused(target) { tab.press("tab") }
+  }
+
+  expect tab.is_focused(target)
+}
+
+// Reading what the page says.
+
+pub fn tally(tab: BrowserTab) -> Text { tab.texts(css("#tally")).join("") }
+
+pub fn picked(tab: BrowserTab) -> Text { tab.texts(css("#picked")).join("") }
+
+pub fn undriven(tab: BrowserTab) -> Text { tab.texts(css("#undriven")).join("") }
+
+// Looking at the sand.
+
+// How much red the canvas has at a place, from 0 to 255.
+pub fn brightness(tab: BrowserTab, x: F64, y: F64) -> Int {
+  (across, down) = pixel_of(tab, x, y)
+  tab.color_at(field(), across, down).r
+}
+
+// The sand has little blue, a faint line has more, and the picked line is nearly white.
+pub fn blue_at(tab: BrowserTab, x: F64, y: F64) -> Int {
+  (across, down) = pixel_of(tab, x, y)
+  tab.color_at(field(), across, down).b
+}
+
+// The brightness of five places in a line that runs south, far enough to cross a rover's tracks.
+pub fn transect(tab: BrowserTab, x: F64, y: F64) -> List<Int> {
+  List.filled_by(5, i => brightness(tab, x, y - 1.6 + 0.8 * F64(i)))
+}
+
 // Nothing on Mars is blue, apart from the plan.
 pub fn shows_plan_at(tab: BrowserTab, x: F64, y: F64) -> Bool {
   (across, down) = pixel_of(tab, x, y)
@@ -88,7 +131,19 @@ pub fn shows_plan_at(tab: BrowserTab, x: F64, y: F64) -> Bool {
   color.b > color.r
 }
 
-pub fn link_to(shared: Postcard) -> Text { "/#{postcard.encode(shared)}" }
+// Whether there's a dark label above this place, going by its two top corners.
+pub fn has_label(tab: BrowserTab, x: F64, y: F64) -> Bool {
+  settle(tab)
+  [-1.7, 1.7].all(across => brightness(tab, x + across, y - 1.1) == 26)
+}
+
+// What's saved, copied and downloaded.
+
+pub fn stored_card(tab: BrowserTab) -> Postcard? {
+  postcard.decode(try json.try_decode<Text>(try tab.stored(:local, "postcard")))
+}
+
+pub fn stored_lines(tab: BrowserTab) -> List<Line> { stored_card(tab)?.drawing.lines else [] }
 
 pub fn store_from_other_tab(tab: BrowserTab, theirs: Postcard, is_heard: Bool = true) {
   tab.store(:local, "postcard", json.encode(postcard.encode(theirs)), is_heard: is_heard)
