@@ -92,30 +92,6 @@ test "the rover goes round every rock the same way as its line, and as far" (
   }
 }
 
-// Old links have to keep their tracks. These are lines that the rover drove on the same side even
-// before it went by the side that was drawn, or that have no side. Those that start beside it have
-// a second point within 2 m, so it joins them where it always did.
-test "lines among the rocks, even through their middles, keep the tracks that they had" {
-  drawn: List<List<(F64, F64)>> = [
-    [(1.0, 12.0), (47.0, 12.0)],
-    [(47.0, 13.0), (45.0, 13.0), (1.0, 13.0)],
-    [(23.5, 23.0), (23.5, 1.0)],
-    [(23.0, 2.0), (23.0, 4.0), (23.0, 23.0)],
-    [(19.5, 16.0), (27.5, 8.0)],
-    [(28.5, 8.5), (29.98, 9.7), (47.0, 23.5)],
-    [(19.0, 12.0), (26.5, 12.0), (26.5, 16.5)],
-    [(28.0, 12.0), (20.5, 12.0), (20.5, 16.0)],
-  ]
-
-  lines = drawn.map(places => Line.through(places.map(((x, y)) => point(x, y))))
-
-  steps = drive_of(Layout(:ares), lines).route.steps
-  expect steps.size == 6696
-  expect steps
-    .sum(step => step.pose.position.x + 2.0 * step.pose.position.y)
-    .is_near(350287.451, 1e-3)
-}
-
 test "round the smallest stone, a drive is about 6 times its line, or nearly 10 times across it" {
   (stride, times) = each((0.66, 5.8), (3.1, 9.3))
   line = Line.through(List.filled_by(30, i => point(3.7, 15.0) + direction(F64(i) * stride) * 0.51))

@@ -40,7 +40,7 @@ fn corners(places: [Point]) -> (Point, Point) {
   (low, high)
 }
 
-// A slow model in meters, from the ticket's words, of where a line would lie if it didn't slide.
+// A slow model, in meters, of where a line would lie if it didn't slide.
 fn model_places(drawn: [Point], wanted: Placing) -> List<Point> {
   (low, high) = corners(drawn)
   middle = low.mix(high, 0.5)

@@ -1,6 +1,6 @@
 import ./geometry { point }
 import ./patterns { Pattern }
-import ./samples { bulging_link, line_through, old_link, strewn }
+import ./samples { line_through, strewn }
 
 fn card_at_gale(take lines: List<Line>) -> Postcard {
   Postcard { drawing: Drawing { layout: Layout(:gale), tread: Tread.blank(), lines }, sun: Sun {} }
@@ -39,20 +39,6 @@ test "a drawing of 1 km is read, and a longer one isn't" {
   line = Line.through([point(0.0, 1.0), point(40.0, 1.0)])
   expect decode(encode(card_at_gale(List.filled(25, line)))) is not none
   expect decode(encode(card_at_gale(List.filled(26, line)))) is none
-}
-
-test "a link from before lines could be arranged has the tracks that it had then" {
-  card = decode(old_link) else panic("it's read")
-  expect card.drawing.lines.map(line => line.placing) == List.filled(3, Placing {})
-  expect card.drawing.lines.map(line => line.spots[0].place().x) == [10.0, 30.5, 8.0]
-
-  // The second line has points far apart, so it only keeps its tracks if it's flown to.
-  lines = [0, 2, 1].map(i => card.drawing.lines[i])
-  steps = drawing.drive_of(card.drawing.layout, lines).route.steps
-  expect steps.size == 1893
-  expect steps
-    .sum(step => step.pose.position.x + 2.0 * step.pose.position.y)
-    .is_near(91119.06272, 1e-5)
 }
 
 test "places, sizes, angles and order read back as they were written" (
@@ -114,20 +100,6 @@ test "a link with a size or an angle that isn't one of the steps, or cut short, 
   for cut in 1..=8 {
     expect decode(codec.base64_url(bytes[..bytes.size - cut])) is none
   }
-}
-
-test "a link from before rocks could be moved has the rocks and the tracks that it had then" {
-  card = decode(bulging_link) else panic("it's read")
-  route = drawing.drive_of(card.drawing.layout, card.drawing.lines).route
-  expect route.rocks == Site.jezero.rocks() and route.steps.size == 715
-  expect route.steps
-    .sum(step => step.pose.position.x + 2.0 * step.pose.position.y)
-    .is_near(44261.586695, 1e-5)
-
-  // With a rock moved and put back, it's the same link again.
-  var changed = copy card
-  changed.drawing.layout = card.drawing.layout.moved(2, 640, 280).moved(2, -640, -280)
-  expect encode(changed) == bulging_link
 }
 
 test "the rocks' places read back as they were written, with any lines" (

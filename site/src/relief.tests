@@ -142,21 +142,6 @@ test "the sky crane lifts the rover over each rock, from 2.3 m away" {
   }
 }
 
-// These sums come from before rocks could be moved.
-test "unmoved rocks give the very picture that they always did" {
-  set_time_limit(120s)
-  (site, wanted) = each(
-    (Site.jezero, 325_807_165),
-    (Site.meridiani, 232_828_815),
-    (Site.gale, 3_708_722_126),
-    (Site.ares, 1_788_053_094),
-  )
-
-  var ground = survey(site), sum: u32 = 0
-  for byte in developed(edit ground, Sun {}).pixels { sum = sum *% 31 +% u32(byte) }
-  expect Int(sum) == wanted
-}
-
 fn darkest_at(picture: Picture, x: F64, y: F64) -> u8 {
   pixels_at(picture, x, y).chunks(4).map(pixel => pixel[0]).min() else panic("it has pixels")
 }

@@ -52,12 +52,12 @@ pub fn strewn(site: Site, places: [(u8, u8)]) -> Layout {
   layout
 }
 
-// Three lines at Jezero, as the page wrote them before lines could be arranged.
+// A version 1 link to three lines at Jezero.
 pub const old_link = "AQAOATEBOQE5AZMBkwDGAMYAbABsATkBOQGTAZMAxgDGAGwAbAE5ATkBkwGTAMYAxgBsAG"
   + "wBOQE5AZMBkwDGAMYAbABsATkBOQGTAZMAxgDGAGwAbAE5ATkBkwGTAMYAxgBsAGwBOQE5AZMBkwDGAMYAbABsATkB"
   + "OQGTAZMAxgDGAGwAbAACA-gDIAu4AyAAAwvqAzQQBQTRDawHDwADAyAFeAfQBXgH0AfQ"
 
-// An L at Jezero that bulges round a rock, as the page wrote it before rocks could be moved.
+// A version 1 link to an L at Jezero, which bulges round a rock.
 pub const bulging_link = "AQAOATEAAAAAAAAAAAAAAAAAAAAAAAAA_gD-AAQABAAYABgABAAEAP4A_gAAAAAA_AD8ABIA"
   + "EgASABIAEgASAPwA_AAAAAAA_gD-ABIAEgAyADIAUgBSAIwAjAAAAAAAjACMAJIAkgCSAJIAkgCSAGIAYgAAAAAAAA"
   + "AAAAAAAAAAAAAAAAADDhAB9A4QBwcQzAcH"
