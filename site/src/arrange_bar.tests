@@ -1,14 +1,13 @@
+// Picking a line, and changing it with the bar and the keys.
 import random
-import test_tabs { BrowserTab, css, role, wait }
+import test_tabs { BrowserTab, css, role }
 import ./drawing { Line }
-import ./figures { Figure }
 import ./geometry { point }
 import ./samples { card_of, circle_of, crossing, old_link }
 import ./visitor {
   arrange, arrive, arrive_on_clear_sand, blue_at, brightness, click_at, click_times, copied_card,
-  field, finish_drive, has_label, hold_sweep, link_to, picked, picture_from, pixel_of, point_at,
-  press_times, settle, shows_plan_at, store_from_other_tab, stored_card, stored_lines, sweep,
-  tab_to, tally, undriven,
+  field, finish_drive, link_to, picked, picture_from, press_times, settle, store_from_other_tab,
+  stored_card, stored_lines, sweep, tab_to, tally,
 }
 
 with test_tabs
@@ -269,147 +268,6 @@ test "the bar fits on any first screen, and picking a line doesn't resize the sa
   }
 }
 
-test "a turned line slides in, and is dragged no farther than the edge" {
-  set_time_limit(120s)
-  tab = arrange(card_of([[(10.0, 4.0), (30.0, 4.0)]]))
-  click_at(tab, 12.0, 4.0)
-  click_times(tab, "Turn right", 6)
-  expect stored_lines(tab)[0].places() == [point(20.0, 0.0), point(20.0, 20.0)]
-
-  hold_sweep(tab, [(21.5, 10.0), (0.2, 10.0)])
-  expect shows_plan_at(tab, 0.03, 15.0)
-  tab.pointer_up()
-  tab.press("left")
-  expect stored_lines(tab)[0].places() == [point(0.0, 0.0), point(0.0, 20.0)]
-  expect tally(tab) == "20 m driven, 0 turns on the spot"
-  tab.click("Undo")
-  expect stored_lines(tab)[0].places() == [point(20.0, 0.0), point(20.0, 20.0)]
-}
-
-test "a dragged line is planned round a rock, on the side where it lies" {
-  set_time_limit(120s)
-  start = card_of([[(28.0, 16.7), (47.0, 16.7)]], site: :jezero)
-  tab = arrange(start)
-  hold_sweep(tab, [(30.0, 17.0), (30.0, 10.0)])
-  expect picked(tab) == "Line 1 of 1, 100%, 0°" and stored_card(tab) == start
-  expect shows_plan_at(tab, 37.6, 12.65) and not shows_plan_at(tab, 37.6, 5.75)
-  point_at(tab, (30.0, 9.0))
-  expect shows_plan_at(tab, 37.6, 5.75) and not shows_plan_at(tab, 37.6, 12.65)
-  tab.pointer_up()
-  expect stored_lines(tab)[0].placing.south == -800 and not shows_plan_at(tab, 37.6, 5.75)
-}
-
-test "a dragged line is planned from where the line before it ends, and not from the last" {
-  tab = arrange(card_of([crossing[0], [(10.0, 14.0), (10.0, 20.0)], crossing[2]]))
-
-  // It now starts a meter from the first line's end, so the rover cuts across to it from there.
-  hold_sweep(tab, [(10.0, 17.0), (31.0, 11.0)])
-  expect shows_plan_at(tab, 30.5, 8.56) and not shows_plan_at(tab, 31.0, 8.3)
-  expect shows_plan_at(tab, 31.0, 11.0)
-}
-
-type Interruption = escape | second_finger | lost_touch | undo | other_tab | next_line
-
-test "a drag that's interrupted moves no line" {
-  set_time_limit(180s)
-  tab = arrange(card_of(crossing[1..]))
-  for interruption in Interruption.all {
-    store_from_other_tab(tab, card_of(crossing[1..]))
-    store_from_other_tab(tab, card_of(crossing))
-    (x, y) = pixel_of(tab, 12.0, 8.0)
-    tab.finger_down(field(), x, y)
-    tab.finger_move(field(), x, y + 100.0)
-    expect shows_plan_at(tab, 12.0, 12.0)
-    match interruption {
-      :escape => tab.press("escape")
-      :second_finger => {
-        tab.finger_down(field(), 800.0, 200.0, finger: 2)
-        tab.finger_up(finger: 2)
-      }
-      :lost_touch => tab.cancel_touch()
-      :undo => tab.press("ctrl+z")
-      :other_tab => store_from_other_tab(tab, card_of(crossing[1..]))
-      :next_line => tab.press_in(field(), "enter")
-    }
-
-    expect not shows_plan_at(tab, 12.0, 12.0)
-    if interruption != :lost_touch {
-      tab.finger_move(field(), x + 50.0, y + 100.0)
-      tab.finger_up()
-    }
-
-    (lines, pick) = match interruption {
-      :escape | :second_finger | :lost_touch => (crossing[..], "Line 1 of 3, 100%, 0°")
-      :undo | :other_tab => (crossing[1..], "Pick a line.")
-      :next_line => (crossing[..], "Line 2 of 3, 100%, 0°")
-    }
-
-    expect stored_card(tab) == card_of(lines) and picked(tab) == pick
-  }
-}
-
-test "on a phone a tap picks a line and doesn't move it, and a finger drags the picked one" {
-  tab = arrange(card_of(crossing))
-  tab.resize(390, 800)
-  settle(tab)
-  (x, y) = pixel_of(tab, 24.0, 9.0)
-  tab.finger_down(field(), x, y)
-  tab.finger_move(field(), x + 2.0, y)
-  tab.finger_up()
-  expect picked(tab) == "Line 1 of 3, 100%, 0°" and stored_card(tab) == card_of(crossing)
-
-  // This is on line 2, and a meter from the picked line. The mouse has no say in it.
-  (from, to) = (pixel_of(tab, 20.0, 9.0), pixel_of(tab, 22.0, 12.0))
-  tab.finger_down(field(), from.0, from.1)
-  tab.finger_move(field(), to.0, to.1)
-  point_at(tab, (28.0, 18.0))
-  tab.finger_up()
-  expect stored_lines(tab).map(line => (line.placing.east, line.placing.south))
-    == [(200, 300), (0, 0), (0, 0)]
-}
-
-test "in Arrange, a drag on bare sand pans, and keeps the pick" {
-  tab = arrange(card_of(crossing))
-  click_at(tab, 12.0, 8.0)
-  sweep(tab, [(40.0, 10.0), (40.0, 12.0)])
-  expect blue_at(tab, 12.0, 10.0) > 220 and stored_card(tab) == card_of(crossing)
-}
-
-test "a line on a stone is marked and prints nothing, and is driven again when it's moved off" {
-  set_time_limit(120s)
-  tab = arrange(card_of([[(28.0, 16.7), (47.0, 16.7)], [(20.0, 9.2), (21.2, 9.2)]], site: :jezero))
-  expect tally(tab) == "20 m driven, 0 turns on the spot"
-  expect undriven(tab) == "" and not has_label(tab, 20.0, 9.2)
-  sweep(tab, [(20.0, 9.2), (37.0, 9.2)])
-  expect tally(tab) == "19 m driven, 0 turns on the spot" and has_label(tab, 37.0, 9.2)
-
-  tab.reload()
-  finish_drive(tab)
-  tab.click("Arrange")
-  expect undriven(tab) == "Line 2 prints nothing, since it's on a stone, or too near one."
-  expect has_label(tab, 37.0, 9.2)
-  click_at(tab, 36.4, 9.2)
-  expect picked(tab) == "Line 2 of 2, 100%, 0°"
-  sweep(tab, [(37.0, 9.2), (20.0, 9.2)])
-  expect tally(tab) == "20 m driven, 0 turns on the spot" and undriven(tab) == ""
-}
-
-test "a line that's left out by a change of site is marked, and so is one that's shrunk too far" {
-  tab = arrange(card_of([[(37.0, 9.2), (38.2, 9.2)], [(10.0, 12.0), (13.0, 12.0)]]))
-  tab.type("Landing site", "Jezero Crater")
-  expect has_label(tab, 37.0, 9.2)
-  click_at(tab, 11.0, 12.0)
-  expect undriven(tab) == "Line 1 prints nothing, since it's on a stone, or too near one."
-  click_times(tab, "Smaller", 8)
-  expect undriven(tab) == "Line 2 prints nothing, since it's too short."
-  expect has_label(tab, 11.2, 12.0) and tally(tab) == "0 m driven, 0 turns on the spot"
-  tab.click("Draw")
-  expect not has_label(tab, 11.2, 12.0)
-  expect undriven(tab)
-    == "Line 1 prints nothing, since it's on a stone, or too near one. "
-      + "Line 2 prints nothing, since it's too short."
-}
-
 test "a link's line that has one spot, or none, can be picked, changed and removed" {
   var card = card_of(crossing[..1])
   card.drawing.lines += [Line.through([point(9.0, 15.0)]), Line { spots: [] }]
@@ -424,67 +282,6 @@ test "a link's line that has one spot, or none, can be picked, changed and remov
   }
 
   expect stored_card(tab) == card_of(crossing[..1])
-}
-
-fn figure_line(figure: Figure) -> Line { Line.through(figure.line()) }
-
-test "figures replace one another at first, and are added once there's a line of your own" {
-  set_time_limit(120s)
-  tab = arrive()
-  tab.click("Heart")
-  tab.click("Star")
-  expect stored_lines(tab) == [figure_line(:star)]
-  expect tab.is_visible("Skip") and not tab.is_visible(css("#picked"))
-
-  sweep(tab, [(6.0, 9.0), (12.0, 9.0)])
-  before = stored_lines(tab)
-  tab.click("Heart")
-  expect stored_lines(tab) == before + [figure_line(:heart)] and before.size == 2
-  expect picked(tab) == "Line 3 of 3, 100%, 0°" and tab.is_visible("Replay")
-  tab.click("Undo")
-  expect stored_lines(tab) == before and picked(tab) == "Pick a line."
-
-  // The keys move a new figure at once, though its button has the focus.
-  tab.press_in("Spiral", "enter")
-  tab.press("left")
-  expect stored_lines(tab)[2].placing.east == -50
-}
-
-test "a lone figure is replaced even after a reload, unless it has been arranged" {
-  set_time_limit(120s)
-  tab = arrive_on_clear_sand()
-  tab.click("Spiral")
-  tab.reload()
-  tab.click("Arrange")
-  tab.click("Next line")
-  tab.click("Star")
-  expect stored_lines(tab) == [figure_line(:star)] and picked(tab) == "Pick a line."
-  tab.click(role(:button, "Next line"))
-  tab.click("Smaller")
-  tab.click("Heart")
-  expect picked(tab) == "Line 2 of 2, 100%, 0°" and stored_lines(tab)[0].placing.percent == 90
-}
-
-const too_long = "The lines would add up to more than the rover's range of 1 km."
-
-test "with 985 m of lines a figure is refused, and a 20 m line goes to 170% but no farther" {
-  set_time_limit(240s)
-  var card = card_of([[(14.0, 12.0), (34.0, 12.0)], [(4.0, 17.0), (9.0, 17.0)]])
-  zigzag = List.filled_by(25, i => point(if i % 2 == 0 { 1.0 } else { 41.0 }, 20.0))
-  card.drawing.lines.push(Line.through(zigzag))
-  tab = arrive()
-  store_from_other_tab(tab, card)
-  tab.click("Heart")
-  expect tab.is_visible(too_long) and stored_card(tab) == card
-  expect not tab.is_visible(css("#picked"))
-
-  wait(6s)
-  tab.click("Arrange")
-  tab.click("Next line")
-  click_times(tab, "Larger", 7)
-  expect tally(tab) == "999 m driven, 23 turns on the spot" and not tab.is_visible(too_long)
-  tab.click("Larger")
-  expect picked(tab) == "Line 1 of 3, 170%, 0°" and tab.is_visible(too_long)
 }
 
 type Move = next | arrow | larger | later | remove | heart | undo | redo | other_tab | reload

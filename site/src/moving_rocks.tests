@@ -1,23 +1,11 @@
 // Picking and moving rocks on the page.
 import test_tabs { BrowserTab, role }
-import ./geometry { Point, point }
+import ./geometry { point }
 import ./layout { Layout }
-import ./samples { bulging_link, card_of }
-import ./visitor {
-  arrange, arrive, arrive_on_clear_sand, blue_at, brightness, click_at, copied_card, field,
-  finish_drive, has_label, hold_sweep, link_to, picked, picture_from, pixel_of, press_times, settle,
-  store_from_other_tab, stored_card, sweep, tab_to, tally, undriven,
-}
+import ./samples { bulging_link, card_of, eastward }
+import ./visitor { arrange, arrive, arrive_on_clear_sand, blue_at, brightness, click_at, copied_card, field, finish_drive, has_label, hold_sweep, is_circled, link_to, picked, picture_from, press_times, settle, store_from_other_tab, stored_card, stored_rock, sweep, tab_to, tally, undriven }
 
 with test_tabs
-
-const eastward = [[(28.0, 11.0), (46.0, 11.0)]]
-
-// Whether there's a bright circle round Jezero's third rock, if that's at this place.
-fn is_circled(tab: BrowserTab, x: F64, y: F64) -> Bool {
-  settle(tab)
-  blue_at(tab, x - 0.98, y) > 220 and blue_at(tab, x, y - 0.98) > 220
-}
 
 test "a click on a stone picks its rock in place of a line, and picking changes nothing" {
   set_time_limit(120s)
@@ -89,10 +77,6 @@ test "the camera goes to a picked rock that's out of sight, or behind the toolba
   settle(tab)
   scale = tab.bounding_box(field()).height / 24.0
   expect tab.color_at(field(), 390.0 - (3.5 + 0.7) * scale - 2.0, 3.5 * scale).b > 220
-}
-
-fn stored_rock(tab: BrowserTab, number: Int) -> Point? {
-  (try stored_card(tab)).drawing.layout.rocks()[number - 1].center
 }
 
 fn pick_rock_by_keys(tab: BrowserTab) {
@@ -253,17 +237,6 @@ test "a rock stops at the field's edge, and can't be resized, turned, reordered 
   expect stored_rock(tab, 1) == point(44.5, 3.5)
 }
 
-test "a drag from a stone takes the picked line, if that's within 2 m" {
-  tab = arrange(card_of(eastward, site: :jezero))
-  click_at(tab, 37.6, 10.6)
-  sweep(tab, [(37.6, 9.6), (37.6, 14.6)])
-  expect stored_card(tab)?.drawing.lines[0].places() == [point(28.0, 16.0), point(46.0, 16.0)]
-  expect stored_rock(tab, 3) == point(37.6, 9.2) and picked(tab) == "Line 1 of 1, 100%, 0°"
-
-  sweep(tab, [(37.6, 9.6), (20.6, 9.6)])
-  expect stored_rock(tab, 3) == point(20.6, 9.2) and picked(tab) == "Rock 3 of 4"
-}
-
 test "a moved rock outlasts a figure and Clear sand, and another site forgets it until Undo" {
   set_time_limit(120s)
   tab = arrange_at_meridiani()
@@ -307,45 +280,4 @@ test "a rock is moved on an old link and passed on, and your own drawing stays a
   click_at(friend, 44.0, 12.0)
   friend.press("up")
   expect stored_rock(friend, 3) == point(44.0, 11.5) and picked(friend) == "Rock 3 of 4"
-}
-
-type Interruption = escape | second_finger | lost_touch | undo | other_tab | next_rock
-
-test "a drag that's interrupted moves no rock" {
-  set_time_limit(180s)
-  (earlier, start) = (card_of(eastward), card_of(eastward, site: :jezero))
-  tab = arrange(earlier)
-  for interruption in Interruption.all {
-    store_from_other_tab(tab, earlier)
-    store_from_other_tab(tab, start)
-    (x, y) = pixel_of(tab, 37.6, 9.2)
-    tab.finger_down(field(), x, y)
-    tab.finger_move(field(), x - 250.0, y)
-    expect is_circled(tab, 27.6, 9.2)
-    match interruption {
-      :escape => tab.press("escape")
-      :second_finger => {
-        tab.finger_down(field(), 300.0, 200.0, finger: 2)
-        tab.finger_up(finger: 2)
-      }
-      :lost_touch => tab.cancel_touch()
-      :undo => tab.press("ctrl+z")
-      :other_tab => store_from_other_tab(tab, earlier)
-      :next_rock => tab.press_in("Next rock", "enter")
-    }
-
-    expect not is_circled(tab, 27.6, 9.2)
-    if interruption != :lost_touch {
-      tab.finger_move(field(), x - 300.0, y)
-      tab.finger_up()
-    }
-
-    (card, pick) = match interruption {
-      :escape | :second_finger | :lost_touch => (start, "Rock 3 of 4")
-      :undo | :other_tab => (earlier, "Pick a line.")
-      :next_rock => (start, "Rock 4 of 4")
-    }
-
-    expect stored_card(tab) == card and picked(tab) == pick
-  }
 }

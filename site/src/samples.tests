@@ -16,6 +16,9 @@ pub const crossing = [
   [(26.0, 16.0), (36.0, 16.0)],
 ]
 
+// At Jezero, this line swerves round the third rock.
+pub const eastward = [[(28.0, 11.0), (46.0, 11.0)]]
+
 pub fn line_of(places: [(F64, F64)]) -> Line { Line.through(places.map(((x, y)) => point(x, y))) }
 
 // A drawing of straight lines, each from one place to another.

@@ -4,10 +4,7 @@ import test_tabs { BrowserTab, css }
 import ./geometry { point }
 import ./postcard { Postcard }
 import ./samples { card_of, circle_of }
-import ./visitor {
-  arrive, arrive_on_clear_sand, blue_at, finish_drive, has_label, hold_sweep, link_to, picture_from,
-  settle, store_from_other_tab, stored_card, sweep, tally, undriven,
-}
+import ./visitor { arrange, arrive, arrive_on_clear_sand, blue_at, click_at, click_times, finish_drive, has_label, hold_sweep, link_to, picked, picture_from, settle, store_from_other_tab, stored_card, sweep, tally, undriven }
 
 with test_tabs
 
@@ -193,4 +190,39 @@ test "of 13 short lines, Draw names 11 and counts the rest, and Arrange names th
   tab.press("backspace")
   tab.click("Draw")
   expect hints(tab) == ["{eleven} and 1 more."]
+}
+
+test "a line on a stone is marked and prints nothing, and is driven again when it's moved off" {
+  set_time_limit(120s)
+  tab = arrange(card_of([[(28.0, 16.7), (47.0, 16.7)], [(20.0, 9.2), (21.2, 9.2)]], site: :jezero))
+  expect tally(tab) == "20 m driven, 0 turns on the spot"
+  expect undriven(tab) == "" and not has_label(tab, 20.0, 9.2)
+  sweep(tab, [(20.0, 9.2), (37.0, 9.2)])
+  expect tally(tab) == "19 m driven, 0 turns on the spot" and has_label(tab, 37.0, 9.2)
+
+  tab.reload()
+  finish_drive(tab)
+  tab.click("Arrange")
+  expect undriven(tab) == "Line 2 prints nothing, since it's on a stone, or too near one."
+  expect has_label(tab, 37.0, 9.2)
+  click_at(tab, 36.4, 9.2)
+  expect picked(tab) == "Line 2 of 2, 100%, 0°"
+  sweep(tab, [(37.0, 9.2), (20.0, 9.2)])
+  expect tally(tab) == "20 m driven, 0 turns on the spot" and undriven(tab) == ""
+}
+
+test "a line that's left out by a change of site is marked, and so is one that's shrunk too far" {
+  tab = arrange(card_of([[(37.0, 9.2), (38.2, 9.2)], [(10.0, 12.0), (13.0, 12.0)]]))
+  tab.type("Landing site", "Jezero Crater")
+  expect has_label(tab, 37.0, 9.2)
+  click_at(tab, 11.0, 12.0)
+  expect undriven(tab) == "Line 1 prints nothing, since it's on a stone, or too near one."
+  click_times(tab, "Smaller", 8)
+  expect undriven(tab) == "Line 2 prints nothing, since it's too short."
+  expect has_label(tab, 11.2, 12.0) and tally(tab) == "0 m driven, 0 turns on the spot"
+  tab.click("Draw")
+  expect not has_label(tab, 11.2, 12.0)
+  expect undriven(tab)
+    == "Line 1 prints nothing, since it's on a stone, or too near one. "
+      + "Line 2 prints nothing, since it's too short."
 }

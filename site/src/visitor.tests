@@ -2,6 +2,7 @@
 import json
 import test_tabs { BrowserTab, becomes_true, css, open_blank_tab, role, wait }
 import ./drawing { Line }
+import ./geometry { Point }
 import ./postcard { Postcard }
 
 // Opening the page.
@@ -137,6 +138,12 @@ pub fn has_label(tab: BrowserTab, x: F64, y: F64) -> Bool {
   [-1.7, 1.7].all(across => brightness(tab, x + across, y - 1.1) == 26)
 }
 
+// Whether there's a bright circle round Jezero's third rock, if that's at this place.
+pub fn is_circled(tab: BrowserTab, x: F64, y: F64) -> Bool {
+  settle(tab)
+  blue_at(tab, x - 0.98, y) > 220 and blue_at(tab, x, y - 0.98) > 220
+}
+
 // What's saved, copied and downloaded.
 
 pub fn stored_card(tab: BrowserTab) -> Postcard? {
@@ -144,6 +151,10 @@ pub fn stored_card(tab: BrowserTab) -> Postcard? {
 }
 
 pub fn stored_lines(tab: BrowserTab) -> List<Line> { stored_card(tab)?.drawing.lines else [] }
+
+pub fn stored_rock(tab: BrowserTab, number: Int) -> Point? {
+  (try stored_card(tab)).drawing.layout.rocks()[number - 1].center
+}
 
 pub fn store_from_other_tab(tab: BrowserTab, theirs: Postcard, is_heard: Bool = true) {
   tab.store(:local, "postcard", json.encode(postcard.encode(theirs)), is_heard: is_heard)
