@@ -2,9 +2,9 @@
 import browser
 import math { tau }
 import ./drawing { Attempt }
+import ./field { field_width }
 import ./geometry { Disc, Point }
 import ./plan_picture { Pen, draw_line }
-import ./sites { field_width }
 
 const picked_color = "#fffae6"
 const edge_color = "rgb(40 15 8 / 0.7)"

@@ -1,5 +1,6 @@
 // Which line or rock a click picks, and what each change to it does to the drawing.
 import ./drawing { Drawing, Line }
+import ./field { meters_across, meters_down }
 import ./geometry { Disc, Point, distance }
 import ./placing { Percent, Placing, degree_step, percent_step }
 
@@ -26,7 +27,7 @@ pub type Change =
   | remove
 
 pub table Refusal | message: Str {
-  too_big         | "The line wouldn't fit in the field, which is 48 m by 24 m."
+  too_big         | "The line wouldn't fit in the field, which is {meters_across} m by {meters_down} m."
   too_long        | "The lines would add up to more than the rover's range of 1 km."
 }
 

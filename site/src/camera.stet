@@ -1,10 +1,10 @@
 // Which part of the field is on the screen.
 import extra/gestures { Motion }
 import extra/zoomable/zoom { Extent, Zoom, drawn_at, point_at }
+import ./field { field_height, field_width }
 import ./geometry { Point, point }
-import ./sites { field_height, field_width }
 
-const field = point(field_width, field_height)
+const field_size = point(field_width, field_height)
 
 // Any nearer, and the ground's cells would be a blur.
 const most_pixels_per_meter = 90.0
@@ -15,27 +15,27 @@ pub type Camera { pub readonly frame: Point, zoom: Zoom }
 // It starts just near enough for the field to fill the frame.
 pub fn Camera.new(size: Point) -> Camera {
   frame = size.max(point(2.0, 2.0))
-  fit = frame / field
+  fit = frame / field_size
   Camera { frame, zoom: Zoom(scale: max(fit.x, fit.y) / min(fit.x, fit.y)) }
 }
 
 // Pixels for each meter, when the whole field just fits.
-fn Camera.least_scale(self) -> F64 { min(@frame.x / field.x, @frame.y / field.y) }
+fn Camera.least_scale(self) -> F64 { min(@frame.x / field_size.x, @frame.y / field_size.y) }
 
 pub fn Camera.pixels_per_meter(self) -> F64 { @least_scale() * @zoom.scale }
 
-fn Camera.across(self) -> Extent { Extent(@frame.x, field.x * @least_scale()) }
+fn Camera.across(self) -> Extent { Extent(@frame.x, field_size.x * @least_scale()) }
 
-fn Camera.down(self) -> Extent { Extent(@frame.y, field.y * @least_scale()) }
+fn Camera.down(self) -> Extent { Extent(@frame.y, field_size.y * @least_scale()) }
 
 pub fn Camera.to_ground(self, pixel: Point) -> Point {
   x = point_at(pixel.x, @zoom.x, @zoom.scale, @across())
-  point(x, point_at(pixel.y, @zoom.y, @zoom.scale, @down())) * field
+  point(x, point_at(pixel.y, @zoom.y, @zoom.scale, @down())) * field_size
 }
 
 pub fn Camera.to_screen(self, place: Point) -> Point {
-  x = drawn_at(place.x / field.x, @zoom.x, @zoom.scale, @across())
-  point(x, drawn_at(place.y / field.y, @zoom.y, @zoom.scale, @down()))
+  x = drawn_at(place.x / field_size.x, @zoom.x, @zoom.scale, @across())
+  point(x, drawn_at(place.y / field_size.y, @zoom.y, @zoom.scale, @down()))
 }
 
 fn Camera.most_zoom(self) -> F64 { max(2.0, most_pixels_per_meter / @least_scale()) }

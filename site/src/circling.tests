@@ -3,7 +3,8 @@ import math { pi, tau }
 import random
 import ./chassis { reach }
 import ./detour { keep_out }
-import ./drawing { Line, Spot, drive_of }
+import ./drawing { Line, drive_of }
+import ./field { Spot }
 import ./geometry { Disc, Point, Pose, direction, distance, point }
 import ./layout { Layout }
 import ./pilot { follow }

@@ -3,13 +3,13 @@
 import browser
 import worker { Kept }
 import ./drawing { Drawing }
+import ./field { field_height, field_width }
 import ./grid
 import ./light { Picture }
 import ./odometry { Frame }
 import ./playback
 import ./relief { Relief }
 import ./rover_picture { draw_rover }
-import ./sites { field_height, field_width }
 import ./studio
 import ./sun { Sun }
 

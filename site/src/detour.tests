@@ -1,6 +1,7 @@
+import ./field { field_height, field_width }
 import ./geometry { disc, point }
 import ./samples { line_through }
-import ./sites { Site, field_height, field_width }
+import ./sites { Site }
 
 // Lines have to keep 3.55 m from the middle of this rock.
 const rocks = [disc(10.0, 0.0, 1.0)]

@@ -1,5 +1,6 @@
 // All that a person has chosen: a site with its rocks, a tread and some lines. The rest is worked
 // out from these.
+import ./field { Spot, far_x, far_y }
 import ./geometry { Point, Pose, distance, point }
 import ./layout { Layout }
 import ./pilot { Outcome }
@@ -11,33 +12,6 @@ import ./tread { Tread }
 // A drawing's lines may add up to this many centimeters, which covers the field three times over.
 // They count at their present sizes, though going round rocks can make the drive much longer.
 const range = 100_000
-
-const far_x = 4800
-const far_y = 2400
-
-// A place in the field, in whole centimeters, so that a drawing is the same after it's been saved.
-pub data Spot { x: u16, y: u16 } where x <= far_x and y <= far_y
-
-pub fn Spot.in_field(x: u16, y: u16) -> Spot? {
-  if x <= far_x and y <= far_y { Spot { x, y } } else { none }
-}
-
-// The nearest spot in the field.
-pub fn Spot.near(place: Point) -> Spot {
-  at = (place * 100.0).map(F64.round)
-  Spot { x: u16(at.x.to_int_clamped(0, far_x)), y: u16(at.y.to_int_clamped(0, far_y)) }
-}
-
-pub fn Spot.place(self) -> Point { point(F64(@x), F64(@y)) / 100.0 }
-
-// The move is in centimeters, and stops at the field's edge.
-pub fn Spot.moved(self, east: Int, south: Int) -> Spot {
-  Spot { x: u16((east + @x).clamp(0, far_x)), y: u16((south + @y).clamp(0, far_y)) }
-}
-
-pub fn Spot.centimeters_to(self, other: Spot) -> Int {
-  (distance(@place(), other.place()) * 100.0).round().to_int_clamped()
-}
 
 // `spots` stay as they were drawn, and only `placing` is ever changed, so a line can't wear out.
 pub data Line { spots: List<Spot>, placing: Placing = Placing {} }

@@ -2,9 +2,6 @@ import ./geometry { direction }
 import ./samples { line_through }
 import ./sites { Site, parking }
 
-expect Spot.near(point(1.234, 5.678)) == Spot { x: 123, y: 568 }
-expect Spot.near(point(-3.0, 99.0)).place() == point(0.0, sites.field_height)
-expect Spot.near(point(99.0, -3.0)).place() == point(sites.field_width, 0.0)
 expect Line.through([point(1.0, 1.0), point(4.0, 5.0), point(4.0, 7.0)]).centimeters() == 700
 
 test "another line leaves the steps before it as they were" (

@@ -1,9 +1,12 @@
 // The field is divided into square cells, which are stored row by row.
+import ./field { meters_across, meters_down }
 import ./geometry { Point, point }
 
-pub const cells_per_meter = 50.0
-pub const width = 2400
-pub const height = 1200
+const cells_in_a_meter = 50
+
+pub const cells_per_meter = F64(cells_in_a_meter)
+pub const width = meters_across * cells_in_a_meter
+pub const height = meters_down * cells_in_a_meter
 pub const size = width * height
 
 pub fn index(x: Int, y: Int) -> Int { y * width + x }

@@ -1,5 +1,5 @@
 // A site, and where its rocks now lie.
-import ./drawing { Spot }
+import ./field { Spot }
 import ./geometry { Disc }
 import ./sites { Site }
 

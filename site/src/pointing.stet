@@ -6,7 +6,8 @@ import ./arrangement { Change, Pick, hold_at, pick_at, with_rock_arranged }
 import ./arrows { arrow_of }
 import ./camera { Camera }
 import ./detour { evenly_spaced }
-import ./drawing { Line, Spot }
+import ./drawing { Line }
+import ./field { Spot }
 import ./geometry { Disc, Point, distance, point }
 import ./playback
 import ./studio

@@ -6,7 +6,8 @@
 // for east, south, percent and degrees. Version 3 also has four bytes for each rock's spot,
 // between the tread and the lines. A drawing is written in the earliest version that can hold it.
 import codec
-import ./drawing { Drawing, Line, Spot }
+import ./drawing { Drawing, Line }
+import ./field { Spot }
 import ./layout { Layout }
 import ./placing { Degrees, Percent, Placing }
 import ./sites { Site }

@@ -1,7 +1,8 @@
 // Lines, drawings and links that several files of tests share. A place is in meters, east and then
 // south.
 import math { tau }
-import ./drawing { Drawing, Line, Spot }
+import ./drawing { Drawing, Line }
+import ./field { Spot }
 import ./geometry { Point, direction, point }
 import ./layout { Layout }
 import ./patterns { Pattern }

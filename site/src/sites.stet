@@ -2,12 +2,9 @@
 // their layouts are made up.
 import ./chassis { reach }
 import ./detour { keep_out }
+import ./field { field_height, field_width, meters_across, meters_down }
 import ./geometry { Disc, Point, Pose, disc, distance, point }
 import ./wheel { Slip, most_slip }
-
-// Every site is this many meters across and down.
-pub const field_width = 48.0
-pub const field_height = 24.0
 
 // Where the rover waits for its first line, unless a rock has been put there.
 pub const parking = Pose { position: point(4.0, 19.5), heading: 0.0 }
@@ -19,8 +16,8 @@ pub fn parking_among(rocks: [Disc]) -> Pose {
 
   rings = rocks.map(keep_out)
   var free = List<Point>()
-  for row in 0..48 {
-    for column in 0..96 {
+  for row in 0..2 * meters_down {
+    for column in 0..2 * meters_across {
       place = point(F64(column), F64(row)) / 2.0
       is_inside =
         reach <= place.x <= field_width - reach and reach <= place.y <= field_height - reach

@@ -1,5 +1,6 @@
 // A line that's still being drawn.
-import ./drawing { Line, Spot }
+import ./drawing { Line }
+import ./field { Spot }
 import ./geometry { Point }
 
 // A pointer reports far more detail than the rover could follow.

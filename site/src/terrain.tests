@@ -82,6 +82,3 @@ test "rocks that overlap don't pile up, and the taller shows" {
     }
   }
 }
-
-expect F64(grid.width) == sites.field_width * grid.cells_per_meter
-expect F64(grid.height) == sites.field_height * grid.cells_per_meter
