@@ -1,7 +1,7 @@
-import ./detour { evenly_spaced }
 import ./drawing { drive_of }
 import ./geometry { disc, point }
 import ./layout { Layout }
+import ./path { evenly_spaced }
 import ./postcard { Postcard }
 import ./samples { crossing, line_of, line_through }
 import ./sites { Site }

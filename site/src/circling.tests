@@ -2,12 +2,12 @@
 import math { pi, tau }
 import random
 import ./chassis { reach }
-import ./detour { keep_out }
 import ./drawing { Line, drive_of }
 import ./field { Spot }
 import ./geometry { Disc, Point, Pose, direction, distance, point }
 import ./layout { Layout }
 import ./pilot { follow }
+import ./rings { keep_out }
 import ./route { Route }
 import ./sites { Site, parking, parking_among }
 

@@ -1,21 +1,14 @@
 // Bends a drawn line round the rocks in its way, on the side that it was drawn.
 import math { pi, tau }
-import ./chassis { reach }
-import ./geometry { Disc, Point, angle_of, direction, distance, shortest_turn }
+import ./geometry {
+  Disc, Point, angle_of, direction, distance, edge_between, pushed_out, turn_round,
+}
 import ./huddle { Huddle, huddles_of }
-
-// The distance between the points of a line that's ready to follow, in meters.
-pub const spacing = 0.2
-
-// The rover cuts a bend slightly, so its line keeps this much farther from a rock than it has to.
-const margin = 0.3
+import ./path { evenly_spaced, marks_along, spacing }
 
 // The line starts to swerve this many points ahead of a rock that pushes it a meter aside.
 const swerve_points = 12.0
 const easing_rounds = 120
-
-// The ground round a rock that a line may not cross.
-pub fn keep_out(rock: Disc) -> Disc { Disc { ..rock, radius: rock.radius + reach + margin } }
 
 // Evenly spaced points along the line, none of them near a rock. What's inside a rock's zone is
 // moved out to its edge, and an end that's on the stone is cut off, so there may be nothing left.
@@ -70,32 +63,6 @@ pub fn around_rocks(line: [Point], rocks: [Disc], skipped: [Point] = []) -> List
   evenly_spaced(path)
 }
 
-// The line's two ends are kept, so the last gap may be of another size.
-pub fn evenly_spaced(line: [Point]) -> List<Point> { marks_along(line).map(mark => mark.place) }
-
-// One of the evenly spaced points, and how many of the line's own points it has passed.
-data Mark { place: Point, passed: Int }
-
-fn marks_along(line: [Point]) -> List<Mark> {
-  var marks: List<Mark> = [Mark { place: line.first() else return [], passed: 1 }]
-  var next = spacing
-  for i in 1..line.size {
-    length = distance(line[i - 1], line[i])
-    while next <= length {
-      marks.push(Mark { place: line[i - 1].mix(line[i], next / length), passed: i })
-      next += spacing
-    }
-
-    next -= length
-  }
-
-  if marks.size > 1 {
-    marks[marks.size - 1] = Mark { place: line[line.size - 1], passed: line.size }
-  }
-
-  marks
-}
-
 // The line without its points on the stone. It goes straight from where it met the stone to where
 // it left it, which passes the middle by the shorter way.
 fn off_stone(stone: Disc, line: [Point]) -> List<Point> {
@@ -109,19 +76,6 @@ fn off_stone(stone: Disc, line: [Point]) -> List<Point> {
   }
 
   kept
-}
-
-// Where the way from `a` to `b` crosses a disc's edge. Just one of them is on the disc, or else `a`
-// is on its very edge.
-pub fn edge_between(disc: Disc, a: Point, b: Point) -> Point {
-  var on = a, off = b
-  if disc.covers(b) { (on, off) = (b, a) }
-  for _ in 0..50 {
-    middle = on.mix(off, 0.5)
-    if disc.covers(middle) { on = middle } else { off = middle }
-  }
-
-  off
 }
 
 // Goes round a zone the same way as the line, and as far overall. An end of the line that's outside
@@ -181,25 +135,6 @@ fn nearest_on(outlines: [List<Point>], place: Point) -> (Int, Int) {
   nearest
 }
 
-// How far a line goes clockwise round a center overall, in radians. A stretch right through the
-// center has no side, so it takes whichever makes the total smaller.
-fn turn_round(center: Point, line: [Point]) -> F64 {
-  angles = line.map(place => angle_of(place - center))
-  (some(first), some(last)) = (angles.first(), angles.last()) else return 0.0
-  var most = 0.0, ties = 0.0
-  for i in 1..angles.size {
-    turn = shortest_turn(angles[i] - angles[i - 1])
-    is_tie = turn.abs() > pi - 1e-9
-    most += if is_tie { pi } else { turn }
-    if is_tie { ties += 1.0 }
-  }
-
-  // Counting whole laps keeps the sum's rounding out of the answer.
-  shortest = shortest_turn(last - first)
-  most_laps = ((most - shortest) / tau).round()
-  shortest + tau * F64(0.0).clamp(most_laps - ties, most_laps)
-}
-
 // Pulls part of a path taut, like a string, so that the rover swerves and needn't stop to turn.
 fn ease(edit path: [Point], from: Int, to: Int, zones: [Disc]) {
   for _ in 0..easing_rounds {
@@ -210,10 +145,4 @@ fn ease(edit path: [Point], from: Int, to: Int, zones: [Disc]) {
       path[i] = pushed_out(path[i].mix(middle, pull), zones)
     }
   }
-}
-
-// The nearest place that's outside the zones, by a hair, so that rounding can't put it back in.
-pub fn pushed_out(place: Point, zones: [Disc]) -> Point {
-  zone = zones.first_where(zone => zone.covers(place)) else return place
-  zone.center + direction(angle_of(place - zone.center)) * (zone.radius + 1e-6)
 }

@@ -1,5 +1,6 @@
 import ./field { field_height, field_width }
 import ./geometry { disc, point }
+import ./rings { keep_out }
 import ./samples { line_through }
 import ./sites { Site }
 

@@ -1,7 +1,8 @@
 // Rocks whose rings overlap. The rover has to go round them together, along their outline.
 import math { tau }
-import ./detour { keep_out, spacing }
 import ./geometry { Disc, Point, angle_of, direction, distance }
+import ./path { spacing }
+import ./rings { keep_out }
 
 // The rover can squeeze between two rings that overlap by less than this, so they stay apart.
 const squeeze = 0.25

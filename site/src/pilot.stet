@@ -1,8 +1,10 @@
 // Turns a drawn line into arcs and turns on the spot. The pilot only proposes moves. A Move can't
 // steer too tightly, and a Route refuses one that nears a rock.
 import ./chassis { move_toward, tightest_radius }
-import ./detour { around_rocks, edge_between, keep_out, pushed_out, spacing }
-import ./geometry { Disc, Point, Pose, angle_of, distance }
+import ./detour { around_rocks }
+import ./geometry { Disc, Point, Pose, angle_of, distance, edge_between, pushed_out }
+import ./path { evenly_spaced, spacing }
+import ./rings { enters_ring, keep_out }
 import ./route { Route }
 
 // A line that starts this near the rover's middle goes on from its tracks, with no flight.
@@ -47,14 +49,10 @@ pub fn follow(edit route: Route, line: [Point]) -> Outcome {
   outcome
 }
 
-fn enters_ring(line: [Point], rocks: [Disc]) -> Bool {
-  detour.evenly_spaced(line).any(place => rocks.any(rock => keep_out(rock).covers(place)))
-}
-
 fn drive_along(edit route: Route, line: [Point]) -> Outcome {
   claim route.extends(old route)
 
-  if detour.evenly_spaced(line).size < shortest_path { return :too_short }
+  if evenly_spaced(line).size < shortest_path { return :too_short }
   here = route.end().pose.position
   is_joined = distance(line[0], here) <= joining_distance
   path = if is_joined {

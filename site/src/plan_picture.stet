@@ -1,9 +1,9 @@
 // Draws what the rover is about to do, over the sand. The pen is in meters.
 import browser
 import math { tau }
-import ./detour { keep_out }
 import ./geometry { Disc, Point }
 import ./pilot { joining_distance }
+import ./rings { keep_out }
 import ./route { Route }
 
 pub type Pen = CanvasRenderingContext2D

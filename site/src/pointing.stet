@@ -5,10 +5,10 @@ import widgets/toasts
 import ./arrangement { Change, Pick, hold_at, pick_at, with_rock_arranged }
 import ./arrows { arrow_of }
 import ./camera { Camera }
-import ./detour { evenly_spaced }
 import ./drawing { Line }
 import ./field { Spot }
 import ./geometry { Disc, Point, distance, point }
+import ./path { evenly_spaced }
 import ./playback
 import ./studio
 import ./sweep { Sweep }

@@ -1,9 +1,9 @@
 // The landing sites, each with its rocks and its drifts of soft sand. The places are real, and
 // their layouts are made up.
 import ./chassis { reach }
-import ./detour { keep_out }
 import ./field { field_height, field_width, meters_across, meters_down }
 import ./geometry { Disc, Point, Pose, disc, distance, point }
+import ./rings { keep_out }
 import ./wheel { Slip, most_slip }
 
 // Where the rover waits for its first line, unless a rock has been put there.
