@@ -4,7 +4,8 @@ import ./geometry {
   Disc, Point, angle_of, direction, distance, edge_between, pushed_out, turn_round,
 }
 import ./huddle { Huddle, huddles_of }
-import ./path { evenly_spaced, marks_along, spacing }
+import ./joining { Course }
+import ./path { Mark, evenly_spaced, marks_along, spacing }
 
 // The line starts to swerve this many points ahead of a rock that pushes it a meter aside.
 const swerve_points = 12.0
@@ -14,46 +15,28 @@ const easing_rounds = 120
 // moved out to its edge, and an end that's on the stone is cut off, so there may be nothing left.
 // A line that goes between the rocks of a huddle isn't bent at all, and its route will refuse it
 // unless there's room.
-//
-// `skipped` were drawn between the line's first two points. The path doesn't visit them, but they
-// still decide on which side it passes a rock.
-pub fn around_rocks(line: [Point], rocks: [Disc], skipped: [Point] = []) -> List<Point> {
+pub fn around_rocks(course: Course, rocks: [Disc]) -> List<Point> {
   huddles = huddles_of(rocks)
-  marks = marks_along(line)
+  marks = marks_along(course.places)
   var path = List<Point>(), swerves = List<(Int, Int)>(), at = 0
   while at < marks.size {
-    nearby = huddles.first_where(it => it.covers(marks[at].place)) else {
+    huddle = huddles.first_where(it => it.covers(marks[at].place)) else {
       path.push(marks[at].place)
       at += 1
       continue
     }
 
     entered = at
-    var depth = 0.0
-    while at < marks.size and nearby.covers(marks[at].place) {
-      depth = max(depth, nearby.depth_at(marks[at].place))
-      at += 1
-    }
+    while at < marks.size and huddle.covers(marks[at].place) { at += 1 }
 
     // These are just outside the zone, unless the line begins or ends in it.
     (from, to) = (marks[max(entered - 1, 0)], marks[min(at, marks.size - 1)])
-    between = if marks[entered].passed == 1 and not skipped.is_empty() {
-      [line[0]] + skipped + line[1..max(to.passed, 2)]
-    } else {
-      line[from.passed..to.passed]
-    }
-
-    var drawn = [from.place] + between + [to.place]
-    for rock in nearby.rocks { drawn = off_stone(rock, drawn) }
-    bypass = if nearby.rings is [zone] {
-      along_edge(zone, drawn)
-    } else {
-      along_outline(nearby, drawn) else return evenly_spaced(line)
-    }
+    drawn = course.as_drawn(from, marks[entered], to)
+    bypass = way_round(huddle, drawn) else return evenly_spaced(course.places)
 
     // An end that only points at the rock has nothing to swerve for.
     if bypass.is_empty() and (entered == 0 or at == marks.size) { continue }
-    lead = (depth.sqrt() * swerve_points).to_int_clamped(1, 30)
+    lead = lead_for(huddle, marks[entered..at])
     swerves.push((path.size - lead, path.size + bypass.size + lead))
     path.append(bypass)
   }
@@ -61,6 +44,20 @@ pub fn around_rocks(line: [Point], rocks: [Disc], skipped: [Point] = []) -> List
   zones = huddles.flat_map(it => it.rings)
   for (from, to) in swerves { ease(edit path, from, to, zones) }
   evenly_spaced(path)
+}
+
+// The way along a huddle's edge that passes its rocks as the line does. It's none if the line goes
+// between them.
+fn way_round(huddle: Huddle, take line: List<Point>) -> List<Point>? {
+  for rock in huddle.rocks { line = off_stone(rock, line) }
+  if huddle.rings is [zone] { along_edge(zone, line) } else { along_outline(huddle, line) }
+}
+
+// For how many points the line swerves, before and after these marks that are inside a huddle.
+fn lead_for(huddle: Huddle, inside: [Mark]) -> Int {
+  var depth = 0.0
+  for mark in inside { depth = max(depth, huddle.depth_at(mark.place)) }
+  (depth.sqrt() * swerve_points).to_int_clamped(1, 30)
 }
 
 // The line without its points on the stone. It goes straight from where it met the stone to where

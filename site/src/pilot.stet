@@ -2,17 +2,11 @@
 // steer too tightly, and a Route refuses one that nears a rock.
 import ./chassis { move_toward, tightest_radius }
 import ./detour { around_rocks }
-import ./geometry { Disc, Point, Pose, angle_of, distance, edge_between, pushed_out }
+import ./geometry { Disc, Point, Pose, angle_of, distance }
+import ./joining { course_along }
 import ./path { evenly_spaced, spacing }
-import ./rings { enters_ring, keep_out }
+import ./rings { enters_ring }
 import ./route { Route }
-
-// A line that starts this near the rover's middle goes on from its tracks, with no flight.
-pub const joining_distance = 1.5
-
-// The rover joins such a line at one of its points, unless they're farther apart than this. The
-// extra micrometer is for rounding.
-const widest_joining_gap = 2.000001
 
 // Half a meter, less a micrometer so that rounding can't decide a line that rolls just that far.
 const least_roll = 0.499999
@@ -37,55 +31,38 @@ pub fn follow(edit route: Route, line: [Point]) -> Outcome {
   // The rover rolls half a meter along a line that's driven, to within a micrometer.
   claim if result == :driven { route.end().meters - old route.end().meters >= 0.499999 }
 
-  (count, meters) = (route.steps.size, route.end().meters)
-  var outcome = drive_along(edit route, line)
-
-  // A line that doubles back can be long enough, and still end before the rover has set off.
-  if outcome == :driven and not (route.end().meters - meters >= least_roll) {
-    outcome = if enters_ring(line, route.rocks) { :blocked } else { :too_short }
-  }
-
+  count = route.steps.size
+  outcome = drive_along(edit route, line)
   if outcome != :driven { route.cut_back(count) }
   outcome
 }
 
+// This leaves its steps on the route, even if it doesn't get to the end of the line.
 fn drive_along(edit route: Route, line: [Point]) -> Outcome {
   claim route.extends(old route)
+  claim if result == :driven { route.end().meters - old route.end().meters >= 0.499999 }
 
   if evenly_spaced(line).size < shortest_path { return :too_short }
-  here = route.end().pose.position
-  is_joined = distance(line[0], here) <= joining_distance
-  path = if is_joined {
-    leaves_at =
-      line.find_where(place => distance(place, here) > joining_distance) else return :too_short
-    var shortcut = [pushed_out(here, route.rocks.map(keep_out))] + line[leaves_at..]
-
-    // Making straight for a far point would slant the whole stretch, so it's joined near its start.
-    (inside, outside) = (line[leaves_at - 1], line[leaves_at])
-    if distance(inside, outside) > widest_joining_gap {
-      shortcut.insert(
-        1,
-        edge_between(Disc { center: here, radius: joining_distance }, inside, outside),
-      )
-    }
-
-    around_rocks(shortcut, route.rocks, skipped: line[..leaves_at])
-  } else {
-    around_rocks(line, route.rocks)
-  }
-
+  (rover, meters) = (route.end().pose.position, route.end().meters)
+  course = course_along(line, rover, route.rocks) else return :too_short
+  path = around_rocks(course, route.rocks)
   if path.size < shortest_path { return :blocked }
-  ends = corners(path) + [path.size - 1]
-  heading = angle_of(path[min(bend_span, ends[0])] - path[0])
-  if not is_joined and not route.fly_to(Pose { position: path[0], heading }) { return :no_room }
 
-  var start = 0
-  for end in ends {
-    if not follow_leg(edit route, path[start..end + 1]) { return :no_room }
-    start = end
+  ends = corners(path) + [path.size - 1]
+  if not course.is_joined() and not route.fly_to(landing_on(path[..ends[0] + 1])) {
+    return :no_room
   }
 
-  :driven
+  if not follow_legs(edit route, path, ends) { return :no_room }
+  if route.end().meters - meters >= least_roll { return :driven }
+
+  // A line that doubles back can be long enough, and still end before the rover has set off.
+  if enters_ring(line, route.rocks) { :blocked } else { :too_short }
+}
+
+// The sky crane sets the rover down at the start of the first leg, facing along it.
+fn landing_on(leg: [Point]) -> Pose {
+  Pose { position: leg[0], heading: angle_of(leg[min(bend_span, leg.size - 1)] - leg[0]) }
 }
 
 // The tightest point of each bend that's too tight to steer. Driving right up to it gives one clean
@@ -107,6 +84,19 @@ fn bend_at(path: [Point], i: Int) -> F64 {
   if i < bend_span or i + bend_span >= path.size { return 0.0 }
   (before, after) = (path[i] - path[i - bend_span], path[i + bend_span] - path[i])
   distance(before, after) / (F64(bend_span) * spacing).powi(2)
+}
+
+// A leg runs from one of the `ends` to the next. Returns false if a rock is in the way.
+fn follow_legs(edit route: Route, path: [Point], ends: [Int]) -> Bool {
+  claim route.extends(old route)
+
+  var start = 0
+  for end in ends {
+    if not follow_leg(edit route, path[start..end + 1]) { return false }
+    start = end
+  }
+
+  true
 }
 
 // Chases a point that stays a little way ahead on the leg. Returns false if a rock is in the way.

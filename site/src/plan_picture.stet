@@ -2,7 +2,7 @@
 import browser
 import math { tau }
 import ./geometry { Disc, Point }
-import ./pilot { joining_distance }
+import ./joining { joining_distance }
 import ./rings { keep_out }
 import ./route { Route }
 
