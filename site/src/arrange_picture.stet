@@ -5,6 +5,7 @@ import ./drawing { Attempt }
 import ./field { field_width }
 import ./geometry { Disc, Point }
 import ./plan_picture { Pen, draw_line }
+import ./undriven { reason_for }
 
 const picked_color = "#fffae6"
 const edge_color = "rgb(40 15 8 / 0.7)"
@@ -39,17 +40,11 @@ pub fn circle_rock(pen: Pen, rock: Disc, pixel: F64) {
 // A line that prints nothing gets dark dashes, and a label that says why.
 pub fn mark_undriven(pen: Pen, lines: [List<Point>], attempts: [Attempt], pixel: F64) {
   for i, line in lines {
-    reason = match attempts[i].outcome {
-      :driven => continue
-      :too_short => "Too short"
-      :blocked => "On a stone"
-      :no_room => "No room"
-    }
-
+    reason = reason_for(attempts[i].outcome) else continue
     pen.save()
     pen.set_line_dash([4.0 * pixel, 3.0 * pixel])
     draw_line(pen, line, "#1a100e", 3.0 * pixel)
-    if line.min_by(place => place.y) is some(top) { draw_label(pen, reason, top, pixel) }
+    if line.min_by(place => place.y) is some(top) { draw_label(pen, reason.label, top, pixel) }
     pen.restore()
   }
 }

@@ -26,9 +26,10 @@ pub type Change =
   | later
   | remove
 
-pub table Refusal | message: Str {
-  too_big         | "The line wouldn't fit in the field, which is {meters_across} m by {meters_down} m."
-  too_long        | "The lines would add up to more than the rover's range of 1 km."
+// Why a change to the lines isn't made.
+pub table OverLimit | message: Str {
+  too_big           | "The line wouldn't fit in the field, which is {meters_across} m by {meters_down} m."
+  too_long          | "The lines would add up to more than the rover's range of 1 km."
 }
 
 // Whether the line isn't already at the end of the sizes, or of the drive.
@@ -98,7 +99,7 @@ pub fn arranged(drawing: Drawing, index: Int, change: Change) -> Arranged {
       picked = other
     }
     else => lines[index] =
-      lines[index].placed(wanted_by(change, lines[index].placing)) else fail Refusal.too_big
+      lines[index].placed(wanted_by(change, lines[index].placing)) else fail OverLimit.too_big
   }
 
   Arranged { drawing: with_lines(drawing, lines), picked }
@@ -149,7 +150,7 @@ pub fn with_lines(drawing: Drawing, take lines: List<Line>) -> Drawing {
   claim if succeeds { result == Drawing { ..drawing, lines: old lines } }
 
   changed = Drawing { ..drawing, lines }
-  if changed.range_left() < 0 { fail Refusal.too_long }
+  if changed.range_left() < 0 { fail OverLimit.too_long }
   changed
 }
 

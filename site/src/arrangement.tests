@@ -71,12 +71,12 @@ test "a line that has slid in is turned about where its middle now is" {
 
 test "a turn that wouldn't fit is refused, and so is a size past 1 km, but not one of just 1 km" {
   slanted = after(drawing_of([line_of([(4.0, 12.0), (44.0, 12.0)])]), 0, :turn_right, times: 2)
-  expect arranged(slanted, 0, :turn_right) fails Refusal.too_big
+  expect arranged(slanted, 0, :turn_right) fails OverLimit.too_big
 
   lines = List.filled(49, three_lines[0]) + [line_of([(1.0, 1.0), (19.0, 1.0)])]
   full = after(drawing_of(lines), 0, :larger)
   expect full.range_left() == 0
-  expect arranged(full, 0, :larger) fails Refusal.too_long
+  expect arranged(full, 0, :larger) fails OverLimit.too_long
   expect arranged(full, 0, :turn_right) succeeds
 }
 

@@ -33,7 +33,7 @@ fn turn_as_drawn(rock: Disc, line: [Point]) -> F64? {
 }
 
 // An end in another rock's ring is moved by that rock, so this one sees it where the track has it.
-// If the line was refused, it has nothing to go by.
+// If the line is undriven, it has nothing to go by.
 fn seen_from(rock: Disc, rocks: [Disc], line: [Point], track: [Point]) -> List<Point>? {
   rings = rocks.filter(other => other != rock).map(keep_out)
   var seen: List<Point> = line
@@ -86,7 +86,7 @@ test "the rover goes round every rock the same way as its line, and as far" (
       seen = seen_from(other, route.rocks, drawn, track) else continue
       wanted = turn_as_drawn(other, seen) else continue
 
-      // A line that's refused may have gone round for up to a meter of the ring.
+      // A line that's undriven may have gone round for up to a meter of the ring.
       slack = if outcome == :driven { 0.15 } else { 0.35 }
       expect turns_round(other, track).sum(turn => turn).is_near(wanted, slack)
     }

@@ -13,8 +13,8 @@ const easing_rounds = 120
 
 // Evenly spaced points along the line, none of them near a rock. What's inside a rock's zone is
 // moved out to its edge, and an end that's on the stone is cut off, so there may be nothing left.
-// A line that goes between the rocks of a huddle isn't bent at all, and its route will refuse it
-// unless there's room.
+// A line that goes between the rocks of a huddle isn't bent at all, and so is undriven unless
+// there's room.
 pub fn around_rocks(course: Course, rocks: [Disc]) -> List<Point> {
   huddles = huddles_of(rocks)
   marks = marks_along(course.places)

@@ -23,7 +23,7 @@ const stride = 0.16
 // A line is `blocked` by a stone that it's on or beside, and has `no_room` between two rocks.
 pub type Outcome = driven | too_short | blocked | no_room
 
-// A line is driven to its end or not at all, so one that's refused prints nothing.
+// A line is driven to its end or not at all, so one that's undriven prints nothing.
 pub fn follow(edit route: Route, line: [Point]) -> Outcome {
   claim route.extends(old route)
   claim if result != :driven { identical(route, old route) }

@@ -181,7 +181,7 @@ test "a circle that wobbles about a rock's ring loses none of its length" {
   expect 21.5 < driven(line, Site.jezero.rocks()).end().meters < 23.0
 }
 
-test "a line over a stone passes it, one to it stops short, and one on it is refused" {
+test "a line over a stone passes it, one to it stops short, and one on it is undriven" {
   rocks = Site.jezero.rocks()
   over = driven([point(28.0, 9.7), point(47.0, 9.7)], rocks)
   expect over.end().spins == 0 and track_of(over).all(place => place.y > 9.6)
@@ -228,7 +228,7 @@ fn meters_rolled(steps: [route.Step]) -> F64 {
   meters
 }
 
-test "a small scrawl, anywhere near a rock or the rover, rolls half a meter or is refused" (
+test "a small scrawl, anywhere near a rock or the rover, rolls half a meter or is undriven" (
   seed: u32,
 ) {
   var rng = random.new(seed), route = Route([disc(20.0, 10.0, 0.7)], parking)
@@ -336,7 +336,7 @@ test "a circle round two close rocks is driven round both, as often as it was dr
   expect (track_of(route)[50].y - 10.0) * laps > 0.0
 }
 
-test "a line goes between two rocks if there's room for the rover, and else is refused" {
+test "a line goes between two rocks if there's room for the rover, and else is undriven" {
   (gap, outcome) = each((7.2, Outcome.driven), (6.6, Outcome.driven), (6.4, Outcome.no_room))
   var route = Route([disc(20.0, 10.0, 1.0), disc(20.0 + gap, 10.0, 1.0)], parking)
   x = 20.0 + gap / 2.0

@@ -1,7 +1,6 @@
 // What the pointers and the keys are doing on the sand.
 import browser
 import extra/gestures
-import widgets/toasts
 import ./arrangement { Change, Pick, hold_at, pick_at, with_rock_arranged }
 import ./arrows { arrow_of }
 import ./camera { Camera }
@@ -203,19 +202,7 @@ fn add_point(place: Point) {
 
 fn finish_sweep() {
   @cursor = none
-  finished = @sweep.take() else return
-  outcome = studio.add_line(finished.line)
-  if finished.is_cut_short {
-    toasts.show("The rover's range is 1 km. Undo or clear some tracks to draw more.")
-    return
-  }
-
-  match outcome {
-    :driven => {}
-    :too_short => toasts.show("Hold and sweep a longer line for the rover to follow.")
-    :blocked => toasts.show("That's too near a rock. Try outside the dotted rings.")
-    :no_room => toasts.show("There's no room between those rocks. Try outside the dotted rings.")
-  }
+  if @sweep.take() is some(finished) { studio.add_sweep(finished) }
 }
 
 pub fn cancel(event: PointerEvent) {

@@ -5,8 +5,8 @@ import extra/gestures
 import extra/zoomable/buttons { Buttons }
 import ./arrange_picture { circle_rock, draw_outlines, mark_undriven }
 import ./darkroom
-import ./excuses { explain }
 import ./geometry { point }
+import ./hints { DrawingHint, KeysHint }
 import ./plan_picture { draw_cursor, draw_keep_outs, draw_plan }
 import ./pointing
 import ./studio
@@ -30,17 +30,7 @@ pub view Stage() {
       on.wheel.prevent={pointing.move_camera(gestures.wheel(event, always_zooms: true))}
       on.keydown={pointing.press_key(event)}
     ></canvas>
-    <p class="hint for-keys">
-      if studio.picked_rock is not none {
-        "The arrows move the rock, and Escape lets it go."
-      } else if pointing.tool == :arrange {
-        "Enter picks the next line, the arrows move it, and Delete removes it."
-      } else if pointing.cursor is none {
-        "Press Enter to draw a line with the keys."
-      } else {
-        "Arrows move the cursor, Space adds a point, and Enter drives the line."
-      }
-    </p>
+    <KeysHint/>
     <div class="tools segmented" role="group" aria-label="What dragging does">
       <ToolButton tool={:draw} label="Draw"><Icon name={icons.pencil}/></ToolButton>
       <ToolButton tool={:pan} label="Pan"><Icon name={icons.hand}/></ToolButton>
@@ -57,10 +47,8 @@ pub view Stage() {
       </p>
     } else if not darkroom.has_ground {
       <p class="notice" role="status">"Landing at {studio.site.label}…"</p>
-    } else if pointing.tool != :arrange and pointing.sweep is none and studio.undriven.is_empty() {
-      <Hint/>
     }
-    <UndrivenHint/>
+    <DrawingHint/>
   </section>
 }
 
@@ -74,35 +62,6 @@ view ToolButton(tool: pointing.Tool, label: Str, children: view()) {
   >
     children()
   </button>
-}
-
-view Hint() {
-  if studio.shows_example {
-    <p class="hint">
-      "Put your name on the wheels, then sweep a line across the sand."
-      <button class="primary small" on.click={studio.clear()}>"Start on fresh sand"</button>
-    </p>
-  } else if studio.lines.is_empty() {
-    <p class="hint">"Sweep a line anywhere. Try a sharp corner, and a dark drift."</p>
-  }
-}
-
-// Says which lines print nothing, and why. Arrange marks them all on the sand, so there it's just
-// the picked one, or else the first.
-view UndrivenHint() {
-  live named: List<Int> = if pointing.tool != :arrange {
-    studio.undriven
-  } else if studio.picked_line is some(index) and studio.undriven.has(index) {
-    [index]
-  } else {
-    studio.undriven[..min(studio.undriven.size, 1)]
-  }
-
-  <div id="undriven" role="status">
-    if not @named.is_empty() and pointing.sweep is none {
-      <p class="hint">{explain(@named, studio.drive.attempts)}</p>
-    }
-  </div>
 }
 
 fn watch_size(canvas: HTMLCanvasElement) {

@@ -14,7 +14,9 @@ import ./postcard { Postcard }
 import ./route { Route }
 import ./sites { Site }
 import ./sun { Sun }
+import ./sweep { Sweep }
 import ./tread { Tread }
+import ./undriven { reason_for }
 
 const example = Drawing {
   layout: Layout(:jezero),
@@ -53,7 +55,7 @@ pub live shows_example = @lines == example.lines
 
 pub live drive = drive_of(@layout, @lines)
 pub live route = @drive.route
-pub live undriven = @drive.undriven()
+pub live undriven_lines = @drive.undriven()
 pub live frames = frames_of(@route.steps, @site.drifts())
 
 // What the rover would make of a line at this index in the drive, or else after all the others.
@@ -64,15 +66,19 @@ pub fn rehearse(line: Line, index: Int? = none) -> (Route, Outcome) {
   (plan, outcome)
 }
 
-// The line is only kept if it can be driven.
-pub fn add_line(line: Line) -> Outcome {
-  (_, outcome) = rehearse(line)
+// Its line is only kept if it can be driven, and otherwise this says why not.
+pub fn add_sweep(sweep: Sweep) {
+  (_, outcome) = rehearse(sweep.line)
   if outcome == :driven {
     playback.hurry_to_end()
-    change_to(Drawing { ..@drawing, lines: @lines + [line] })
+    change_to(Drawing { ..@drawing, lines: @lines + [sweep.line] })
   }
 
-  outcome
+  if sweep.is_cut_short {
+    toasts.show("The rover's range is 1 km. Undo or clear some tracks to draw more.")
+  } else if reason_for(outcome) is some(reason) {
+    toasts.show(reason.advice)
+  }
 }
 
 pub fn pick(chosen: Pick?) {
@@ -91,8 +97,8 @@ pub fn preview(change: Change) -> Line? {
 pub fn arrange(change: Change, repeats: Bool = false) {
   match @picked else return {
     :line(index) => {
-      done = arranged(@drawing, index, change) catch refusal {
-        toasts.show(refusal.message, kind: :warning)
+      done = arranged(@drawing, index, change) catch over_limit {
+        toasts.show(over_limit.message, kind: :warning)
         return
       }
 
@@ -135,8 +141,8 @@ pub fn add_figure(figure: Figure) -> Bool {
     return false
   }
 
-  changed = with_lines(@drawing, @lines + [line]) catch refusal {
-    toasts.show(refusal.message, kind: :warning)
+  changed = with_lines(@drawing, @lines + [line]) catch over_limit {
+    toasts.show(over_limit.message, kind: :warning)
     return false
   }
 

@@ -13,3 +13,6 @@ expect listed(List.filled_by(10, i => i + 2)) == "lines 2, 3, 4, 5, 6, 7, 8, 9, 
 
 expect listed(List.filled_by(999, i => i + 2))
   == "lines 2, 3, 4, 5, 6, 7, 8, 9, 10, 11 and 989 more"
+
+expect Outcome.all.map(outcome => reason_for(outcome)?.label)
+  == [none, "Too short", "On a stone", "No room"]

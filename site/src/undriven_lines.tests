@@ -4,7 +4,11 @@ import test_tabs { BrowserTab, css }
 import ./geometry { point }
 import ./postcard { Postcard }
 import ./samples { card_of, circle_of }
-import ./visitor { arrange, arrive, arrive_on_clear_sand, blue_at, click_at, click_times, finish_drive, has_label, hold_sweep, link_to, picked, picture_from, settle, store_from_other_tab, stored_card, sweep, tally, undriven }
+import ./visitor {
+  arrange, arrive, arrive_on_clear_sand, blue_at, click_at, click_times, finish_drive, has_label,
+  hold_sweep, link_to, picked, picture_from, settle, store_from_other_tab, stored_card, sweep,
+  tally, undriven,
+}
 
 with test_tabs
 
