@@ -1,5 +1,6 @@
 // The hints that lie over the sand.
 import ./darkroom
+import ./gesture
 import ./pointing
 import ./studio
 import ./undriven { explain }
@@ -7,7 +8,7 @@ import ./undriven { explain }
 type Hint = example | clear_sand | undriven(indexes: List<Int>)
 
 // At most one hint about the drawing shows.
-live hint: Hint? = if pointing.sweep is not none {
+live hint: Hint? = if gesture.is_sweeping {
   none
 } else if not studio.undriven_lines.is_empty() {
   :undriven(lines_to_name())
@@ -57,7 +58,7 @@ pub view KeysHint() {
       "The arrows move the rock, and Escape lets it go."
     } else if pointing.tool == :arrange {
       "Enter picks the next line, the arrows move it, and Delete removes it."
-    } else if pointing.cursor is none {
+    } else if gesture.cursor is none {
       "Press Enter to draw a line with the keys."
     } else {
       "Arrows move the cursor, Space adds a point, and Enter drives the line."

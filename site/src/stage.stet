@@ -6,6 +6,7 @@ import extra/zoomable/buttons { Buttons }
 import ./arrange_picture { circle_rock, draw_outlines, mark_undriven }
 import ./darkroom
 import ./geometry { point }
+import ./gesture
 import ./hints { DrawingHint, KeysHint }
 import ./plan_picture { draw_cursor, draw_keep_outs, draw_plan }
 import ./pointing
@@ -25,7 +26,7 @@ pub view Stage() {
       on.pointerdown={pointing.press(event)}
       on.pointermove={pointing.move(event)}
       on.pointerup={pointing.lift(event)}
-      on.pointercancel={pointing.cancel(event)}
+      on.pointercancel={gesture.cancel(event)}
       on.contextmenu={event.prevent_default()}
       on.wheel.prevent={pointing.move_camera(gestures.wheel(event, always_zooms: true))}
       on.keydown={pointing.press_key(event)}
@@ -72,12 +73,12 @@ fn watch_size(canvas: HTMLCanvasElement) {
 
 task repaint {
   restart on pointing.camera,
-    pointing.sweep,
-    pointing.cursor,
+    gesture.sweep,
+    gesture.cursor,
     darkroom.shown,
     pointing.tool,
-    pointing.dragged,
-    pointing.dragged_rocks,
+    gesture.dragged,
+    gesture.dragged_rocks,
     studio.picked,
     studio.lines,
     studio.rocks
@@ -92,24 +93,24 @@ task repaint {
     mark_undriven(pen, studio.outlines, studio.drive.attempts, pixel)
   }
 
-  if pointing.dragged_rocks is some(rocks) { draw_keep_outs(pen, rocks, pixel) }
+  if gesture.dragged_rocks is some(rocks) { draw_keep_outs(pen, rocks, pixel) }
   if studio.picked_rock is some(index) {
-    circle_rock(pen, (pointing.dragged_rocks else studio.rocks)[index], pixel)
+    circle_rock(pen, (gesture.dragged_rocks else studio.rocks)[index], pixel)
   }
 
-  if pointing.dragged is some(line) {
+  if gesture.dragged is some(line) {
     (plan, _) = studio.rehearse(line, index: studio.picked_line)
     draw_plan(pen, line.places(), plan, pixel)
   }
 
-  if pointing.sweep is some(sweep) {
+  if gesture.sweep is some(sweep) {
     var planned = copy sweep
-    if pointing.cursor is some(place) { planned.extend(place) }
+    if gesture.cursor is some(place) { planned.extend(place) }
     (plan, _) = studio.rehearse(planned.line)
     draw_plan(pen, planned.line.places(), plan, pixel)
   }
 
-  if pointing.cursor is some(place) { draw_cursor(pen, place, pixel) }
+  if gesture.cursor is some(place) { draw_cursor(pen, place, pixel) }
 }
 
 // Clears the canvas, and returns a pen that takes places on the ground.
