@@ -3,7 +3,11 @@ import test_tabs { BrowserTab, role }
 import ./geometry { point }
 import ./layout { Layout }
 import ./samples { bulging_link, card_of, eastward }
-import ./visitor { arrange, arrive, arrive_on_clear_sand, blue_at, brightness, click_at, copied_card, field, finish_drive, has_label, hold_sweep, is_circled, link_to, picked, picture_from, press_times, settle, store_from_other_tab, stored_card, stored_rock, sweep, tab_to, tally, undriven }
+import ./visitor {
+  arrange, arrive, arrive_on_clear_sand, blue_at, brightness, click_at, copied_card, field,
+  finish_drive, has_label, hold_sweep, is_circled, link_to, picked, picture_from, press_times,
+  settle, store_from_other_tab, stored_card, stored_rock, sweep, tab_to, tally, undriven,
+}
 
 with test_tabs
 

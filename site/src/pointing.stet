@@ -3,28 +3,19 @@ import browser
 import extra/gestures
 import ./arrangement { pick_at }
 import ./arrows { arrow_of }
-import ./camera { Camera }
 import ./field { Spot }
-import ./geometry { Point, distance, point }
+import ./geometry { Point, point }
 import ./gesture
-import ./path { evenly_spaced }
-import ./playback
 import ./studio
+import ./viewfinder
 
 // An arrow moves the cursor by this many meters, and what's picked by this many centimeters.
 const cursor_step = 0.5
 const picked_step = 50
 
-// The toolbar lies over this many pixels at the top of the sand.
-const toolbar_depth = 44.0
-
 pub type Tool = draw | pan | arrange
 
 pub var tool = Tool.draw
-pub var camera = Camera(point(0.0, 0.0))
-
-// After a replay or a zoom button, the camera keeps up with the rover until the sand is touched.
-var rides_along = true
 
 pub fn choose(tool: Tool) {
   if (tool == :arrange) != (@tool == :arrange) { gesture.abandon() }
@@ -32,21 +23,9 @@ pub fn choose(tool: Tool) {
   @tool = tool
 }
 
-pub fn resize(size: Point) { @camera.resize(size) }
-
-pub fn zoom_by(scale: F64) {
-  @rides_along = not gesture.is_sweeping and not gesture.is_dragging
-  @camera.zoom_by(scale)
-}
-
-pub fn move_camera(motion: gestures.Motion) {
-  @rides_along = false
-  @camera.follow(motion)
-}
-
 // One pointer draws or drags. A second turns the gesture into a pinch, and that's forgotten.
 pub fn press(event: PointerEvent) {
-  @rides_along = false
+  viewfinder.stop_riding()
   is_alone = gesture.press(event)
   if not is_alone or event.button != 0 or event.shift { return }
   match @tool {
@@ -63,13 +42,13 @@ pub fn move(event: PointerEvent) {
     if event.id == gesture.pointer and motion is not none { gesture.drag_to(place_of(event)) }
   } else if gesture.is_sweeping {
     if event.id != gesture.pointer { return }
-    for pixel in pixels_passed(event) { gesture.sweep_to(@camera.to_ground(pixel)) }
+    for pixel in pixels_passed(event) { gesture.sweep_to(viewfinder.camera.to_ground(pixel)) }
   } else {
-    move_camera(motion else return)
+    viewfinder.follow(motion else return)
   }
 }
 
-fn place_of(event: PointerEvent) -> Point { @camera.to_ground(point(event.x, event.y)) }
+fn place_of(event: PointerEvent) -> Point { viewfinder.camera.to_ground(point(event.x, event.y)) }
 
 // A browser sends one move for each frame. Without those in between, a quick curve would have
 // corners, and the rover would stop to turn at them.
@@ -118,7 +97,7 @@ pub fn press_key(event: KeyEvent) {
   } else if not gesture.is_sweeping and event.key == "Enter" {
     put_cursor(studio.route.end().pose.position)
   } else {
-    move_camera(gestures.key(event, @camera.frame.x, @camera.frame.y) else return)
+    viewfinder.follow(gestures.key(event, viewfinder.camera.frame.x, viewfinder.camera.frame.y) else return)
   }
 
   event.prevent_default()
@@ -141,43 +120,11 @@ pub fn arrange_by_key(event: KeyEvent) {
 fn put_cursor(wanted: Point) {
   place = Spot.near(wanted).place()
   gesture.put_cursor(place)
-  @rides_along = false
-  @camera.drift_toward(place, F64.infinity())
+  viewfinder.bring_into_view(place)
 }
 
 // In the middle of a drag, this abandons just that, and the line or rock stays picked.
 pub fn let_go() {
   if not gesture.is_dragging { studio.pick(none) }
   gesture.abandon()
-}
-
-// From close up, the camera goes to a picked line that's out of sight, and stops following the
-// rover.
-task show_picked_line {
-  restart on studio.picked, studio.lines
-
-  places = evenly_spaced(studio.outlines[studio.picked_line else return])
-  @rides_along = false
-  if gesture.is_dragging or places.any(place => @camera.shows(place)) { return }
-  middle = @camera.to_ground(@camera.frame * 0.5)
-  @camera.drift_toward(places.min_by(it => distance(it, middle)) else return, F64.infinity())
-}
-
-// It goes to a picked rock too, if that's out of sight or may be behind the toolbar.
-task show_picked_rock {
-  restart on studio.picked_rock, studio.rocks
-
-  middle = studio.rocks[studio.picked_rock else return].center
-  @rides_along = false
-  is_seen = @camera.shows(middle) and @camera.to_screen(middle).y > toolbar_depth
-  if not gesture.is_dragging and not is_seen { @camera.drift_toward(middle, F64.infinity()) }
-}
-
-task ride_along {
-  restart on playback.index
-
-  if playback.index == 0 { @rides_along = true }
-  if @rides_along and not @camera.shows_most_of_field() {
-    @camera.drift_toward(playback.frame.step.pose.position, @camera.pixels_per_meter())
-  }
 }

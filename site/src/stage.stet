@@ -11,6 +11,7 @@ import ./hints { DrawingHint, KeysHint }
 import ./plan_picture { draw_cursor, draw_keep_outs, draw_plan }
 import ./pointing
 import ./studio
+import ./viewfinder
 
 pub view Stage() {
   <section class="stage">
@@ -28,7 +29,7 @@ pub view Stage() {
       on.pointerup={pointing.lift(event)}
       on.pointercancel={gesture.cancel(event)}
       on.contextmenu={event.prevent_default()}
-      on.wheel.prevent={pointing.move_camera(gestures.wheel(event, always_zooms: true))}
+      on.wheel.prevent={viewfinder.follow(gestures.wheel(event, always_zooms: true))}
       on.keydown={pointing.press_key(event)}
     ></canvas>
     <KeysHint/>
@@ -38,9 +39,9 @@ pub view Stage() {
       <ToolButton tool={:arrange} label="Arrange"><Icon name={icons.shapes}/></ToolButton>
     </div>
     <Buttons
-      can_zoom_in={pointing.camera.can_zoom_in()}
-      can_zoom_out={pointing.camera.can_zoom_out()}
-      on.zoom={pointing.zoom_by(value)}
+      can_zoom_in={viewfinder.camera.can_zoom_in()}
+      can_zoom_out={viewfinder.camera.can_zoom_out()}
+      on.zoom={viewfinder.zoom_by(value)}
     />
     if darkroom.has_failed {
       <p class="notice" role="alert">
@@ -67,12 +68,12 @@ view ToolButton(tool: pointing.Tool, label: Str, children: view()) {
 
 fn watch_size(canvas: HTMLCanvasElement) {
   ResizeObserver(_ => {
-    pointing.resize(point(F64(canvas.client_width), F64(canvas.client_height)))
+    viewfinder.resize(point(F64(canvas.client_width), F64(canvas.client_height)))
   }).observe(canvas)
 }
 
 task repaint {
-  restart on pointing.camera,
+  restart on viewfinder.camera,
     gesture.sweep,
     gesture.cursor,
     darkroom.shown,
@@ -87,7 +88,7 @@ task repaint {
   canvas = document.element("canvas#field")
   pen = pen_in_meters(canvas) else return
   darkroom.draw_scene(pen)
-  pixel = 1.0 / pointing.camera.pixels_per_meter()
+  pixel = 1.0 / viewfinder.camera.pixels_per_meter()
   if pointing.tool == :arrange {
     draw_outlines(pen, studio.outlines, studio.picked_line, pixel)
     mark_undriven(pen, studio.outlines, studio.drive.attempts, pixel)
@@ -116,7 +117,7 @@ task repaint {
 // Clears the canvas, and returns a pen that takes places on the ground.
 fn pen_in_meters(canvas: HTMLCanvasElement) -> CanvasRenderingContext2D? {
   density = min(window.device_pixel_ratio, 2.0)
-  size = (pointing.camera.frame * density).map(F64.round)
+  size = (viewfinder.camera.frame * density).map(F64.round)
   if point(F64(canvas.width), F64(canvas.height)) != size {
     canvas.width = size.x
     canvas.height = size.y
@@ -126,8 +127,8 @@ fn pen_in_meters(canvas: HTMLCanvasElement) -> CanvasRenderingContext2D? {
   pen.reset_transform()
   pen.clear_rect(0, 0, size.x, size.y)
   (scale, corner) = (
-    pointing.camera.pixels_per_meter() * density,
-    pointing.camera.to_screen(point(0.0, 0.0)) * density,
+    viewfinder.camera.pixels_per_meter() * density,
+    viewfinder.camera.to_screen(point(0.0, 0.0)) * density,
   )
   pen.transform(scale, 0, 0, scale, corner.x, corner.y)
   pen
