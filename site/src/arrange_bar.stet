@@ -1,7 +1,7 @@
 // Says which line or rock is picked, and has the buttons that pick and change it.
 import icons { Icon }
 import ./arrangement { Change }
-import ./pointing
+import ./picking
 import ./studio
 
 pub view ArrangeBar() {
@@ -21,7 +21,7 @@ pub view ArrangeBar() {
         }
       </p>
       <PickButton by={1} label="Next line"><Icon name={icons.chevron_right}/></PickButton>
-      <button class="small next-rock" on.click={pointing.pick_next_rock()}>"Next rock"</button>
+      <button class="small next-rock" on.click={picking.pick_next_rock()}>"Next rock"</button>
     </div>
     <div class="choices">
       <ChangeButton change={:smaller} label="Smaller"><Icon name={icons.shrink}/></ChangeButton>
@@ -59,7 +59,7 @@ view PickButton(by: Int, label: Str, children: view()) {
     aria-label={label}
     data-tip={label}
     disabled={studio.lines.is_empty()}
-    on.click={pointing.pick_next(by)}
+    on.click={picking.pick_next_line(by)}
   >
     children()
   </button>

@@ -1,8 +1,8 @@
 // The hints that lie over the sand.
 import ./darkroom
 import ./gesture
-import ./pointing
 import ./studio
+import ./tools
 import ./undriven { explain }
 
 type Hint = example | clear_sand | undriven(indexes: List<Int>)
@@ -12,7 +12,7 @@ live hint: Hint? = if gesture.is_sweeping {
   none
 } else if not studio.undriven_lines.is_empty() {
   :undriven(lines_to_name())
-} else if pointing.tool == :arrange or not darkroom.has_ground {
+} else if tools.tool == :arrange or not darkroom.has_ground {
   none
 } else if studio.shows_example {
   :example
@@ -24,7 +24,7 @@ live hint: Hint? = if gesture.is_sweeping {
 
 // Arrange marks them all on the sand, so there it's just the picked one, or else the first.
 fn lines_to_name() -> List<Int> {
-  if pointing.tool != :arrange {
+  if tools.tool != :arrange {
     studio.undriven_lines
   } else if studio.picked_line is some(index) and studio.undriven_lines.has(index) {
     [index]
@@ -56,7 +56,7 @@ pub view KeysHint() {
   <p class="hint for-keys">
     if studio.picked_rock is not none {
       "The arrows move the rock, and Escape lets it go."
-    } else if pointing.tool == :arrange {
+    } else if tools.tool == :arrange {
       "Enter picks the next line, the arrows move it, and Delete removes it."
     } else if gesture.cursor is none {
       "Press Enter to draw a line with the keys."

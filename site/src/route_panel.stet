@@ -2,8 +2,8 @@
 import icons { Icon }
 import ./figures { Figure }
 import ./playback
-import ./pointing
 import ./studio
+import ./tools
 
 pub view RoutePanel() {
   live meters = playback.frame.step.meters.to_fixed(0)
@@ -13,7 +13,7 @@ pub view RoutePanel() {
     <h2>"Route"</h2>
     <div class="choices" role="group" aria-label="Figures">
       for figure in Figure.all {
-        <button class="small" on.click={if studio.add_figure(figure) { pointing.choose(:arrange) }}>
+        <button class="small" on.click={if studio.add_figure(figure) { tools.choose(:arrange) }}>
           {figure.label}
         </button>
       }

@@ -8,17 +8,19 @@ import ./darkroom
 import ./geometry { point }
 import ./gesture
 import ./hints { DrawingHint, KeysHint }
+import ./keyboard
 import ./plan_picture { draw_cursor, draw_keep_outs, draw_plan }
 import ./pointing
 import ./studio
+import ./tools
 import ./viewfinder
 
 pub view Stage() {
   <section class="stage">
     <canvas
       id="field"
-      class.pans={pointing.tool == :pan}
-      class.arranges={pointing.tool == :arrange}
+      class.pans={tools.tool == :pan}
+      class.arranges={tools.tool == :arrange}
       role="img"
       tabindex="0"
       aria-label="The sand of {studio.site.label}"
@@ -30,7 +32,7 @@ pub view Stage() {
       on.pointercancel={gesture.cancel(event)}
       on.contextmenu={event.prevent_default()}
       on.wheel.prevent={viewfinder.follow(gestures.wheel(event, always_zooms: true))}
-      on.keydown={pointing.press_key(event)}
+      on.keydown={keyboard.press_on_sand(event)}
     ></canvas>
     <KeysHint/>
     <div class="tools segmented" role="group" aria-label="What dragging does">
@@ -54,13 +56,13 @@ pub view Stage() {
   </section>
 }
 
-view ToolButton(tool: pointing.Tool, label: Str, children: view()) {
+view ToolButton(tool: tools.Tool, label: Str, children: view()) {
   <button
     class="icon"
     aria-label={label}
     data-tip={label}
-    aria-pressed={pointing.tool == tool}
-    on.click={pointing.choose(tool)}
+    aria-pressed={tools.tool == tool}
+    on.click={tools.choose(tool)}
   >
     children()
   </button>
@@ -77,7 +79,7 @@ task repaint {
     gesture.sweep,
     gesture.cursor,
     darkroom.shown,
-    pointing.tool,
+    tools.tool,
     gesture.dragged,
     gesture.dragged_rocks,
     studio.picked,
@@ -89,7 +91,7 @@ task repaint {
   pen = pen_in_meters(canvas) else return
   darkroom.draw_scene(pen)
   pixel = 1.0 / viewfinder.camera.pixels_per_meter()
-  if pointing.tool == :arrange {
+  if tools.tool == :arrange {
     draw_outlines(pen, studio.outlines, studio.picked_line, pixel)
     mark_undriven(pen, studio.outlines, studio.drive.attempts, pixel)
   }

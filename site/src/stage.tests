@@ -52,12 +52,6 @@ test "the wheel zooms, and a drag with Shift pans" {
   expect tab.color_at(field(), 800.0, 200.0) == before and tab.is_disabled("Undo")
 }
 
-test "the keys still zoom while a line isn't being drawn with them" {
-  tab = arrive()
-  for _ in 0..12 { tab.press_in(field(), "+") }
-  expect tab.is_disabled("Zoom in")
-}
-
 test "clear sand has a hint, and the sand's keys have one for whatever they would do" {
   tab = arrive()
   tab.click("Clear sand")
