@@ -4,10 +4,7 @@ import json
 import router
 import storage
 import widgets/toasts
-import ./darkroom
-import ./grid
 import ./postcard { Postcard }
-import ./playback
 import ./studio
 
 live saved = storage.slot("postcard", "", from_text: readable)
@@ -82,24 +79,4 @@ pub action copy_link() {
   } else {
     toasts.show("This browser wouldn't copy the link.", kind: :error)
   }
-}
-
-// The picture has the whole field and the whole drive, as they are at the press, whatever the
-// screen shows.
-pub action save_picture() {
-  skip if running
-
-  playback.skip_to_end()
-  canvas = document.create_element("canvas")
-  canvas.width = grid.width
-  canvas.height = grid.height
-  pen = canvas.get_context("2d") else panic("a new canvas has a 2D context")
-  pen.scale(grid.cells_per_meter, grid.cells_per_meter)
-  is_drawn = await darkroom.draw_snapshot(pen)
-  png = (if is_drawn { await canvas.blob("image/png") } else { none }) else {
-    toasts.show("This browser couldn't make the picture.", kind: :error)
-    return
-  }
-
-  Files.download(File([png], "six-wheels.png", type: "image/png"))
 }

@@ -7,10 +7,7 @@ import ./layout { Layout }
 import ./samples { crossing }
 import ./sun { Sun }
 import ./tread { Tread }
-import ./visitor {
-  arrive, arrive_on_clear_sand, copied_card, finish_drive, link_to, picture_from,
-  store_from_other_tab, stored_card, surfaces, sweep, tally,
-}
+import ./visitor { arrive, arrive_on_clear_sand, copied_card, finish_drive, link_to, picture_from, store_from_other_tab, stored_card, surfaces, sweep, tally }
 
 with test_tabs
 
@@ -407,20 +404,6 @@ test "a damaged link is explained, and the page still opens" {
   tab = arrive("/#AQIO")
   expect tab.is_visible("That link is damaged, so its drawing can't be shown.")
   expect tab.is_visible("Start on fresh sand")
-}
-
-test "a saved picture has the whole field and the whole drive, whatever the screen shows" {
-  set_time_limit(120s)
-  tab = arrive()
-  tab.click("Zoom in")
-  early = picture_from(tab)
-
-  // A PNG's header has its width and height here.
-  expect early.be32(16) == 2400 and early.be32(20) == 1200 and early.size > 1_000_000
-  expect tally(tab) == "144 m driven, 0 turns on the spot"
-  tab.click("Zoom out")
-  is_same = picture_from(tab) == early
-  expect is_same
 }
 
 test "a picture of a changed link is of what shows, and not of your own drawing" {

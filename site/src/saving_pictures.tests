@@ -1,4 +1,3 @@
-// What happens on the page while a picture is being saved.
 import random
 import test_tabs { BrowserTab, css }
 import ./drawing { Line }
@@ -11,6 +10,20 @@ import ./visitor {
 }
 
 with test_tabs
+
+test "a saved picture has the whole field and the whole drive, whatever the screen shows" {
+  set_time_limit(120s)
+  tab = arrive()
+  tab.click("Zoom in")
+  early = picture_from(tab)
+
+  // A PNG's header has its width and height here.
+  expect early.be32(16) == 2400 and early.be32(20) == 1200 and early.size > 1_000_000
+  expect tally(tab) == "144 m driven, 0 turns on the spot"
+  tab.click("Zoom out")
+  is_same = picture_from(tab) == early
+  expect is_same
+}
 
 // Unlike a click, this lets no time pass, so the page's workers haven't answered by the next step.
 fn tap_quickly(tab: BrowserTab, target: Str) {

@@ -2,6 +2,7 @@
 import icons { Icon }
 import ./darkroom
 import ./keeping
+import ./saving_pictures
 import ./sites { Site }
 import ./studio
 
@@ -37,8 +38,8 @@ pub view Toolbar() {
     <button
       aria-label="Save picture"
       disabled={not darkroom.has_ground}
-      aria-busy={keeping.save_picture.running}
-      on.click={keeping.save_picture()}
+      aria-busy={saving_pictures.save_picture.running}
+      on.click={saving_pictures.save_picture()}
     >
       <Icon name={icons.download}/>
       <span class="wide-only">"Save picture"</span>
