@@ -9,6 +9,7 @@ import ./patterns { Pattern }
 import ./postcard { Postcard }
 import ./sites { Site }
 import ./sun { Sun }
+import ./tread { Tread }
 
 // The second of these lines crosses the first, and the third is by itself.
 pub const crossing = [
@@ -31,6 +32,16 @@ pub fn card_of(lines: [[(F64, F64); 2]], site: Site = :meridiani) -> Postcard {
   }
 
   Postcard { drawing, sun: Sun {} }
+}
+
+// A short drive, which can be told from others by its number of cleats.
+pub fn card_with_cleats(cleats: Int) -> Postcard {
+  tread = Tread.drawn_by((column, row) => row == 0 and column < cleats)
+  lines: List<Line> = [Line.through([point(10.0, 10.0), point(12.0, 10.0)])]
+  Postcard {
+    drawing: Drawing { layout: Layout(:jezero), tread, lines },
+    sun: Sun { bearing: cleats },
+  }
 }
 
 // It goes clockwise round the middle of the field, from the east.

@@ -7,6 +7,7 @@ import ./figures { Figure }
 import ./keeping { saved_card }
 import ./layout { Layout }
 import ./lettering { spell }
+import ./links
 import ./odometry { frames_of }
 import ./pilot { Outcome }
 import ./playback
@@ -71,7 +72,7 @@ pub fn add_sweep(sweep: Sweep) {
   (_, outcome) = rehearse(sweep.line)
   if outcome == :driven {
     playback.hurry_to_end()
-    change_to(Drawing { ..@drawing, lines: @lines + [sweep.line] })
+    change_and_maybe_keep_link(Drawing { ..@drawing, lines: @lines + [sweep.line] })
   }
 
   if sweep.is_cut_short {
@@ -114,19 +115,19 @@ pub fn arrange(change: Change, repeats: Bool = false) {
 
 fn show_arranged(changed: Drawing, repeats: Bool) {
   if changed == @drawing { return }
-  change_to(changed, joins_last_step: repeats and @burst == :holding)
+  change_and_maybe_keep_link(changed, joins_last_step: repeats and @burst == :holding)
   @burst = :holding
   playback.skip_to_end()
 }
 
 pub fn set_sun(sun: Sun) { @desk.set_sun(sun) }
 
-pub fn set_tread(take tread: Tread) { change_to(Drawing { ..@drawing, tread }) }
+pub fn set_tread(take tread: Tread) { change_and_maybe_keep_link(Drawing { ..@drawing, tread }) }
 
 // A whole name is one step to undo.
 pub fn type_tread(take tread: Tread) {
   if tread == @drawing.tread { return }
-  change_to(Drawing { ..@drawing, tread }, joins_last_step: @burst == :typing)
+  change_and_maybe_keep_link(Drawing { ..@drawing, tread }, joins_last_step: @burst == :typing)
   @burst = :typing
 }
 
@@ -146,7 +147,7 @@ pub fn add_figure(figure: Figure) -> Bool {
     return false
   }
 
-  change_to(changed)
+  change_and_maybe_keep_link(changed)
   playback.skip_to_end()
   pick(:line(@lines.size - 1))
   true
@@ -160,7 +161,7 @@ pub fn land_at(site: Site) {
 }
 
 fn start_over(take layout: Layout, take lines: List<Line>) {
-  change_to(Drawing { ..@drawing, layout, lines })
+  change_and_maybe_keep_link(Drawing { ..@drawing, layout, lines })
   playback.replay()
 }
 
@@ -193,16 +194,12 @@ fn jump(go: fn()) {
   if @layout != before.layout or @lines != before.lines { playback.skip_to_end() }
 }
 
-fn change_to(changed: Drawing, joins_last_step: Bool = false) {
+// Every edit of the drawing comes through here. On a link it reads storage, and if nothing is saved
+// there, the link's drawing becomes the person's own.
+fn change_and_maybe_keep_link(changed: Drawing, joins_last_step: Bool = false) {
   if changed == @drawing { return }
   if @picked?.outlasts(@drawing, changed) == false { @picked = none }
-  if @shows_link {
-    keeping.catch_up()
-
-    // Someone with no saved drawing has nothing to lose, so their first change keeps the link's.
-    if not keeping.has_saved { @desk.keep_link() }
-  }
-
+  if @shows_link and links.is_kept_by_a_change() { @desk.keep_link() }
   @desk.change_to(changed, joins_last_step: joins_last_step)
   end_burst()
 }

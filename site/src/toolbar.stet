@@ -1,7 +1,7 @@
 // The controls along the top of the page.
 import icons { Icon }
 import ./darkroom
-import ./keeping
+import ./links
 import ./saving_pictures
 import ./sites { Site }
 import ./studio
@@ -31,7 +31,7 @@ pub view Toolbar() {
     >
       <Icon name={icons.redo_2}/>
     </button>
-    <button aria-label="Copy link" on.click={keeping.copy_link()}>
+    <button aria-label="Copy link" on.click={links.copy_link()}>
       <Icon name={icons.link}/>
       <span class="wide-only">"Copy link"</span>
     </button>

@@ -25,6 +25,14 @@ pub fn arrive_on_clear_sand(site: Str = "Meridiani Planum") -> BrowserTab {
   tab
 }
 
+// This is the saved drawing.
+pub fn arrive_with(own: Postcard) -> BrowserTab {
+  tab = arrive()
+  store_from_other_tab(tab, own)
+  expect shows(tab, own)
+  tab
+}
+
 // Arrange is on, and this is the saved drawing.
 pub fn arrange(card: Postcard) -> BrowserTab {
   tab = arrive()
@@ -105,6 +113,11 @@ pub fn tally(tab: BrowserTab) -> Text { tab.texts(css("#tally")).join("") }
 pub fn picked(tab: BrowserTab) -> Text { tab.texts(css("#picked")).join("") }
 
 pub fn undriven(tab: BrowserTab) -> Text { tab.texts(css("#undriven")).join("") }
+
+// Whether the page shows this drawing, going by its tread's number of cleats.
+pub fn shows(tab: BrowserTab, expected: Postcard) -> Bool {
+  tab.name_of(css("#tread")) == "A tread with {expected.drawing.tread.cleat_count()} cleats"
+}
 
 // Looking at the sand.
 
