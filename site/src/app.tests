@@ -1,9 +1,12 @@
 import random
-import test_tabs { BrowserTab, css }
+import test_tabs { BrowserTab, css, wait }
 import ./drawing { Line }
 import ./geometry { point }
+import ./lettering { spell }
 import ./tread { Tread }
-import ./visitor { arrive, brightness, field, stored_card, surfaces }
+import ./visitor {
+  arrive, brightness, click_times, field, picked, picture_from, stored_card, surfaces, sweep, tally,
+}
 
 with test_tabs
 
@@ -11,6 +14,35 @@ test "the page opens on sunlit sand, where a rock casts its shadow to the southe
   tab = arrive()
   expect brightness(tab, 45.7, 5.2) < 90
   expect brightness(tab, 42.9, 3.2) > 150
+}
+
+test "the first drawing in README.md goes just as it says" {
+  set_time_limit(120s)
+  tab = arrive()
+  tab.click("Start on fresh sand")
+  tab.type("Landing site", "Meridiani Planum")
+  expect tab.value("Name on the tread") == "Mars"
+  tab.type("Name on the tread", "Ada")
+  sweep(tab, [(10.0, 6.0), (10.0, 16.0), (18.0, 16.0)])
+  wait(6s)
+  expect tally(tab) == "18 m driven, 1 turn on the spot"
+
+  tab.click("Heart")
+  expect picked(tab) == "Line 2 of 2, 100%, 0°"
+  click_times(tab, "Smaller", 5)
+  expect picked(tab) == "Line 2 of 2, 50%, 0°"
+
+  // These are measured from the dial's middle, and its rim is 42 away.
+  tab.point_at(css("#sky"), -29.0, -20.0)
+  tab.pointer_down()
+  tab.point_at(css("#sky"), -31.0, -22.0)
+  tab.pointer_up()
+  made = stored_card(tab) else panic("it's saved")
+  expect tab.is_visible("7° high, NW") and made.drawing.tread == spell("ADA").tread
+
+  picture = picture_from(tab)
+  expect tab.downloads().map(file => file.name) == ["six-wheels.png"]
+  expect picture.be32(16) == 2400 and picture.be32(20) == 1200
 }
 
 test "the page fits a phone, a tablet and a small laptop, with room for the sand" {

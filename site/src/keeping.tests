@@ -1,5 +1,4 @@
 import json
-import random
 import test_tabs { BrowserTab, css }
 import ./samples { card_with_cleats }
 import ./visitor {
