@@ -1,6 +1,6 @@
 // Which line or rock a click picks, and what each change to it does to the drawing.
 import ./drawing { Drawing, Line }
-import ./field { meters_across, meters_down }
+import ./field { size_in_words }
 import ./geometry { Disc, Point, distance }
 import ./placing { Percent, Placing, degree_step, percent_step }
 
@@ -28,7 +28,7 @@ pub type Change =
 
 // Why a change to the lines isn't made.
 pub table OverLimit | message: Str {
-  too_big           | "The line wouldn't fit in the field, which is {meters_across} m by {meters_down} m."
+  too_big           | "The line wouldn't fit in the field, which is {size_in_words}."
   too_long          | "The lines would add up to more than the rover's range of 1 km."
 }
 

@@ -3,11 +3,11 @@ import ./visitor { arrive, brightness, finish_drive, settle, sweep }
 
 with test_tabs
 
-const eastward = [(8.0, 9.0), (21.0, 9.0)]
+const east_line = [(8.0, 9.0), (21.0, 9.0)]
 
 // This is a whole number of chevrons long, so the next line's marks fall where they would without
 // it.
-const southward = [(14.0, 2.0), (14.0, 14.0)]
+const south_line = [(14.0, 2.0), (14.0, 14.0)]
 
 // A square of 24 cm, where the left middle wheel's tracks cross on those two lines.
 fn where_lines_cross(tab: BrowserTab) -> List<Int> {
@@ -19,15 +19,15 @@ test "a later line shows over an earlier one, whether it's watched or printed ag
   tab = arrive()
   tab.click("Chevrons")
   tab.click("Clear sand")
-  sweep(tab, eastward)
+  sweep(tab, east_line)
   finish_drive(tab)
   alone = where_lines_cross(tab)
 
   tab.click("Clear sand")
-  sweep(tab, southward)
+  sweep(tab, south_line)
   finish_drive(tab)
   expect where_lines_cross(tab) != alone
-  sweep(tab, eastward)
+  sweep(tab, east_line)
   finish_drive(tab)
   expect where_lines_cross(tab) == alone
 

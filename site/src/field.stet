@@ -8,6 +8,7 @@ pub const meters_down = 24
 
 pub const field_width = F64(meters_across)
 pub const field_height = F64(meters_down)
+pub const size_in_words = "{meters_across} m by {meters_down} m"
 
 // The east and south edges, in centimeters.
 pub const far_x = meters_across * 100

@@ -36,11 +36,7 @@ pub live is_dragging = @current is :dragging(_, _)
 pub live is_sweeping = @current is :sweeping(_, _) | :keying(_, some(_))
 
 // The line that's being dragged, as it would lie if it were dropped now.
-pub live dragged: Line? = if @drag?.move is some(move) {
-  studio.preview(move)
-} else {
-  none
-}
+pub live dragged: Line? = if @drag?.move is some(move) { studio.preview(move) } else { none }
 
 // While one is being dragged, the rocks as they would lie if it were dropped now.
 pub live dragged_rocks: List<Disc>? = if @drag?.move is some(move)

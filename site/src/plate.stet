@@ -1,5 +1,5 @@
-// Makes a picture of the whole field, for the screen or to save. A plate is a canvas with a pixel for
-// each cell of the ground.
+// Makes a picture of the whole field, for the screen or to save. A plate is a canvas with a pixel
+// for each cell of the ground.
 import browser
 import worker { Kept }
 import ./drawing { Drawing }

@@ -1,5 +1,7 @@
 import test_tabs { BrowserTab, wait }
-import ./visitor { arrive, brightness, field, finish_drive, hold_sweep, shows_plan_at, sweep, tally, transect }
+import ./visitor {
+  arrive, brightness, field, finish_drive, hold_sweep, shows_plan_at, sweep, tally, transect,
+}
 
 with test_tabs
 

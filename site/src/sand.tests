@@ -96,7 +96,7 @@ fn expect_round_track(sand: Sand, tread: Tread, pivot: Point, axle: Point, meter
 }
 
 // The track of one wheel, before any other has pressed over it.
-fn track_of(hub: Hub, frames: [Frame], tread: Tread) -> Sand {
+fn printed_by(hub: Hub, frames: [Frame], tread: Tread) -> Sand {
   var sand = Sand()
   for frame in frames {
     if footprints(frame).get(Int(hub)) is some(print) { sand.press(print, tread) }
@@ -115,7 +115,7 @@ test "each of the six wheels prints two exact copies in two revolutions, on a be
   spoke = distance(start + offset, pivot)
   meters = min(6.41, 6.0 * spoke)
   frames = drive(24.0, 12.0, 0.0, [:arc(meters / spoke * radius.abs(), 1.0 / radius)])
-  expect_round_track(track_of(hub, frames, tread), tread, pivot, start + offset, meters)
+  expect_round_track(printed_by(hub, frames, tread), tread, pivot, start + offset, meters)
 }
 
 test "in a turn on the spot each wheel prints two exact copies, and one side prints backward" {
@@ -124,7 +124,7 @@ test "in a turn on the spot each wheel prints two exact copies, and one side pri
   (pivot, tread) = (point(24.0, 12.0), speckled())
   frames = drive(24.0, 12.0, 0.0, [:spin(turn * 6.41 / offset.length())])
   meters = if offset.y * turn < 0.0 { 6.41 } else { -6.41 }
-  expect_round_track(track_of(hub, frames, tread), tread, pivot, pivot + offset, meters)
+  expect_round_track(printed_by(hub, frames, tread), tread, pivot, pivot + offset, meters)
 }
 
 test "a turn on the spot that's too short for them to meet leaves all six prints in the sand" {
